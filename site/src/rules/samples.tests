@@ -1,0 +1,17 @@
+// The places and the year that the rules' tests share.
+import ./calendar { Calendar }
+import ./clocks { Changes, Clocks }
+import ./place { Place }
+
+pub const year = Calendar { year: 2027 }
+
+pub const london = place_at(51.51, -0.13, 0, :europe)
+pub const reykjavik = place_at(64.15, -21.94, 0, :unchanging)
+pub const tromso = place_at(69.65, 18.96, 1, :europe)
+pub const sydney = place_at(-33.87, 151.21, 10, :australia)
+
+pub fn place_at(latitude: F64, longitude: F64, hours_ahead: Int, changes: Changes) -> Place {
+  Place { latitude, longitude, clocks: Clocks { standard_offset: hours_ahead * 60, changes } }
+}
+
+pub fn day_of(month: Int, day: Int) -> Int { year.month(month).first + day - 1 }
