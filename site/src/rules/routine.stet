@@ -1,0 +1,87 @@
+// A week of sleep and work, by the clock. Its minutes are counted from the start of Monday, and the
+// end of Sunday wraps round to there.
+import ./calendar { minutes_per_week }
+
+pub type WeekMinute = Int where 0 <= it < minutes_per_week
+pub type Length = Int where 0 <= it <= minutes_per_week
+
+pub type Activity = asleep | busy | free
+
+pub data Block { start: WeekMinute, length: Length }
+
+pub fn Block.at(start: Int, length: Length) -> Block {
+  Block { start: start.floor_mod(minutes_per_week), length }
+}
+
+pub fn Block.covers(self, minute: Int) -> Bool {
+  @start <= minute < @start + @length or minute < @start + @length - minutes_per_week
+}
+
+fn Block.overlaps(self, other: Block) -> Bool {
+  claim result == any minute in 0..minutes_per_week { @covers(minute) and other.covers(minute) }
+
+  // If they share any minute, they share one at which one of them starts.
+  [@start, other.start].any(minute => @covers(minute) and other.covers(minute))
+}
+
+// A block of work includes the journeys there and back.
+pub data Routine { sleep: List<Block>, work: List<Block> }
+
+pub spec fn Routine.is_asleep(self, minute: Int) -> Bool {
+  any block in @sleep { block.covers(minute) }
+}
+
+pub spec fn Routine.is_working(self, minute: Int) -> Bool {
+  any block in @work { block.covers(minute) }
+}
+
+// Someone may enter work that overlaps their sleep. Those minutes count once, as sleep.
+pub spec fn Routine.activity_at(self, minute: Int) -> Activity {
+  if @is_asleep(minute) { :asleep } else if @is_working(minute) { :busy } else { :free }
+}
+
+// What's being done in each minute of the week.
+pub fn Routine.activities(self) -> List<Activity> {
+  claim result.size == minutes_per_week
+  claim every minute in 0..minutes_per_week { result[minute] == @activity_at(minute) }
+
+  var week = List.filled(minutes_per_week, Activity.free)
+  paint(edit week, @work, :busy)
+  paint(edit week, @sleep, :asleep)
+  week
+}
+
+fn paint(edit week: [Activity], blocks: [Block], activity: Activity) {
+  proved require week.size == minutes_per_week
+  claim every minute in 0..minutes_per_week {
+    week[minute]
+      == if any block in blocks { block.covers(minute) } { activity } else { old week[minute] }
+  }
+
+  for block in blocks {
+    end = block.start + block.length
+    week[block.start..min(end, minutes_per_week)].fill(activity)
+    week[..max(end - minutes_per_week, 0)].fill(activity)
+  }
+}
+
+// The same routine with all its work moved later, or earlier if `shift` is negative.
+pub fn Routine.shifted(self, shift: Int) -> Routine {
+  claim result.sleep == @sleep and result.work.size == @work.size
+  claim every i in 0..@work.size {
+    result.work[i].length == @work[i].length
+      and result.work[i].start == (@work[i].start + shift).floor_mod(minutes_per_week)
+  }
+
+  Routine { sleep: @sleep, work: @work.map(block => Block.at(block.start + shift, block.length)) }
+}
+
+pub fn Routine.cuts_into_sleep(self, work: Block) -> Bool {
+  @sleep.any(sleep => sleep.overlaps(work))
+}
+
+pub fn Routine.has_clash(self) -> Bool {
+  claim result == any minute in 0..minutes_per_week { @is_asleep(minute) and @is_working(minute) }
+
+  @work.any(work => @cuts_into_sleep(work))
+}
