@@ -1,7 +1,8 @@
-// The places and the year that the rules' tests share.
+// The year, the places and the routine that the rules' tests share.
 import ./calendar { Calendar }
 import ./clocks { Changes, Clocks }
 import ./place { Place }
+import ./routine { Block, Routine }
 
 pub const year = Calendar { year: 2027 }
 
@@ -15,3 +16,9 @@ pub fn place_at(latitude: F64, longitude: F64, hours_ahead: Int, changes: Change
 }
 
 pub fn day_of(month: Int, day: Int) -> Int { year.month(month).first + day - 1 }
+
+// Asleep from 23:00 to 07:00 each night, and at work from 09:00 to 17:00 on Monday to Friday.
+pub const office = Routine {
+  sleep: List.filled_by(7, day => Block.at(day * 1440 - 60, 480)),
+  work: List.filled_by(5, day => Block.at(day * 1440 + 540, 480)),
+}

@@ -1,0 +1,97 @@
+// Lays a routine over a year, and adds up where the time goes.
+import ./almanac { Almanac }
+import ./calendar { Period }
+import ./meter { Meter, Spent, minutes_spent, true_count }
+import ./routine { Routine }
+
+// These are all in minutes.
+pub data Tally { asleep: Int, busy: Int, sunny: Int, dark: Int }
+
+pub fn Tally.free(self) -> Int { @sunny + @dark }
+
+pub fn Tally.total(self) -> Int { @asleep + @busy + @sunny + @dark }
+
+pub fn Tally.minutes(self, spent: Spent) -> Int {
+  match spent {
+    :asleep => @asleep
+    :busy => @busy
+    :sunny => @sunny
+    :dark => @dark
+  }
+}
+
+pub spec fn Tally.is_true_of(self, almanac: Almanac, routine: Routine, period: Period) -> Bool {
+  every spent: Spent {
+    @minutes(spent) == true_count(almanac, routine, period, spent)
+  }
+}
+
+pub data Ledger { year: Tally, months: List<Tally>, days: List<Tally> }
+
+pub fn Ledger.new(almanac: Almanac, routine: Routine) -> Ledger {
+  claim result.year.is_true_of(almanac, routine, almanac.calendar.whole_year())
+  claim result.months.size == 12 and result.days.size == almanac.calendar.day_count()
+  claim every i in 0..12 {
+    result.months[i].is_true_of(almanac, routine, almanac.calendar.month(i + 1))
+  }
+
+  claim every day in 0..result.days.size {
+    result.days[day].is_true_of(almanac, routine, Period.only(day))
+  }
+
+  // No minute is lost or counted twice, whatever the clocks do and however the blocks overlap.
+  claim result.year.total() == almanac.calendar.minute_count()
+
+  calendar = almanac.calendar
+  meters = Meters {
+    asleep: Meter(routine, :asleep),
+    busy: Meter(routine, :busy),
+    sunny: Meter(routine, :sunny),
+    dark: Meter(routine, :dark),
+  }
+
+  proof each_minute_counts_once(almanac, routine, calendar.minute_count())
+  Ledger {
+    year: meters.tally(almanac, calendar.whole_year()),
+    months: List.filled_by(12, i => meters.tally(almanac, calendar.month(i + 1))),
+    days: List.filled_by(calendar.day_count(), day => meters.tally(almanac, Period.only(day))),
+  }
+}
+
+pub fn Ledger.sunless_days(self) -> Int { @days.count(day => day.sunny == 0) }
+
+// The most days in a row with no free sun. The year is a loop here, so that one winter's two ends
+// make one run.
+pub fn Ledger.longest_sunless_run(self) -> Int {
+  var longest = 0, run = 0
+  for day in 0..2 * @days.size {
+    run = if @days[day % @days.size].sunny == 0 { run + 1 } else { 0 }
+    longest = max(longest, run)
+  }
+
+  min(longest, @days.size)
+}
+
+data Meters { asleep: Meter, busy: Meter, sunny: Meter, dark: Meter }
+
+fn Meters.tally(self, almanac: Almanac, period: Period) -> Tally {
+  Tally {
+    asleep: @asleep.count(almanac, period),
+    busy: @busy.count(almanac, period),
+    sunny: @sunny.count(almanac, period),
+    dark: @dark.count(almanac, period),
+  }
+}
+
+proof fn each_minute_counts_once(almanac: Almanac, routine: Routine, to: Int) {
+  require 0 <= to <= almanac.is_light.size
+
+  spec year = almanac.calendar.whole_year()
+  claim to
+    == minutes_spent(almanac, routine, year, :asleep, 0, to)
+      + minutes_spent(almanac, routine, year, :busy, 0, to)
+      + minutes_spent(almanac, routine, year, :sunny, 0, to)
+      + minutes_spent(almanac, routine, year, :dark, 0, to)
+
+  if to > 0 { each_minute_counts_once(almanac, routine, to - 1) }
+}

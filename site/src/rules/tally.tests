@@ -1,0 +1,38 @@
+import ./samples { day_of, london, office, place_at, sydney, tromso, year }
+
+test "2027 has 365 nights and 261 workdays" {
+  ledger = Ledger(each(london, tromso, sydney).almanac(year), office)
+  expect ledger.year.asleep == 365 * 480 and ledger.year.busy == 261 * 480
+  for spent in Spent.all {
+    expect ledger.months.sum(month => month.minutes(spent)) == ledger.year.minutes(spent)
+    expect ledger.days.sum(day => day.minutes(spent)) == ledger.year.minutes(spent)
+  }
+}
+
+test "the clocks take an hour's sleep in spring, and give it back in autumn" {
+  days = Ledger(london.almanac(year), office).days
+  (spring, autumn) = (days[day_of(3, 28)], days[day_of(10, 31)])
+  expect spring.total() == 23 * 60 and spring.asleep == 7 * 60
+  expect autumn.total() == 25 * 60 and autumn.asleep == 9 * 60
+}
+
+test "a midwinter workday in London has sun from 08:04 until work begins" {
+  tuesday = Ledger(london.almanac(year), office).days[day_of(12, 21)]
+  expect tuesday == Tally { asleep: 480, busy: 480, sunny: 56, dark: 424 }
+}
+
+test "in Tromsø all of June's free time is sunny, and none of December's" {
+  months = Ledger(tromso.almanac(year), office).months
+  expect months[5] == Tally { asleep: 30 * 480, busy: 22 * 480, sunny: 38 * 480, dark: 0 }
+  expect months[11] == Tally { asleep: 31 * 480, busy: 23 * 480, sunny: 0, dark: 39 * 480 }
+}
+
+test "a run of sunless days carries on across New Year" {
+  ledger = Ledger(tromso.almanac(year), Routine { sleep: [], work: [] })
+  expect ledger.sunless_days() == 48 and ledger.longest_sunless_run() == 48
+}
+
+test "someone who never wakes has one sunless year, and no more" {
+  ledger = Ledger(london.almanac(year), Routine { sleep: [routine.Block.at(0, 10_080)], work: [] })
+  expect ledger.longest_sunless_run() == 365
+}
