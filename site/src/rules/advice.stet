@@ -1,0 +1,120 @@
+// Tries moving the workday, a quarter of an hour at a time, to see which move frees the most sun.
+import json { Json }
+import ./almanac { Almanac }
+import ./calendar { Period, minutes_per_week }
+import ./meter { Meter, true_count }
+import ./routine { Routine }
+
+pub const step = 15
+pub const furthest = 240
+
+pub type Shift = Int where -furthest <= it <= furthest
+pub type Leeway = Int where 0 <= it <= furthest and it % step == 0
+
+// How many minutes the workday may move in each direction.
+pub data Limits is Json { earlier: Leeway, later: Leeway }
+
+pub fn Limits.allow(self, shift: Int) -> Bool { -@earlier <= shift <= @later and shift % step == 0 }
+
+fn all_shifts() -> List<Int> {
+  claim every shift in -furthest..=furthest {
+    if shift % step == 0 { result.has(shift) }
+  }
+
+  shifts = List.filled_by(2 * furthest / step + 1, i => i * step - furthest)
+  prove every shift in -furthest..=furthest {
+    if shift % step == 0 {
+      shifts[(shift + furthest) / step] == shift and shifts.has(shift)
+    }
+  }
+
+  shifts
+}
+
+pub type Verdict = possible | past_limits | overlaps_sleep
+
+spec fn is_possible(routine: Routine, limits: Limits, shift: Int) -> Bool {
+  -limits.earlier <= shift <= limits.later
+    and shift % step == 0
+    and not routine.shifted(shift).has_clash()
+}
+
+pub fn verdict(routine: Routine, limits: Limits, shift: Int) -> Verdict {
+  claim (result == :possible) == is_possible(routine, limits, shift)
+
+  if routine.shifted(shift).has_clash() { return :overlaps_sleep }
+  if limits.allow(shift) { :possible } else { :past_limits }
+}
+
+// `gain` is in sunny minutes, and is negative for a shift that loses some.
+pub data Trial { shift: Int, verdict: Verdict, gain: Int }
+
+// `best` is none if every shift within the limits overlaps sleep, even that of no minutes at all.
+pub data Advice { trials: List<Trial>, best: Trial? }
+
+spec fn true_gain(almanac: Almanac, routine: Routine, period: Period, shift: Int) -> Int {
+  true_count(almanac, routine.shifted(shift), period, :sunny)
+    - true_count(almanac, routine, period, :sunny)
+}
+
+pub fn Advice.new(almanac: Almanac, routine: Routine, limits: Limits, period: Period) -> Advice {
+  claim every trial in result.trials {
+    trial.gain == true_gain(almanac, routine, period, trial.shift)
+  }
+
+  // The suggestion does no harm, and gains what it says.
+  claim if result.best is some(best) {
+    moved = routine.shifted(best.shift)
+    -limits.earlier <= best.shift <= limits.later
+      and moved.work.size == routine.work.size
+      and every i in 0..routine.work.size { moved.work[i].length == routine.work[i].length }
+      and moved.sleep == routine.sleep
+      and every minute in 0..minutes_per_week {
+        not (moved.is_working(minute) and routine.is_asleep(minute))
+      }
+      and best.gain == true_gain(almanac, routine, period, best.shift)
+  }
+
+  // No possible shift gains more, or gains as much with a smaller move.
+  claim every shift in -furthest..=furthest {
+    if is_possible(routine, limits, shift) {
+      gain = true_gain(almanac, routine, period, shift)
+      result.best is some(best)
+        and (gain < best.gain or gain == best.gain and best.shift.abs() <= shift.abs())
+    }
+  }
+
+  usual = Meter(routine, :sunny).count(almanac, period)
+  trials = all_shifts().map(shift => Trial {
+    shift,
+    verdict: verdict(routine, limits, shift),
+    gain: Meter(routine.shifted(shift), :sunny).count(almanac, period) - usual,
+  })
+
+  Advice { best: best_of(trials), trials }
+}
+
+fn Trial.beats(self, other: Trial) -> Bool {
+  @gain > other.gain or (@gain == other.gain and @shift.abs() < other.shift.abs())
+}
+
+fn best_of(trials: [Trial]) -> Trial? {
+  claim if result is some(best) { trials.has(best) and best.verdict == :possible }
+  claim every trial in trials {
+    if trial.verdict == :possible { result is some(best) and not trial.beats(best) }
+  }
+
+  trials
+    .filter(trial => trial.verdict == :possible)
+    .min_by(trial => (-trial.gain, trial.shift.abs()))
+}
+
+// The possible shift that's closest to the one that someone has asked for, or else 0.
+pub fn nearest_possible(routine: Routine, limits: Limits, wanted: Shift) -> Int {
+  claim result == 0 or is_possible(routine, limits, result)
+  claim if is_possible(routine, limits, wanted) { result == wanted }
+
+  possible = all_shifts().filter(shift => verdict(routine, limits, shift) == :possible)
+  prove if is_possible(routine, limits, wanted) { possible.has(wanted) }
+  possible.min_by(shift => (shift - wanted).abs()) else 0
+}
