@@ -1,0 +1,88 @@
+// A week as someone enters it: the usual hours, and any days that differ from them.
+import json { Json }
+import ./calendar { Weekday, minutes_per_day }
+import ./routine { Block, Routine }
+
+// Minutes after midnight.
+pub type Time = Int where 0 <= it < minutes_per_day
+
+pub type Commute = Int where 0 <= it <= 240, "Enter from 0 to 240 minutes."
+
+// These run past midnight if `to` is before `from`, and are empty if the two are the same.
+pub data Hours is Json { from: Time, to: Time }
+
+pub fn Hours.length(self) -> Time { (@to - @from).floor_mod(minutes_per_day) }
+
+pub data Day is Json { is_workday: Bool, own_work: Hours? = none, own_sleep: Hours? = none }
+
+pub fn Day.has_own_hours(self) -> Bool {
+  @own_sleep is not none or (@is_workday and @own_work is not none)
+}
+
+// A day's work is the work that begins on it, and its sleep is the sleep that ends on it. So Sunday
+// night belongs to Monday, and gets a workday's bedtime.
+pub data Schedule is Json {
+  work: Hours,
+  commute: Commute,
+  workday_sleep: Hours,
+  day_off_sleep: Hours,
+  days: [Day; 7],
+}
+
+pub fn Schedule.nine_to_five() -> Schedule {
+  (on, off) = (Day { is_workday: true }, Day { is_workday: false })
+  Schedule {
+    work: Hours { from: 9 * 60, to: 17 * 60 },
+    commute: 30,
+    workday_sleep: Hours { from: 23 * 60, to: 7 * 60 },
+    day_off_sleep: Hours { from: 0, to: 8 * 60 + 30 },
+    days: [on, on, on, on, on, off, off],
+  }
+}
+
+fn Schedule.usual_sleep(self, day: Weekday) -> Hours {
+  if @days[day].is_workday { @workday_sleep } else { @day_off_sleep }
+}
+
+pub fn Schedule.sleep_on(self, day: Weekday) -> Hours {
+  @days[day].own_sleep else @usual_sleep(day)
+}
+
+pub fn Schedule.work_on(self, day: Weekday) -> Hours? {
+  if @days[day].is_workday { @days[day].own_work else @work } else { none }
+}
+
+// A day that's set back to the usual hours follows them again.
+pub fn Schedule.set_sleep_on(edit self, day: Weekday, hours: Hours) {
+  @days[day].own_sleep = if hours == @usual_sleep(day) { none } else { hours }
+}
+
+pub fn Schedule.set_work_on(edit self, day: Weekday, hours: Hours) {
+  @days[day].own_work = if hours == @work { none } else { hours }
+}
+
+fn Schedule.sleep_block(self, day: Weekday) -> Block {
+  hours = @sleep_on(day)
+  Block.at(day * minutes_per_day + hours.to - hours.length(), hours.length())
+}
+
+fn Schedule.work_block(self, day: Weekday) -> Block? {
+  hours = try @work_on(day)
+  if hours.length() == 0 { return none }
+  Block.at(day * minutes_per_day + hours.from - @commute, hours.length() + 2 * @commute)
+}
+
+pub const weekdays: [Weekday; 7] = [0, 1, 2, 3, 4, 5, 6]
+
+pub fn Schedule.routine(self) -> Routine {
+  Routine {
+    sleep: weekdays.map(day => @sleep_block(day)),
+    work: weekdays.filter_map(day => @work_block(day)),
+  }
+}
+
+// The days whose work, or the journey to or from it, overlaps some day's sleep.
+pub fn Schedule.clashing_days(self) -> List<Weekday> {
+  week = @routine()
+  weekdays.filter(day => @work_block(day) is some(block) and week.cuts_into_sleep(block))
+}

@@ -1,0 +1,52 @@
+import ./routine { Activity }
+
+const monday = 0
+const friday = 4
+const saturday = 5
+const sunday = 6
+
+fn doing(schedule: Schedule, day: Int, hour: Int, minute: Int) -> Activity {
+  schedule.routine().activities()[day * 1440 + hour * 60 + minute]
+}
+
+test "the commute is busy time on both sides of work" {
+  week = Schedule.nine_to_five()
+  expect doing(week, monday, 8, 29) == :free and doing(week, monday, 8, 30) == :busy
+  expect doing(week, monday, 17, 29) == :busy and doing(week, monday, 17, 30) == :free
+  expect doing(week, saturday, 12, 0) == :free
+}
+
+test "Friday night is late, and Sunday night is early" {
+  week = Schedule.nine_to_five()
+  expect doing(week, friday, 23, 30) == :free and doing(week, saturday, 8, 0) == :asleep
+  expect doing(week, sunday, 23, 30) == :asleep and doing(week, monday, 8, 0) == :free
+}
+
+test "Friday's night shift runs into Saturday's sleep" {
+  week = Schedule {
+    ..Schedule.nine_to_five(),
+    work: Hours { from: 22 * 60, to: 6 * 60 },
+    workday_sleep: Hours { from: 8 * 60, to: 15 * 60 },
+  }
+
+  expect doing(week, monday, 3, 0) == :free and doing(week, friday, 3, 0) == :busy
+  expect week.clashing_days() == [friday]
+}
+
+test "work of no length has no commute" {
+  week = Schedule { ..Schedule.nine_to_five(), work: Hours { from: 540, to: 540 } }
+  expect week.routine().work.is_empty()
+}
+
+test "a day keeps its own hours until they're set back to the usual ones" {
+  var week = Schedule.nine_to_five()
+  week.set_work_on(friday, Hours { from: 540, to: 720 })
+  week.work.to = 18 * 60
+  expect doing(week, friday, 13, 0) == :free and doing(week, monday, 18, 0) == :busy
+  week.set_work_on(friday, Hours { from: 540, to: 18 * 60 })
+  expect not week.days[friday].has_own_hours()
+}
+
+test "any schedule makes a routine, whose clashes can be named" (week: Schedule) {
+  expect week.routine().has_clash() == not week.clashing_days().is_empty()
+}
