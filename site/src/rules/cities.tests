@@ -1,0 +1,27 @@
+import tzdata
+import ./samples { year }
+
+test "every city's clocks agree with the tz database, at each change and on each day" {
+  var wrong = Set<Text>()
+  for city in all {
+    zone = tzdata.load(city.zone) else panic("no such zone")
+    clock = city.place.clocks.in_year(year)
+    changes: List<Int> = [clock.from - 1, clock.from, clock.to - 1, clock.to]
+    for minute in changes + List.filled_by(365, day => day * 1440) {
+      moment = year.new_year().start_of_day() + 1m * (minute - clock.utc_offset)
+      offset = clock.utc_offset + clock.reading(minute) - minute
+      if zone.offset_at(moment).seconds != offset * 60 { wrong.add(city.name) }
+    }
+  }
+
+  expect wrong == Set<Text>()
+}
+
+fn found(words: Str) -> List<Text> { search(words).map(city => city.name) }
+
+test "a search ignores case and accents, and also looks at the country" {
+  expect found(" TROMSO") == ["Tromsø"]
+  expect found("finland") == ["Rovaniemi", "Oulu", "Helsinki"]
+  expect found("rom") == ["Rome", "Tromsø", "Bucharest"]
+  expect found("Atlantis").is_empty()
+}
