@@ -14,3 +14,5 @@ pub fn Place.track(self, calendar: Calendar) -> Track {
 pub fn Place.almanac(self, calendar: Calendar) -> Almanac {
   Almanac(calendar, @clocks.in_year(calendar), @track(calendar))
 }
+
+pub fn Place.is_southern(self) -> Bool { @latitude < 0.0 }

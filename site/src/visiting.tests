@@ -1,0 +1,39 @@
+// What the page tests share. Their clock is in 2027.
+import test_tabs { BrowserTab, css, open_blank_tab, wait }
+import ./rules/samples { day_of }
+
+// The window is tall, so that each day's row is more than a pixel high.
+pub fn open_page(address: Str = "/", is_still: Bool = true) -> BrowserTab {
+  tab = open_blank_tab()
+  tab.resize(1400, 1100)
+  tab.set_reduced_motion(is_still)
+  tab.visit(address)
+  wait(100ms)
+  tab
+}
+
+// Where a date and an hour are in an hourglass whose top row is the first of `top_month`.
+pub fn spot(
+  tab: BrowserTab,
+  side: Str,
+  month: Int,
+  day: Int,
+  hour: F64,
+  top_month: Int = 7,
+) -> (F64, F64) {
+  box = tab.bounding_box(css("#{side} .hourglass"))
+  row = F64((day_of(month, day) - day_of(top_month, 1)).floor_mod(365)) + 0.5
+  (34.0 + (box.width - 44.0) * hour / 24.0, 22.0 + (box.height - 154.0) * row / 365.0)
+}
+
+pub fn is_golden(
+  tab: BrowserTab,
+  side: Str,
+  month: Int,
+  day: Int,
+  hour: F64,
+  top_month: Int = 7,
+) -> Bool {
+  (x, y) = spot(tab, side, month, day, hour, top_month: top_month)
+  tab.color_at(css("#{side} .glass"), x, y).r > 240
+}

@@ -1,0 +1,21 @@
+// How the page writes its places, dates, times and amounts.
+import time
+import ./rules/calendar { Month }
+import ./rules/cities
+import ./rules/place { Place }
+
+pub fn month_name(month: Month) -> Text { time.month_names[month - 1] }
+
+pub fn short_month(month: Month) -> Text { month_name(month).first_bytes(3) }
+
+pub fn time_of_day(minutes: Int) -> Text {
+  "{(minutes / 60).zero_pad(2)}:{(minutes % 60).zero_pad(2)}"
+}
+
+pub fn coordinates(place: Place) -> Text {
+  pole = if place.is_southern() { "S" } else { "N" }
+  side = if place.longitude < 0.0 { "W" } else { "E" }
+  "{place.latitude.abs().to_fixed(1)}°{pole} {place.longitude.abs().to_fixed(1)}°{side}"
+}
+
+pub fn place_name(place: Place) -> Text { cities.at(place)?.name else coordinates(place) }
