@@ -9,3 +9,4 @@ pub var calendar = Calendar { year: time.date(Clock.now()).year }
 pub live plan = Plan.example()
 pub live here = outlook(@plan, :here, @calendar)
 pub live there = outlook(@plan, :there, @calendar)
+pub live routine = @plan.schedule.routine()

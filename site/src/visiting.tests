@@ -37,3 +37,10 @@ pub fn is_golden(
   (x, y) = spot(tab, side, month, day, hour, top_month: top_month)
   tab.color_at(css("#{side} .glass"), x, y).r > 240
 }
+
+// Sleep's curtain is blue, and work's slats are brown.
+pub fn shutter_at(tab: BrowserTab, month: Int, day: Int, hour: F64) -> Text {
+  (x, y) = spot(tab, "here", month, day, hour)
+  color = tab.color_at(css("#here .shutters"), x, y)
+  if color.a < 100 { "open" } else if color.b > color.r { "sleep" } else { "work" }
+}

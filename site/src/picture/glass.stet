@@ -5,6 +5,7 @@ import ../rules/sun { Track }
 import ../words
 import ./frame { Frame, cap_height }
 import ./glow
+import ./tag
 
 pub const base_height = 10.0
 
@@ -21,7 +22,6 @@ fn paint_light(pen: CanvasRenderingContext2D, frame: Frame, pixels: [u8]) {
   image = OffscreenCanvas(glow.width, frame.row_count())
   image_pen = image.get_context("2d") else return
   image_pen.put_image_data(ImageData(pixels, glow.width), 0, 0)
-  pen.image_smoothing_quality = :high
   pen.draw_image(image, frame.left(), frame.top(), frame.glass_width(), frame.glass_height())
 }
 
@@ -45,7 +45,7 @@ fn paint_cap(pen: CanvasRenderingContext2D, frame: Frame, top: F64, height: F64)
 }
 
 fn label_hours(pen: CanvasRenderingContext2D, frame: Frame) {
-  pen.font = "11px system-ui, sans-serif"
+  pen.font = tag.font
   pen.fill_style = "#ffeec6"
   pen.text_align = :center
   pen.text_baseline = :middle

@@ -3,6 +3,8 @@ import browser
 import ../outlook { outlook }
 import ../picture/frame { Frame }
 import ../picture/glass
+import ../picture/rim
+import ../picture/shutters
 import ../state
 
 pub view Hourglass(year: outlook) {
@@ -37,6 +39,15 @@ pub view Hourglass(year: outlook) {
     await next_draw()
     pen = fresh_pen("glass") else return
     glass.paint(pen, @frame, year.almanac, year.place.track(state.calendar))
+    rim.paint(fresh_pen("rim") else return, @frame, year.almanac)
+  }
+
+  task paint_shutters {
+    restart on @frame, state.routine
+
+    await next_draw()
+    pen = fresh_pen("shutters") else return
+    shutters.paint(pen, @frame, state.routine)
   }
 
   <div
@@ -46,5 +57,7 @@ pub view Hourglass(year: outlook) {
     on.mount={follow_size(element)}
   >
     <canvas class="glass"></canvas>
+    <canvas class="shutters"></canvas>
+    <canvas class="rim"></canvas>
   </div>
 }
