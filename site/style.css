@@ -30,5 +30,9 @@
 .places {
   display: grid;
   grid-template-columns: repeat(2, minmax(0, 1fr));
-  gap: 0 1.75rem;
+  gap: 2.5rem 1.75rem;
+}
+
+.places > section {
+  container-type: inline-size;
 }

@@ -1,14 +1,17 @@
 import ./rules/calendar { Calendar, Month }
 import ./rules/plan { Plan, Side }
+import ./rules/routine { Routine }
+import ./rules/tally { Ledger }
 import ./words
 
 // What a year in one of the two places would be like. Each value is only worked out again when
 // something that it reads has changed.
-pub helper outlook(plan: Plan, of_side: Side, calendar: Calendar) {
+pub helper outlook(plan: Plan, of_side: Side, calendar: Calendar, routine: Routine) {
   pub live side = of_side
   pub live place = plan.place(of_side)
   pub live name = words.place_name(@place)
   pub live almanac = @place.almanac(calendar)
+  pub live ledger = Ledger(@almanac, routine)
 
   // A year is drawn from summer to summer, which puts its winter at the waist of the hourglass.
   pub live first_month: Month = if @place.is_southern() { 1 } else { 7 }

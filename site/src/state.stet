@@ -7,6 +7,6 @@ import ./rules/plan { Plan }
 pub var calendar = Calendar { year: time.date(Clock.now()).year }
 
 pub live plan = Plan.example()
-pub live here = outlook(@plan, :here, @calendar)
-pub live there = outlook(@plan, :there, @calendar)
 pub live routine = @plan.schedule.routine()
+pub live here = outlook(@plan, :here, @calendar, @routine)
+pub live there = outlook(@plan, :there, @calendar, @routine)

@@ -1,4 +1,5 @@
-// What the page tests share. Their clock is in 2027.
+// What the page tests share. Their clock is in 2027. The figures that they expect were worked out
+// apart from this code, a minute at a time, from NOAA's formulas and the tz database.
 import test_tabs { BrowserTab, css, open_blank_tab, wait }
 import ./rules/samples { day_of }
 

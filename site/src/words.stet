@@ -19,3 +19,10 @@ pub fn coordinates(place: Place) -> Text {
 }
 
 pub fn place_name(place: Place) -> Text { cities.at(place)?.name else coordinates(place) }
+
+pub fn whole_hours(minutes: Int) -> Int { (minutes + 30) / 60 }
+
+// A few minutes of sun aren't rounded down to none.
+pub fn hours(minutes: Int) -> Text {
+  if 0 < minutes < 30 { "<1" } else { whole_hours(minutes).with_commas() }
+}

@@ -3,11 +3,9 @@ import browser
 import ../rules/almanac { Almanac }
 import ../rules/sun { Track }
 import ../words
-import ./frame { Frame, cap_height }
+import ./frame { Frame, base_height, cap_height }
 import ./glow
 import ./tag
-
-pub const base_height = 10.0
 
 const overhang = 8.0
 

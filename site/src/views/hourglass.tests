@@ -1,4 +1,4 @@
-import test_tabs { css, wait }
+import test_tabs { BrowserTab, css, wait }
 import ../visiting { is_golden, open_page, shutter_at }
 
 with test_tabs
@@ -26,4 +26,33 @@ test "the shutters cover sleep, work and the commute, and leave a weekend open" 
   wednesday = [6.8, 7.2, 8.3, 8.7, 17.3, 17.7, 22.8, 23.2].map(hour => shutter_at(tab, 9, 15, hour))
   expect wednesday == ["sleep", "open", "open", "work", "work", "open", "open", "sleep"]
   expect [8.2, 12.0].map(hour => shutter_at(tab, 9, 18, hour)) == ["sleep", "open"]
+}
+
+test "each jar is labeled with its month's hours" {
+  tab = open_page()
+  expect tab.texts(css("#there .jar-labels li")).join(", ")
+    == "Jul 293, Aug 247, Sep 159, Oct 97, Nov 28, Dec 0, Jan 19, Feb 64, Mar 122, Apr 206, May 293, Jun 278"
+  expect tab.texts(css("#here .jar-labels li"))[4..7] == ["Nov 98", "Dec 87", "Jan 109"]
+}
+
+fn is_filled(tab: BrowserTab, side: Str, jar: Int, level: F64) -> Bool {
+  box = tab.bounding_box(css("#{side} .jars"))
+  x = 34.0 + (box.width - 44.0) * (F64(jar) + 0.5) / 12.0
+  tab.color_at(css("#{side} .jars"), x, box.height - 2.0 - 64.0 * level).a == 255
+}
+
+test "each jar is filled in proportion to its hours" {
+  // A jar holds 297 hours. Lisbon's December has 87, and Tromsø's September has 159.
+  tab = open_page()
+  expect is_filled(tab, "here", 5, 0.26) and not is_filled(tab, "here", 5, 0.33)
+  expect is_filled(tab, "there", 2, 0.5) and not is_filled(tab, "there", 2, 0.57)
+  expect not is_filled(tab, "there", 5, 0.03)
+}
+
+test "the jars start empty, and the light pours into them" {
+  tab = open_page(is_still: false)
+  expect not is_filled(tab, "there", 11, 0.1)
+  tab.set_frame_rate(10)
+  wait(5s)
+  expect is_filled(tab, "there", 11, 0.9)
 }
