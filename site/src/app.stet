@@ -1,11 +1,13 @@
 import ./outlook { outlook }
 import ./state
 import ./views/hourglass { Hourglass }
+import ./views/summary { Facts, Headline, Total }
 
 view Page() {
   <div class="page dark">
     <header><h1>"The Daylight You Get"</h1></header>
     <main>
+      <Headline/>
       <div class="places">
         <Column year={state.here}/>
         <Column year={state.there}/>
@@ -16,6 +18,8 @@ view Page() {
 
 view Column(year: outlook) {
   <section id={year.side.name} aria-label="{year.side.label} {year.name}">
+    <Total year={year}/>
     <Hourglass year={year}/>
+    <Facts year={year}/>
   </section>
 }

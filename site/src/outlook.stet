@@ -11,6 +11,7 @@ pub helper outlook(plan: Plan, of_side: Side, calendar: Calendar, routine: Routi
   pub live place = plan.place(of_side)
   pub live name = words.place_name(@place)
   pub live almanac = @place.almanac(calendar)
+  pub live daylight = @almanac.daylight()
   pub live ledger = Ledger(@almanac, routine)
 
   // A year is drawn from summer to summer, which puts its winter at the waist of the hourglass.

@@ -85,3 +85,5 @@ fn stretch_from(from: Int, clock: WallClock, is_light: [Bool]) -> Stretch {
 pub fn Almanac.day_at(self, minute: Int) -> Int { @clock.reading(minute) / minutes_per_day }
 
 pub fn Almanac.time_at(self, minute: Int) -> Int { @clock.reading(minute) % minutes_per_day }
+
+pub fn Almanac.daylight(self) -> Int { @is_light.count(is_light => is_light) }

@@ -1,0 +1,14 @@
+import test_tabs { css }
+import ../visiting { open_page }
+
+with test_tabs
+
+test "the headline, the totals and the facts compare the two places" {
+  tab = open_page()
+  expect tab.texts(css(".headline")) == [
+    "Moving from Lisbon to Tromsø would cost you 107 hours of free sun a year. The sun is up for 142 hours longer there, but not when you're free.",
+  ]
+  expect tab.texts(css(".total b")) == ["1,913 h", "1,806 h"]
+  expect tab.texts(css("#here .facts b")) == ["43%", "0 days", "0"]
+  expect tab.texts(css("#there .facts b")) == ["39%", "89 days", "49"]
+}
