@@ -33,6 +33,16 @@
   gap: 2.5rem 1.75rem;
 }
 
+/* The two places share their rows, so the hourglasses stay level when one's details are open. */
 .places > section {
-  container-type: inline-size;
+  display: grid;
+  grid-row: span 2;
+  grid-template: subgrid / minmax(0, 1fr);
+  gap: 0;
+}
+
+.places header {
+  display: flex;
+  align-items: end;
+  gap: 1.25rem;
 }

@@ -1,6 +1,7 @@
 import ./outlook { outlook }
 import ./state
 import ./views/hourglass { Hourglass }
+import ./views/place_form { CityPicker, PlaceDetails }
 import ./views/summary { Facts, Headline, Total }
 
 view Page() {
@@ -18,8 +19,13 @@ view Page() {
 
 view Column(year: outlook) {
   <section id={year.side.name} aria-label="{year.side.label} {year.name}">
-    <Total year={year}/>
-    <Hourglass year={year}/>
-    <Facts year={year}/>
+    <div>
+      <header><CityPicker year={year}/><Total year={year}/></header>
+      <PlaceDetails year={year}/>
+    </div>
+    <div>
+      <Hourglass year={year}/>
+      <Facts year={year}/>
+    </div>
   </section>
 }

@@ -45,3 +45,8 @@ pub fn shutter_at(tab: BrowserTab, month: Int, day: Int, hour: F64) -> Text {
   color = tab.color_at(css("#here .shutters"), x, y)
   if color.a < 100 { "open" } else if color.b > color.r { "sleep" } else { "work" }
 }
+
+pub fn move_to(tab: BrowserTab, city: Str) {
+  tab.type("Moving to", city)
+  tab.press("enter")
+}

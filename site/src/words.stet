@@ -12,10 +12,19 @@ pub fn time_of_day(minutes: Int) -> Text {
   "{(minutes / 60).zero_pad(2)}:{(minutes % 60).zero_pad(2)}"
 }
 
+pub fn utc_offset(minutes: Int) -> Text {
+  if minutes == 0 { return "UTC" }
+  whole = "UTC{if minutes < 0 { "−" } else { "+" }}{minutes.abs() / 60}"
+  if minutes % 60 == 0 { whole } else { "{whole}:{(minutes.abs() % 60).zero_pad(2)}" }
+}
+
+pub fn latitude(place: Place) -> Text {
+  "{place.latitude.abs().to_fixed(1)}°{if place.is_southern() { "S" } else { "N" }}"
+}
+
 pub fn coordinates(place: Place) -> Text {
-  pole = if place.is_southern() { "S" } else { "N" }
   side = if place.longitude < 0.0 { "W" } else { "E" }
-  "{place.latitude.abs().to_fixed(1)}°{pole} {place.longitude.abs().to_fixed(1)}°{side}"
+  "{latitude(place)} {place.longitude.abs().to_fixed(1)}°{side}"
 }
 
 pub fn place_name(place: Place) -> Text { cities.at(place)?.name else coordinates(place) }

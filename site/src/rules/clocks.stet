@@ -12,12 +12,12 @@ pub type UtcOffset = Int where -12 * hour <= it <= 14 * hour
 
 pub table Changes | label: Str {
   unchanging      | "No clock changes"
-  europe          | "As in Europe"
-  north_america   | "As in North America"
-  australia       | "As in south-east Australia"
-  new_zealand     | "As in New Zealand"
+  europe          | "European summer time"
+  north_america   | "North American daylight saving"
+  australia       | "Australian daylight saving"
+  new_zealand     | "New Zealand daylight saving"
   always_summer   | "Summer time all year"
-  own_dates       | "On dates that I choose"
+  own_dates       | "Summer time on my own dates"
 }
 
 pub type DayOfMonth = Int where 1 <= it <= 31

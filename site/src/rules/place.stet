@@ -16,3 +16,9 @@ pub fn Place.almanac(self, calendar: Calendar) -> Almanac {
 }
 
 pub fn Place.is_southern(self) -> Bool { @latitude < 0.0 }
+
+// How far noon on the standard clock is from the sun's noon, in either direction.
+pub fn Place.hours_off_sun(self) -> F64 {
+  ahead = F64(@clocks.standard_offset) / 60.0 - @longitude / 15.0
+  ((ahead + 12.0).floor_mod(24.0) - 12.0).abs()
+}

@@ -19,7 +19,7 @@ canvas {
   padding: 0;
   list-style: none;
   color: var(--muted-foreground);
-  font-size: clamp(0.6rem, 2.6cqw, 0.75rem);
+  font-size: clamp(0.6rem, 2.8vw, 0.75rem);
   line-height: 1.35;
   text-align: center;
 }

@@ -38,7 +38,9 @@ pub view Hourglass(year: outlook) {
     sharpness = window.device_pixel_ratio
     canvas.width = (@frame.width * sharpness).round()
     canvas.height = (@frame.height * sharpness).round()
-    pen = try canvas.get_context("2d")
+
+    // This keeps the pixels out of the GPU, which may drop those of a canvas that's seldom painted.
+    pen = try canvas.get_context("2d", will_read_frequently: true)
     pen.scale(sharpness, sharpness)
     pen
   }

@@ -1,0 +1,88 @@
+import test_tabs { BrowserTab, css }
+import ../visiting { is_golden, move_to, open_page }
+
+with test_tabs
+
+fn enter(tab: BrowserTab, field: Str, text: Str) {
+  tab.type(field, text)
+  tab.press("enter")
+}
+
+test "picking a city brings its coordinates and its clocks" {
+  tab = open_page()
+  move_to(tab, "lond")
+  expect tab.value("Moving to") == "London"
+  expect tab.texts(css("#there summary")) == ["51.5°N 0.1°W · UTC · European summer time"]
+  expect tab.texts(css(".total b")) == ["1,913 h", "1,811 h"]
+}
+
+test "a southern year is an hourglass too, with June at its waist" {
+  tab = open_page()
+  move_to(tab, "Sydney")
+  expect tab.texts(css("#there .jar-labels li"))[0] == "Jan 203"
+  expect tab.texts(css("#there .jar-labels li"))[5] == "Jun 100"
+  expect is_golden(tab, "there", 12, 21, 19.0, top_month: 1)
+  expect not is_golden(tab, "there", 6, 21, 19.0, top_month: 1)
+}
+
+test "a search that finds nothing is dropped when the field is left" {
+  tab = open_page()
+  tab.type("Moving to", "Atlantis")
+  expect tab.has_text(css("#there"), "That isn't in the list.")
+  tab.press("enter")
+  tab.press("tab")
+  expect tab.value("Moving to") == "Tromsø"
+}
+
+test "Enter in a field that hasn't been typed in keeps its city" {
+  tab = open_page()
+  tab.click("Moving to")
+  tab.press("enter")
+  expect tab.value("Moving to") == "Tromsø"
+}
+
+test "the headline also tells of a move that gains sun, or changes nothing" {
+  tab = open_page()
+  move_to(tab, "Lisbon")
+  expect tab.has_text(
+    css(".headline"),
+    "would leave you as much free sun in a year as you have now.",
+  )
+  enter(tab, "Living in", "tromso")
+  expect tab.texts(css(".headline"))
+    == ["Moving from Tromsø to Lisbon would give you an extra 107 hours of free sun a year."]
+}
+
+test "coordinates can reach the pole, and no further" {
+  tab = open_page()
+  tab.click(css("#there summary"))
+  enter(tab, "Latitude, °N", "95")
+  expect tab.value("Moving to") == "Tromsø"
+  enter(tab, "Latitude, °N", "90")
+  expect tab.value("Moving to") == "90.0°N 19.0°E"
+  expect tab.texts(css("#there .jar-labels b"))[3..8] == ["0", "0", "0", "0", "0"]
+  tab.type("Slide south or north", "-10.5")
+  expect tab.value("Moving to") == "10.5°S 19.0°E"
+}
+
+test "a longitude that doesn't suit the time zone is queried" {
+  tab = open_page()
+  tab.click(css("#there summary"))
+  enter(tab, "Longitude, °E", "-75")
+  expect tab.has_text(css("#there .alert"), "6 hours from the sun's")
+  tab.type("Standard time", "UTC−5")
+  expect tab.count(css("#there .alert")) == 0
+}
+
+test "the clocks can change on dates of one's own" {
+  tab = open_page()
+  tab.click(css("#here summary"))
+  tab.type("Clock changes", "Summer time on my own dates")
+  tab.type("Forward an hour: month", "Feb")
+  tab.type("Back an hour: month", "Jun")
+  expect tab.value("Back an hour: day") == "30"
+  tab.type("Back an hour: day", "10")
+
+  // On its real clocks, Lisbon's sun sets at 18:29 on 1 March, and at 21:05 on 21 June.
+  expect is_golden(tab, "here", 3, 1, 19.0) and not is_golden(tab, "here", 6, 21, 20.5)
+}
