@@ -10,6 +10,7 @@
   --card: #12152f;
   --popover: #191d3d;
   --muted: #1d2144;
+  --secondary: #22274e;
   --accent: #272c58;
   --muted-foreground: #a9add0;
   --border: #292e56;
@@ -18,13 +19,45 @@
   --primary: #ffc24d;
   --primary-text: #ffcd6b;
   --primary-foreground: #241703;
+  --asleep: #5657c4;
+  --busy: #a4562a;
   --font-heading: "Iowan Old Style", "Palatino Linotype", Palatino, Georgia, serif;
 }
 
 .page {
+  display: grid;
+  grid-template: "title main" auto "controls main" 1fr / 17.5rem minmax(0, 1fr);
+  gap: 0.9rem 2rem;
   max-width: 100rem;
   margin-inline: auto;
   padding: 1.25rem 1.5rem 3rem;
+}
+
+.page > header { grid-area: title }
+.page > main { grid-area: main }
+
+.page > aside {
+  position: sticky;
+  top: 1rem;
+  display: grid;
+  grid-area: controls;
+  align-self: start;
+  gap: 0.75rem;
+}
+
+h1 {
+  width: fit-content;
+  margin: 0;
+  background: linear-gradient(100deg, #fff4c8, #ffc24d 55%, #ff8c5a) text;
+  color: transparent;
+  font-size: 1.8rem;
+}
+
+h1 + p {
+  margin: 0.1rem 0 0;
+  color: var(--muted-foreground);
+  font-size: 0.85rem;
+  line-height: 1.35;
 }
 
 .places {
@@ -45,4 +78,65 @@
   display: flex;
   align-items: end;
   gap: 1.25rem;
+}
+
+.panel {
+  display: grid;
+  grid-template-columns: minmax(0, 1fr);
+  align-content: start;
+  gap: 0.55rem;
+  padding: 0.85rem 1rem 1rem;
+  border: 1px solid var(--border);
+  border-radius: 0.8rem;
+  background: var(--card);
+}
+
+.panel > :is(h2, p) {
+  margin: 0;
+}
+
+.panel > h2 {
+  font: 600 1.2rem / 1.25 var(--font-heading);
+}
+
+/* A key is a few words after a swatch, in the color that the pictures use for them. */
+.key {
+  color: var(--muted-foreground);
+  font: 400 0.8rem var(--font-sans);
+  letter-spacing: 0;
+}
+
+h3.key {
+  margin: 0 0 0.35rem;
+}
+
+.key::before {
+  content: "";
+  display: inline-block;
+  width: 0.6rem;
+  height: 0.6rem;
+  margin-right: 0.4rem;
+  border-radius: 2px;
+  background: var(--swatch);
+}
+
+.asleep { --swatch: var(--asleep) }
+.busy { --swatch: var(--busy) }
+
+@media (width < 66rem) {
+  .page {
+    grid-template: "title" "main" "controls" / minmax(0, 1fr);
+    padding-inline: 1rem;
+  }
+
+  .page > aside {
+    position: static;
+    grid-template-columns: repeat(auto-fit, minmax(16rem, 1fr));
+  }
+}
+
+@media (width < 44rem) {
+  .places {
+    grid-template-columns: minmax(0, 1fr);
+  }
 }

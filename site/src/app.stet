@@ -3,10 +3,17 @@ import ./state
 import ./views/hourglass { Hourglass }
 import ./views/place_form { CityPicker, PlaceDetails }
 import ./views/summary { Facts, Headline, Total }
+import ./views/week_form { WeekForm }
 
 view Page() {
   <div class="page dark">
-    <header><h1>"The Daylight You Get"</h1></header>
+    <header>
+      <h1>"The Daylight You Get"</h1>
+      <p>"The sun of {state.calendar.year}, less what you sleep and work through."</p>
+    </header>
+    <aside>
+      <WeekForm/>
+    </aside>
     <main>
       <Headline/>
       <div class="places">

@@ -46,7 +46,13 @@ pub fn shutter_at(tab: BrowserTab, month: Int, day: Int, hour: F64) -> Text {
   if color.a < 100 { "open" } else if color.b > color.r { "sleep" } else { "work" }
 }
 
-pub fn move_to(tab: BrowserTab, city: Str) {
-  tab.type("Moving to", city)
+pub fn enter(tab: BrowserTab, field: Str, text: Str) {
+  tab.type(field, text)
   tab.press("enter")
 }
+
+pub fn move_to(tab: BrowserTab, city: Str) { enter(tab, "Moving to", city) }
+
+// The sun doesn't set in Tromsø's June, so its jar has all of the free time in 22 workdays and 8
+// days off. That's 278 hours at first, and a change to it is easy to work out by hand.
+pub fn june_in_tromso(tab: BrowserTab) -> Int? { tab.texts(css("#there .jar-labels b"))[11].to_int() }

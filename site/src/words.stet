@@ -1,8 +1,17 @@
 // How the page writes its places, dates, times and amounts.
 import time
-import ./rules/calendar { Month }
+import ./rules/calendar { Month, Weekday }
 import ./rules/cities
 import ./rules/place { Place }
+
+pub const weekday_names = ["Monday", "Tuesday", "Wednesday", "Thursday", "Friday", "Saturday", "Sunday"]
+
+// As in "Mon, Tue and Fri".
+pub fn weekday_list(days: [Weekday]) -> Text {
+  var names: List<Text> = days.map(day => weekday_names[day].first_bytes(3))
+  last = names.pop() else return ""
+  if names.is_empty() { last } else { "{names.join(", ")} and {last}" }
+}
 
 pub fn month_name(month: Month) -> Text { time.month_names[month - 1] }
 

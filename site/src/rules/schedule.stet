@@ -61,6 +61,10 @@ pub fn Schedule.set_work_on(edit self, day: Weekday, hours: Hours) {
   @days[day].own_work = if hours == @work { none } else { hours }
 }
 
+pub fn Schedule.forget_own_hours(edit self) {
+  for edit day in @days { day = Day { is_workday: day.is_workday } }
+}
+
 fn Schedule.sleep_block(self, day: Weekday) -> Block {
   hours = @sleep_on(day)
   Block.at(day * minutes_per_day + hours.to - hours.length(), hours.length())

@@ -1,12 +1,7 @@
-import test_tabs { BrowserTab, css }
-import ../visiting { is_golden, move_to, open_page }
+import test_tabs { css }
+import ../visiting { enter, is_golden, move_to, open_page }
 
 with test_tabs
-
-fn enter(tab: BrowserTab, field: Str, text: Str) {
-  tab.type(field, text)
-  tab.press("enter")
-}
 
 test "picking a city brings its coordinates and its clocks" {
   tab = open_page()

@@ -1,0 +1,134 @@
+// The weekly routine of sleep and work.
+import widgets/dialog { Dialog }
+import ../rules/calendar { Weekday }
+import ../rules/schedule { weekdays }
+import ../state
+import ../words
+import ./hours_fields { HoursFields }
+
+live week = state.plan.schedule
+live unusual_days = weekdays.filter(day => @week.days[day].has_own_hours())
+
+pub view WeekForm() {
+  var is_editing_days = false
+
+  <section class="panel" aria-label="Your week">
+    <h2>"Your week"</h2>
+    <Workdays/>
+    <HoursFields
+      name="Work"
+      hours={@week.work}
+      on.pick={state.change(it => it.schedule.work = value)}
+    />
+    <label class="commute">
+      "Minutes' travel each way"
+      <input
+        type="number"
+        min="0"
+        max="240"
+        value={@week.commute}
+        on.change={state.change(it => it.schedule.commute = value)}
+      />
+    </label>
+    <div>
+      <h3 class="key asleep">"Sleep before a workday"</h3>
+      <HoursFields
+        name="Sleep before a workday"
+        hours={@week.workday_sleep}
+        on.pick={state.change(it => it.schedule.workday_sleep = value)}
+      />
+    </div>
+    <div>
+      <h3 class="key asleep">"Sleep before a day off"</h3>
+      <HoursFields
+        name="Sleep before a day off"
+        hours={@week.day_off_sleep}
+        on.pick={state.change(it => it.schedule.day_off_sleep = value)}
+      />
+    </div>
+    <button class="link" on.click={@is_editing_days = true}>
+      if @unusual_days.is_empty() {
+        "Some days are different…"
+      } else {
+        "Different on {words.weekday_list(@unusual_days)}…"
+      }
+    </button>
+    if @is_editing_days { <DayByDay on.close={@is_editing_days = false}/> } else { <ClashWarning/> }
+  </section>
+}
+
+view Workdays() {
+  <div role="group" aria-label="Workdays">
+    <h3 class="key busy">"Work"</h3>
+    <div class="workdays">
+      for day in weekdays {
+        is_workday = @week.days[day].is_workday
+        <button
+          aria-label={words.weekday_names[day]}
+          aria-pressed={is_workday}
+          on.click={state.change(it => it.schedule.days[day].is_workday = not is_workday)}
+        >
+          {words.weekday_names[day].first_bytes(2)}
+        </button>
+      }
+    </div>
+  </div>
+}
+
+view ClashWarning() {
+  days = @week.clashing_days()
+
+  if not days.is_empty() {
+    <p class="alert warning" role="status">
+      "Work or travel on {words.weekday_list(days)} overlaps sleep. Those minutes count as sleep."
+    </p>
+  }
+}
+
+view DayByDay(on.close) {
+  <Dialog class="day-by-day" aria-label="Day by day" on.close={on.close()}>
+    <h2>"Day by day"</h2>
+    <p class="muted">"A day's sleep is the one that you wake from on that day."</p>
+    <div class="days">
+      for day in weekdays { <DayRow day={day}/> }
+    </div>
+    <ClashWarning/>
+    <footer>
+      <button
+        disabled={@unusual_days.is_empty()}
+        on.click={state.change(it => it.schedule.forget_own_hours())}
+      >
+        "Use the usual hours"
+      </button>
+      <button class="primary" on.click={on.close()}>"Done"</button>
+    </footer>
+  </Dialog>
+}
+
+view DayRow(day: Weekday) {
+  name = words.weekday_names[day]
+
+  <div class="day">
+    <h3>{name}</h3>
+    <div class="part">
+      <span class="key asleep">"Sleep"</span>
+      <HoursFields
+        name="{name}'s sleep"
+        hours={@week.sleep_on(day)}
+        on.pick={state.change(it => it.schedule.set_sleep_on(day, value))}
+      />
+    </div>
+    <div class="part">
+      <span class="key busy">"Work"</span>
+      if @week.work_on(day) is some(hours) {
+        <HoursFields
+          name="{name}'s work"
+          hours={hours}
+          on.pick={state.change(it => it.schedule.set_work_on(day, value))}
+        />
+      } else {
+        <span class="muted">"Day off"</span>
+      }
+    </div>
+  </div>
+}

@@ -1,0 +1,67 @@
+import test_tabs { css }
+import ../visiting { enter, june_in_tromso, open_page, shutter_at }
+
+with test_tabs
+
+test "a day off adds its hours to the jars, and a second click takes them back" {
+  tab = open_page()
+  tab.click("Friday")
+
+  // Each of four Fridays loses nine hours of work and travel, and gains half an hour of sleep.
+  expect june_in_tromso(tab) == 278 + 34
+  expect tab.attribute("Friday", "aria-pressed") == "false"
+  tab.click("Friday")
+  expect june_in_tromso(tab) == 278
+}
+
+test "each of the usual hours changes the count" {
+  tab = open_page()
+  enter(tab, "Work to", "16:00")
+  expect june_in_tromso(tab) == 278 + 22
+  enter(tab, "Minutes' travel each way", "0")
+  expect june_in_tromso(tab) == 278 + 44
+  enter(tab, "Sleep before a workday from", "22:30")
+  expect june_in_tromso(tab) == 278 + 33
+  enter(tab, "Sleep before a day off to", "10:30")
+  expect june_in_tromso(tab) == 278 + 17
+  expect [15.8, 16.2, 22.7].map(hour => shutter_at(tab, 9, 15, hour)) == ["work", "open", "sleep"]
+}
+
+test "a time can be typed a digit at a time, and one that's left half empty changes nothing" {
+  tab = open_page()
+  tab.focus("Work from")
+  for digit in ["1", "0", "3", "0"] { tab.press(digit) }
+  expect june_in_tromso(tab) == 278 + 33
+  tab.press_in("Work to", "backspace")
+  tab.focus("Minutes' travel each way")
+  expect june_in_tromso(tab) == 278 + 33
+  expect tab.value("Work to") == "17:00"
+}
+
+test "a commute that's out of range is refused" {
+  tab = open_page()
+  for wrong in ["-5", "999", ""] {
+    enter(tab, "Minutes' travel each way", wrong)
+    expect june_in_tromso(tab) == 278
+  }
+}
+
+test "work that overlaps sleep gets a warning, and is only counted once" {
+  tab = open_page()
+  enter(tab, "Work from", "06:00")
+  expect tab.has_text(css("aside .alert"), "on Mon, Tue, Wed, Thu and Fri overlaps sleep")
+  expect june_in_tromso(tab) == 278 - 33
+}
+
+test "a day can have its own hours, and be put back" {
+  tab = open_page()
+  tab.click("Some days are different…")
+  enter(tab, "Friday's work to", "12:00")
+  enter(tab, "Sunday's sleep to", "11:30")
+  tab.click("Done")
+  expect june_in_tromso(tab) == 278 + 4 * 5 - 4 * 3
+  tab.click("Different on Fri and Sun…")
+  tab.click("Use the usual hours")
+  tab.press("escape")
+  expect june_in_tromso(tab) == 278
+}
