@@ -63,13 +63,13 @@ h1 + p {
 .places {
   display: grid;
   grid-template-columns: repeat(2, minmax(0, 1fr));
-  gap: 2.5rem 1.75rem;
+  gap: 0 1.75rem;
 }
 
 /* The two places share their rows, so the hourglasses stay level when one's details are open. */
 .places > section {
   display: grid;
-  grid-row: span 2;
+  grid-row: span 4;
   grid-template: subgrid / minmax(0, 1fr);
   gap: 0;
 }

@@ -1,7 +1,10 @@
+import widgets/tooltips { Tooltips }
 import ./outlook { outlook }
 import ./state
 import ./views/hourglass { Hourglass }
 import ./views/place_form { CityPicker, PlaceDetails }
+import ./views/shift_form { ShiftForm }
+import ./views/suggestion { Suggestion }
 import ./views/summary { Facts, Headline, Total }
 import ./views/week_form { WeekForm }
 
@@ -13,6 +16,7 @@ view Page() {
     </header>
     <aside>
       <WeekForm/>
+      <ShiftForm/>
     </aside>
     <main>
       <Headline/>
@@ -21,6 +25,7 @@ view Page() {
         <Column year={state.there}/>
       </div>
     </main>
+    <Tooltips/>
   </div>
 }
 
@@ -30,9 +35,8 @@ view Column(year: outlook) {
       <header><CityPicker year={year}/><Total year={year}/></header>
       <PlaceDetails year={year}/>
     </div>
-    <div>
-      <Hourglass year={year}/>
-      <Facts year={year}/>
-    </div>
+    <div><Hourglass year={year}/></div>
+    <Suggestion year={year}/>
+    <Facts year={year}/>
   </section>
 }

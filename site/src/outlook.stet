@@ -1,3 +1,4 @@
+import ./rules/advice { Advice }
 import ./rules/calendar { Calendar, Month }
 import ./rules/plan { Plan, Side }
 import ./rules/routine { Routine }
@@ -6,13 +7,18 @@ import ./words
 
 // What a year in one of the two places would be like. Each value is only worked out again when
 // something that it reads has changed.
-pub helper outlook(plan: Plan, of_side: Side, calendar: Calendar, routine: Routine) {
+pub helper outlook(plan: Plan, of_side: Side, calendar: Calendar, usual: Routine, shift: Int) {
   pub live side = of_side
   pub live place = plan.place(of_side)
   pub live name = words.place_name(@place)
   pub live almanac = @place.almanac(calendar)
   pub live daylight = @almanac.daylight()
-  pub live ledger = Ledger(@almanac, routine)
+  pub live ledger = Ledger(@almanac, usual.shifted(shift))
+
+  live limits = plan.limits
+  live period = plan.goal.period(calendar, @place)
+  pub live period_name = words.period(calendar, @period)
+  pub live advice = Advice(@almanac, usual, @limits, @period)
 
   // A year is drawn from summer to summer, which puts its winter at the waist of the hourglass.
   pub live first_month: Month = if @place.is_southern() { 1 } else { 7 }

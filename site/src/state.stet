@@ -1,19 +1,38 @@
 // What the page knows, and the only ways to change it.
 import time
 import ./outlook { outlook }
+import ./rules/advice { furthest }
 import ./rules/calendar { Calendar }
 import ./rules/place { Place }
 import ./rules/plan { Plan, Side }
 
 pub var calendar = Calendar { year: time.date(Clock.now()).year }
 pub var plan = Plan.example()
+var tried_shift = 0
 
-pub live routine = @plan.schedule.routine()
-pub live here = outlook(@plan, :here, @calendar, @routine)
-pub live there = outlook(@plan, :there, @calendar, @routine)
+live usual = @plan.schedule.routine()
 
-pub fn change(make_change: pure fn(edit Plan)) { make_change(edit @plan) }
+// The shift that's being tried, in both places. It leaves the plan's own hours as they are.
+pub live shift = if advice.verdict(@usual, @plan.limits, @tried_shift) == :possible { @tried_shift } else { 0 }
+
+pub live routine = @usual.shifted(@shift)
+pub live here = outlook(@plan, :here, @calendar, @usual, @shift)
+pub live there = outlook(@plan, :there, @calendar, @usual, @shift)
+
+pub fn change(make_change: pure fn(edit Plan)) {
+  routine_before = copy @usual
+  make_change(edit @plan)
+  @tried_shift = if @usual == routine_before { @shift } else { 0 }
+}
 
 pub fn change_place(side: Side, make_change: pure fn(edit Place)) {
   change(it => make_change(edit it.place(side)))
+}
+
+pub fn try_shift(wanted: Int) {
+  if @usual.work.is_empty() { return }
+
+  // The usual hours can always be gone back to, even if they overlap sleep.
+  within_reach = wanted.clamp(-furthest, furthest)
+  @tried_shift = if wanted == 0 { 0 } else { advice.nearest_possible(@usual, @plan.limits, within_reach) }
 }

@@ -1,6 +1,6 @@
 // How the page writes its places, dates, times and amounts.
 import time
-import ./rules/calendar { Month, Weekday }
+import ./rules/calendar { Calendar, Month, Period, Weekday }
 import ./rules/cities
 import ./rules/place { Place }
 
@@ -16,6 +16,12 @@ pub fn weekday_list(days: [Weekday]) -> Text {
 pub fn month_name(month: Month) -> Text { time.month_names[month - 1] }
 
 pub fn short_month(month: Month) -> Text { month_name(month).first_bytes(3) }
+
+pub fn period(calendar: Calendar, days: Period) -> Text {
+  if days == calendar.whole_year() { return "a year" }
+  (first, last) = (calendar.date(days.first), calendar.date(days.last))
+  "from {month_name(first.month)} to {month_name(last.month)}"
+}
 
 pub fn time_of_day(minutes: Int) -> Text {
   "{(minutes / 60).zero_pad(2)}:{(minutes % 60).zero_pad(2)}"
@@ -43,4 +49,16 @@ pub fn whole_hours(minutes: Int) -> Int { (minutes + 30) / 60 }
 // A few minutes of sun aren't rounded down to none.
 pub fn hours(minutes: Int) -> Text {
   if 0 < minutes < 30 { "<1" } else { whole_hours(minutes).with_commas() }
+}
+
+// As in "1 h 30 min".
+pub fn length(minutes: Int) -> Text {
+  if minutes < 60 { return "{minutes} min" }
+  whole = "{(minutes / 60).with_commas()} h"
+  if minutes % 60 == 0 { whole } else { "{whole} {minutes % 60} min" }
+}
+
+pub fn shift(minutes: Int) -> Text {
+  if minutes == 0 { return "usual hours" }
+  "{length(minutes.abs())} {if minutes < 0 { "earlier" } else { "later" }}"
 }

@@ -90,3 +90,10 @@ pub fn Schedule.clashing_days(self) -> List<Weekday> {
   week = @routine()
   weekdays.filter(day => @work_block(day) is some(block) and week.cuts_into_sleep(block))
 }
+
+// When work would start after a shift, if that's the same on every workday.
+pub fn Schedule.common_start(self, shift: Int) -> Time? {
+  starts = weekdays.filter_map(day => @work_on(day)?.from)
+  first = try starts.first()
+  if starts.all(start => start == first) { (first + shift).floor_mod(minutes_per_day) } else { none }
+}

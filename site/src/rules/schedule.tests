@@ -50,3 +50,10 @@ test "a day keeps its own hours until they're set back to the usual ones" {
 test "any schedule makes a routine, whose clashes can be named" (week: Schedule) {
   expect week.routine().has_clash() == not week.clashing_days().is_empty()
 }
+
+test "a shifted start can pass midnight, and isn't named if the days differ" {
+  var week = Schedule { ..Schedule.nine_to_five(), work: Hours { from: 23 * 60, to: 6 * 60 } }
+  expect week.common_start(90) == 30
+  week.set_work_on(friday, Hours { from: 540, to: 720 })
+  expect week.common_start(90) is none
+}

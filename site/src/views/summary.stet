@@ -12,7 +12,8 @@ pub view Headline() {
   extra_daylight = words.whole_hours(state.there.daylight) - words.whole_hours(state.here.daylight)
 
   <p class="headline" role="status">
-    "Moving from {here} to {there} would "
+    if state.shift == 0 { "Moving" } else { "With work {words.shift(state.shift)}, moving" }
+    " from {here} to {there} would "
     if gain == 0 {
       "leave you " <strong>"as much free sun"</strong> " in a year as you have now."
     } else {
@@ -44,7 +45,7 @@ pub view Facts(year: outlook) {
       <b>{sunless.with_noun("day", "days")}</b> " with no free sun at all"
     </li>
     <li class.bleak={sunless > 0}>
-      <b>"{year.ledger.longest_sunless_run()}"</b> " of those in a row, at worst"
+      <b>"{year.ledger.longest_sunless_run()}"</b> " of those in a row"
     </li>
   </ul>
 }

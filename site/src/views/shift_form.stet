@@ -1,0 +1,48 @@
+// How far the workday may move, and a slider for trying a move.
+import ../rules/advice { Leeway, furthest, step }
+import ../rules/plan { Goal }
+import ../state
+import ../words
+
+pub view ShiftForm() {
+  limits = state.plan.limits
+
+  <section class="panel" aria-label="Move the workday">
+    <h2>"Move the workday"</h2>
+    <div class="limits">
+      <Limit label="Earlier by up to" minutes={limits.earlier} on.pick={state.change(it => it.limits.earlier = value)}/>
+      <Limit label="Later by up to" minutes={limits.later} on.pick={state.change(it => it.limits.later = value)}/>
+    </div>
+    <div class="segmented" role="group" aria-label="Aim">
+      for goal in Goal.all {
+        <button aria-pressed={state.plan.goal == goal} on.click={state.change(it => it.goal = goal)}>
+          if goal == :winter { "Best in winter" } else { "Best all year" }
+        </button>
+      }
+    </div>
+    <div class="trial">
+      <span>"Try a shift"</span>
+      <output>{words.shift(state.shift)}</output>
+      <input
+        type="range"
+        aria-label="Try a shift"
+        aria-valuetext={words.shift(state.shift)}
+        min={-furthest}
+        max={furthest}
+        step={step}
+        value={state.shift}
+        on.input={state.try_shift(value)}
+      />
+    </div>
+  </section>
+}
+
+view Limit(label: Str, minutes: Leeway, on.pick: Leeway) {
+  <label>
+    {label}
+    <select value={minutes} on.change={on.pick(value)}>
+      <option value="0">"Not at all"</option>
+      for choice in step..=furthest by step { <option value="{choice}">{words.length(choice)}</option> }
+    </select>
+  </label>
+}

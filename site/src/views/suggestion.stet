@@ -1,0 +1,105 @@
+// The best shift for one place, and a chart of all those that were tried.
+import ../outlook { outlook }
+import ../rules/advice { Trial, furthest }
+import ../state
+import ../words
+
+pub view Suggestion(year: outlook) {
+  <div class="panel suggestion">
+    if state.routine.work.is_empty() {
+      <p>"There's no workday to move. All the sun that you're awake for is already yours."</p>
+    } else if year.advice.best is some(best) {
+      <div class="verdict">
+        <Verdict best={best} period={year.period_name}/>
+        if best.shift != 0 {
+          is_tried = state.shift == best.shift
+          <button
+            class.primary={not is_tried}
+            on.click={state.try_shift(if is_tried { 0 } else { best.shift })}
+          >
+            if is_tried { "Put it back" } else { "Try it" }
+          </button>
+        }
+      </div>
+      <Chart trials={year.advice.trials} best={best}/>
+    } else {
+      <p>
+        "No shift within your limits keeps work clear of sleep. Widen them, or change your hours."
+      </p>
+    }
+  </div>
+}
+
+view Verdict(best: Trial, period: Str) {
+  minutes = best.gain.abs().with_noun("sunny minute", "sunny minutes")
+
+  <p>
+    if best.shift == 0 {
+      <strong>"Keep your hours."</strong>
+      " No shift within your limits rescues any sun {period}."
+    } else {
+      <strong>"Start {words.shift(best.shift)}{new_start(best.shift)}."</strong>
+      if best.gain > 0 {
+        " That rescues " <em>{minutes}</em> " {period}{in_hours(best.gain)}."
+      } else {
+        " That gets work clear of your sleep, at a cost of {minutes} {period}."
+      }
+    }
+  </p>
+}
+
+fn new_start(shift: Int) -> Text {
+  start = state.plan.schedule.common_start(shift) else return ""
+  ", at {words.time_of_day(start)}"
+}
+
+fn in_hours(minutes: Int) -> Text {
+  if minutes < 90 { "" } else { ", or about {words.hours(minutes)} hours" }
+}
+
+view Chart(trials: [Trial], best: Trial) {
+  // The scale is never under an hour, so that a gain of a few minutes looks as small as it is.
+  highest = max(trials.map(trial => trial.gain).max() else 0, 60)
+  lowest = min(trials.map(trial => trial.gain).min() else 0, 0)
+  percent = 100.0 / F64(highest - lowest)
+
+  // The bars stay out of the tab order, since the slider does the same from the keyboard.
+  <div class="chart" role="group" aria-label="Sun gained by each shift">
+    for trial in trials key trial.shift {
+      <button
+        class="plain {trial.verdict.name}"
+        class.best={trial == best}
+        tabindex="-1"
+        aria-label={describe(trial)}
+        aria-pressed={trial.shift == state.shift}
+        data-tip={describe(trial)}
+        on.click={if trial.verdict == :possible { state.try_shift(trial.shift) }}
+      >
+        <span
+          class.loss={trial.gain < 0}
+          style.bottom="{F64(-lowest) * percent}%"
+          style.height="{F64(trial.gain.abs()) * percent}%"
+        ></span>
+      </button>
+    }
+  </div>
+  <div class="axis" aria-hidden="true">
+    for shift in [-furthest, 0, furthest] { <span>{words.shift(shift)}</span> }
+  </div>
+  <div class="keys" aria-hidden="true">
+    <span class="key best">"Best"</span>
+    <span class="key possible">"Allowed"</span>
+    <span class="key past_limits">"Past your limits"</span>
+    <span class="key overlaps_sleep">"Overlaps sleep"</span>
+  </div>
+}
+
+fn describe(trial: Trial) -> Text {
+  name = words.shift(trial.shift)
+  effect = "{if trial.gain < 0 { "loses" } else { "gains" }} {words.length(trial.gain.abs())}"
+  match trial.verdict {
+    :overlaps_sleep => "{name}: overlaps sleep"
+    :past_limits => "{name}: {effect}, past your limits"
+    :possible => if trial.shift == 0 { name } else { "{name}: {effect}" }
+  }
+}

@@ -1,0 +1,93 @@
+import test_tabs { BrowserTab, css }
+import ../visiting { enter, move_to, open_page, shutter_at }
+
+with test_tabs
+
+fn suggested(tab: BrowserTab) -> List<Text> { tab.texts(css(".suggestion strong")) }
+
+fn totals(tab: BrowserTab) -> List<Text> { tab.texts(css(".total b")) }
+
+test "each place is told its best shift, and what that rescues" {
+  tab = open_page()
+  expect suggested(tab) == ["Start 2 h later, at 11:00.", "Start 2 h later, at 11:00."]
+  expect tab.has_text(css("#here .suggestion"), "a year, or about 182 hours.")
+  expect tab.has_text(css("#there .suggestion"), "a year, or about 144 hours.")
+
+  // The two sets of formulas round a few of the year's sunsets differently.
+  shown = tab.texts(css("#here .suggestion em"))[0]
+  minutes = shown.replace(",", "").replace(" sunny minutes", "").to_int() else 0
+  expect (minutes - 10_902).abs() <= 10
+}
+
+test "the suggestion stops at the limits, and at sleep" {
+  tab = open_page()
+  tab.type("Later by up to", "Not at all")
+
+  // Two hours earlier would gain more in Lisbon, but the commute would begin in bed.
+  expect suggested(tab) == ["Start 1 h 30 min earlier, at 07:30.", "Keep your hours."]
+  tab.type("Earlier by up to", "1 h")
+  expect suggested(tab)[0] == "Start 1 h earlier, at 08:00."
+}
+
+test "winter is each hemisphere's own" {
+  tab = open_page()
+  move_to(tab, "Sydney")
+  tab.click("Best in winter")
+  expect tab.has_text(css("#here .suggestion"), "from November to January, or about 128 hours.")
+  expect tab.has_text(css("#there .suggestion"), "from May to July, or about 130 hours.")
+}
+
+test "trying a shift moves the shutters and the totals, and can be undone" {
+  tab = open_page()
+  tab.click(css("#here .verdict button"))
+  expect totals(tab)[0] == "2,095 h"
+  expect tab.has_text(css(".headline"), "With work 2 h later, moving from Lisbon")
+  expect [10.3, 10.7, 19.3, 19.7].map(hour => shutter_at(tab, 9, 15, hour))
+    == ["open", "work", "work", "open"]
+  expect suggested(tab)[0] == "Start 2 h later, at 11:00."
+  tab.click(css("#here .verdict button", text: "Put it back"))
+  expect totals(tab) == ["1,913 h", "1,806 h"]
+}
+
+test "the slider stops at sleep, and a trial ends when its limit or the hours change" {
+  tab = open_page()
+  tab.press_in("Try a shift", "home")
+  expect tab.value("Try a shift") == "-90"
+  tab.type("Earlier by up to", "1 h")
+  tab.type("Earlier by up to", "2 h")
+  expect tab.value("Try a shift") == "0"
+  tab.press_in("Try a shift", "right")
+  expect tab.texts(css("output")) == ["15 min later"]
+  enter(tab, "Work to", "16:00")
+  expect tab.texts(css("output")) == ["usual hours"]
+}
+
+test "the chart has each shift's gain, and only a possible one can be clicked" {
+  tab = open_page()
+  expect tab.count(css("#here .chart .overlaps_sleep")) == 10
+  expect tab.count(css("#here .chart .past_limits")) == 8
+
+  // In Lisbon, 30 minutes earlier loses 7 hours, an hour later gains 68, and two gain 182.
+  bars = tab.bounding_boxes(css("#here .chart .possible span"))
+  expect bars.size == 15
+  expect (bars[10].height / bars[14].height).is_near(68.0 / 182.0, 0.01)
+  expect bars[4].y.is_near(bars[14].y + bars[14].height, 0.5)
+  tab.click(css("#here .chart button:nth-child(21)"))
+  tab.click(css("#here .chart button:first-child"))
+  expect totals(tab)[0] == "1,981 h"
+}
+
+test "hours that overlap sleep are moved clear of it, if they can be" {
+  tab = open_page()
+  enter(tab, "Sleep before a workday to", "10:30")
+  expect suggested(tab)[1] == "Start 2 h later, at 11:00."
+  expect tab.has_text(css("#there .suggestion"), "gets work clear of your sleep, at a cost of")
+  enter(tab, "Sleep before a workday to", "10:31")
+  expect tab.has_text(css("#there .suggestion"), "No shift within your limits keeps work clear")
+}
+
+test "with no work there's nothing to suggest" {
+  tab = open_page()
+  enter(tab, "Work to", "09:00")
+  expect tab.has_text(css("#here .suggestion"), "There's no workday to move.")
+}
