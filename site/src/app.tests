@@ -5,5 +5,5 @@ with test_tabs
 
 test "the page opens on an example" {
   tab = open_page()
-  expect tab.name_of(css("#there .hourglass")) == "A year of daylight in Tromsø"
+  expect tab.name_of(css("#there .hourglass [role=img]")) == "A year of daylight in Tromsø"
 }

@@ -1,7 +1,7 @@
 // What the page knows, and the only ways to change it.
 import time
 import ./outlook { outlook }
-import ./rules/advice { furthest }
+import ./rules/advice { furthest, step }
 import ./rules/calendar { Calendar }
 import ./rules/place { Place }
 import ./rules/plan { Plan, Side }
@@ -34,5 +34,5 @@ pub fn try_shift(wanted: Int) {
 
   // The usual hours can always be gone back to, even if they overlap sleep.
   within_reach = wanted.clamp(-furthest, furthest)
-  @tried_shift = if wanted == 0 { 0 } else { advice.nearest_possible(@usual, @plan.limits, within_reach) }
+  @tried_shift = if wanted.abs() <= step / 2 { 0 } else { advice.nearest_possible(@usual, @plan.limits, within_reach) }
 }

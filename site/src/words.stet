@@ -17,6 +17,11 @@ pub fn month_name(month: Month) -> Text { time.month_names[month - 1] }
 
 pub fn short_month(month: Month) -> Text { month_name(month).first_bytes(3) }
 
+pub fn date(calendar: Calendar, day: Int) -> Text {
+  weekday = weekday_names[calendar.weekday(day)].first_bytes(3)
+  "{weekday} {calendar.date(day).day} {short_month(calendar.date(day).month)}"
+}
+
 pub fn period(calendar: Calendar, days: Period) -> Text {
   if days == calendar.whole_year() { return "a year" }
   (first, last) = (calendar.date(days.first), calendar.date(days.last))

@@ -9,6 +9,7 @@ import ../picture/rim
 import ../picture/shutters
 import ../state
 import ../words
+import ./day_probe { DayProbe }
 
 pub view Hourglass(year: outlook) {
   var size = (0.0, 0.0)
@@ -80,16 +81,14 @@ pub view Hourglass(year: outlook) {
     }
   }
 
-  <div
-    class="hourglass"
-    role="img"
-    aria-label="A year of daylight in {year.name}"
-    on.mount={follow_size(element)}
-  >
-    <canvas class="glass"></canvas>
-    <canvas class="shutters"></canvas>
-    <canvas class="rim"></canvas>
-    <canvas class="jars"></canvas>
+  <div class="hourglass" on.mount={follow_size(element)}>
+    <div role="img" aria-label="A year of daylight in {year.name}">
+      <canvas class="glass"></canvas>
+      <canvas class="shutters"></canvas>
+      <canvas class="rim"></canvas>
+      <canvas class="jars"></canvas>
+    </div>
+    <DayProbe year={year} frame={@frame}/>
   </div>
   <ol class="jar-labels" aria-label="Hours of free sun in {year.name}">
     for jar in 0..12 {

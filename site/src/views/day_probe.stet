@@ -1,0 +1,117 @@
+// The clear sheet over an hourglass. Pointing at it reads off a day, and dragging it moves work.
+import ../outlook { outlook }
+import ../picture/frame { Frame }
+import ../rules/almanac { Almanac }
+import ../rules/calendar { minutes_per_day }
+import ../rules/sky
+import ../rules/tally { Tally }
+import ../state
+import ../words
+
+data Drag { pointer: Int, start_x: F64, start_shift: Int }
+
+// Both hourglasses read off the same day.
+var chosen_day: Int? = none
+
+pub view DayProbe(year: outlook, frame: Frame) {
+  var drag: Drag? = none
+
+  // The keys start from midwinter.
+  live row = @chosen_day.map(day => frame.row_of(day)) else frame.row_count() / 2
+  live shown_day = frame.day_in(@row)
+  live date = words.date(frame.calendar, @shown_day)
+  live share = describe_share(year.ledger.days[@shown_day])
+  live sun = describe_sky(year.almanac, @shown_day) + describe_length(year.ledger.days[@shown_day])
+
+  fn choose_row(wanted: Int) {
+    @chosen_day = frame.day_in(wanted.clamp(0, frame.row_count() - 1))
+  }
+
+  fn point(event: PointerEvent) {
+    choose_row((event.y / event.height * F64(frame.row_count())).floor().to_int_clamped())
+  }
+
+  fn press(event: PointerEvent) {
+    if event.button != 0 or @drag is not none { return }
+    point(event)
+    @drag = Drag { pointer: event.id, start_x: event.x, start_shift: state.shift }
+  }
+
+  fn move(event: PointerEvent) {
+    held = @drag else return point(event)
+    if held.pointer != event.id { return }
+    minutes = (event.x - held.start_x) / event.width * F64(minutes_per_day)
+    state.try_shift(held.start_shift + minutes.to_int_clamped(-minutes_per_day, minutes_per_day))
+  }
+
+  fn cancel_drag() {
+    if @drag.take() is some(held) { state.try_shift(held.start_shift) }
+  }
+
+  fn press_key(event: KeyEvent) {
+    match event.key {
+      "ArrowUp" => choose_row(@row - 1)
+      "ArrowDown" => choose_row(@row + 1)
+      "PageUp" => choose_row(@row - 28)
+      "PageDown" => choose_row(@row + 28)
+      "Escape" => if @drag is none { @chosen_day = none } else { cancel_drag() }
+      else => return
+    }
+
+    event.prevent_default()
+  }
+
+  <div
+    class="probe"
+    class.dragging={@drag is not none}
+    style.left="{frame.left()}px"
+    style.top="{frame.top()}px"
+    style.width="{frame.glass_width()}px"
+    style.height="{frame.glass_height()}px"
+    tabindex="0"
+    role="slider"
+    aria-label="A day in {year.name}"
+    aria-orientation="vertical"
+    aria-valuemax={frame.row_count() - 1}
+    aria-valuenow={@row}
+    aria-valuetext="{@date}: {@share}. {@sun}"
+    on.pointerdown={press(event)}
+    on.pointermove={move(event)}
+    on.pointerup={if @drag?.pointer == event.id { @drag = none }}
+    on.pointercancel={cancel_drag()}
+    on.pointerleave={if not event.touch { @chosen_day = none }}
+    on.keydown={press_key(event)}
+  >
+    if @chosen_day is not none {
+      <div
+        class="hairline"
+        class.high={@row < 70}
+        style.top="{frame.middle_of(@shown_day) - frame.top()}px"
+      >
+        <p class="reading"><b>"{@date} · " <em>{@share}</em></b> " {@sun}"</p>
+      </div>
+    }
+  </div>
+}
+
+fn describe_share(day: Tally) -> Text {
+  if day.sunny == 0 { "no free sun" } else { "{words.length(day.sunny)} of free sun" }
+}
+
+fn describe_sky(almanac: Almanac, day: Int) -> Text {
+  match sky.on_day(almanac, day) {
+    :polar_day => "Midnight sun: it never sets"
+    :polar_night => "Polar night: the sun never rises"
+    :changing(crossings) => crossings
+      .map(crossing => {
+        time = words.time_of_day(almanac.time_at(crossing.minute))
+        if crossing.is_sunrise { "Sunrise {time}" } else { "Sunset {time}" }
+      })
+      .join(" · ")
+  }
+}
+
+fn describe_length(day: Tally) -> Text {
+  if day.total() == minutes_per_day { return "" }
+  " · Clocks go {if day.total() < minutes_per_day { "forward" } else { "back" }}"
+}

@@ -1,0 +1,70 @@
+import test_tabs { BrowserTab, css }
+import ../visiting { move_to, open_page, spot }
+
+with test_tabs
+
+const left_glass = css("#here .hourglass")
+
+fn point_at(tab: BrowserTab, month: Int, day: Int, hour: F64 = 12.0) {
+  (x, y) = spot(tab, "here", month, day, hour)
+  tab.point_at(left_glass, x, y)
+}
+
+fn shift_shown(tab: BrowserTab) -> Text { tab.texts(css("output"))[0] }
+
+test "pointing at a day reads it off in both places, with no sunrise where there's none" {
+  tab = open_page()
+  point_at(tab, 12, 21)
+  expect tab.texts(css(".reading")) == [
+    "Tue 21 Dec · 39 min of free sun Sunrise 07:51 · Sunset 17:18",
+    "Tue 21 Dec · no free sun Polar night: the sun never rises",
+  ]
+  point_at(tab, 6, 21)
+  expect tab.texts(css("#there .reading"))
+    == ["Mon 21 Jun · 7 h of free sun Midnight sun: it never sets"]
+  point_at(tab, 3, 28)
+  expect tab.has_text(css("#here .reading"), "Clocks go forward")
+  tab.hover(css("h1"))
+  expect tab.count(css(".reading")) == 0
+}
+
+test "the keys step through the days, which are the same in the other hemisphere" {
+  tab = open_page()
+  move_to(tab, "Sydney")
+  tab.press_in("A day in Lisbon", "pageup")
+  tab.press("down")
+  expect tab.texts(css(".reading")).map(text => text[..9]) == ["Fri 3 Dec", "Fri 3 Dec"]
+}
+
+test "dragging moves work as far as the limits and sleep allow, and stops when it's let go" {
+  tab = open_page()
+  point_at(tab, 9, 15)
+  tab.pointer_down()
+  point_at(tab, 9, 15, hour: 20.0)
+  expect shift_shown(tab) == "2 h later"
+  point_at(tab, 9, 15, hour: 2.0)
+  expect shift_shown(tab) == "1 h 30 min earlier"
+  point_at(tab, 9, 15, hour: 13.05)
+  tab.pointer_up()
+  point_at(tab, 9, 15, hour: 18.0)
+  expect shift_shown(tab) == "1 h later"
+
+  // A second drag starts from there, and Escape takes it back.
+  tab.pointer_down()
+  point_at(tab, 9, 15, hour: 17.5)
+  expect shift_shown(tab) == "30 min later"
+  tab.press("escape")
+  point_at(tab, 9, 15, hour: 16.0)
+  tab.pointer_up()
+  expect shift_shown(tab) == "1 h later"
+}
+
+test "a finger's drag that's interrupted is taken back" {
+  tab = open_page()
+  (x, y) = spot(tab, "here", 9, 15, 12.0)
+  tab.finger_down(left_glass, x, y)
+  tab.finger_move(left_glass, x + 100.0, y)
+  expect shift_shown(tab) == "2 h later"
+  tab.cancel_touch()
+  expect shift_shown(tab) == "usual hours"
+}
