@@ -13,7 +13,11 @@ var tried_shift = 0
 live usual = @plan.schedule.routine()
 
 // The shift that's being tried, in both places. It leaves the plan's own hours as they are.
-pub live shift = if advice.verdict(@usual, @plan.limits, @tried_shift) == :possible { @tried_shift } else { 0 }
+pub live shift = if advice.verdict(@usual, @plan.limits, @tried_shift) == :possible {
+  @tried_shift
+} else {
+  0
+}
 
 pub live routine = @usual.shifted(@shift)
 pub live here = outlook(@plan, :here, @calendar, @usual, @shift)
@@ -34,5 +38,9 @@ pub fn try_shift(wanted: Int) {
 
   // The usual hours can always be gone back to, even if they overlap sleep.
   within_reach = wanted.clamp(-furthest, furthest)
-  @tried_shift = if wanted.abs() <= step / 2 { 0 } else { advice.nearest_possible(@usual, @plan.limits, within_reach) }
+  @tried_shift = if wanted.abs() <= step / 2 {
+    0
+  } else {
+    advice.nearest_possible(@usual, @plan.limits, within_reach)
+  }
 }

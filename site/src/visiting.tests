@@ -55,4 +55,6 @@ pub fn move_to(tab: BrowserTab, city: Str) { enter(tab, "Moving to", city) }
 
 // The sun doesn't set in Tromsø's June, so its jar has all of the free time in 22 workdays and 8
 // days off. That's 278 hours at first, and a change to it is easy to work out by hand.
-pub fn june_in_tromso(tab: BrowserTab) -> Int? { tab.texts(css("#there .jar-labels b"))[11].to_int() }
+pub fn june_in_tromso(tab: BrowserTab) -> Int? {
+  tab.texts(css("#there .jar-labels b"))[11].to_int()
+}

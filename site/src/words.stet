@@ -4,7 +4,9 @@ import ./rules/calendar { Calendar, Month, Period, Weekday }
 import ./rules/cities
 import ./rules/place { Place }
 
-pub const weekday_names = ["Monday", "Tuesday", "Wednesday", "Thursday", "Friday", "Saturday", "Sunday"]
+pub const weekday_names = [
+  "Monday", "Tuesday", "Wednesday", "Thursday", "Friday", "Saturday", "Sunday",
+]
 
 // As in "Mon, Tue and Fri".
 pub fn weekday_list(days: [Weekday]) -> Text {

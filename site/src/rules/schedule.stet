@@ -95,5 +95,9 @@ pub fn Schedule.clashing_days(self) -> List<Weekday> {
 pub fn Schedule.common_start(self, shift: Int) -> Time? {
   starts = weekdays.filter_map(day => @work_on(day)?.from)
   first = try starts.first()
-  if starts.all(start => start == first) { (first + shift).floor_mod(minutes_per_day) } else { none }
+  if starts.all(start => start == first) {
+    (first + shift).floor_mod(minutes_per_day)
+  } else {
+    none
+  }
 }

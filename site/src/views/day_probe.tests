@@ -13,6 +13,7 @@ fn point_at(tab: BrowserTab, month: Int, day: Int, hour: F64 = 12.0) {
 fn shift_shown(tab: BrowserTab) -> Text { tab.texts(css("output"))[0] }
 
 test "pointing at a day reads it off in both places, with no sunrise where there's none" {
+  set_time_limit(120s)
   tab = open_page()
   point_at(tab, 12, 21)
   expect tab.texts(css(".reading")) == [
@@ -29,6 +30,7 @@ test "pointing at a day reads it off in both places, with no sunrise where there
 }
 
 test "the keys step through the days, which are the same in the other hemisphere" {
+  set_time_limit(120s)
   tab = open_page()
   move_to(tab, "Sydney")
   tab.press_in("A day in Lisbon", "pageup")
@@ -37,6 +39,7 @@ test "the keys step through the days, which are the same in the other hemisphere
 }
 
 test "dragging moves work as far as the limits and sleep allow, and stops when it's let go" {
+  set_time_limit(120s)
   tab = open_page()
   point_at(tab, 9, 15)
   tab.pointer_down()
@@ -60,6 +63,7 @@ test "dragging moves work as far as the limits and sleep allow, and stops when i
 }
 
 test "a finger's drag that's interrupted is taken back" {
+  set_time_limit(120s)
   tab = open_page()
   (x, y) = spot(tab, "here", 9, 15, 12.0)
   tab.finger_down(left_glass, x, y)

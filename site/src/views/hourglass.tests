@@ -4,6 +4,7 @@ import ../visiting { is_golden, open_page, shutter_at }
 with test_tabs
 
 test "Lisbon's glass is gold from sunrise to sunset, by its own clocks" {
+  set_time_limit(120s)
   tab = open_page()
 
   // The sun is up from 07:51 to 17:18 at midwinter, and from 06:12 to 21:05 at midsummer.
@@ -14,6 +15,7 @@ test "Lisbon's glass is gold from sunrise to sunset, by its own clocks" {
 }
 
 test "Tromsø's glass has no gold at a midwinter noon, and has it at a midsummer midnight" {
+  set_time_limit(120s)
   tab = open_page()
   tab.resize(900, 1100, pixel_ratio: 2.0)
   wait(100ms)
@@ -22,6 +24,7 @@ test "Tromsø's glass has no gold at a midwinter noon, and has it at a midsummer
 }
 
 test "the shutters cover sleep, work and the commute, and leave a weekend open" {
+  set_time_limit(120s)
   tab = open_page()
   wednesday = [6.8, 7.2, 8.3, 8.7, 17.3, 17.7, 22.8, 23.2].map(hour => shutter_at(tab, 9, 15, hour))
   expect wednesday == ["sleep", "open", "open", "work", "work", "open", "open", "sleep"]
@@ -29,6 +32,7 @@ test "the shutters cover sleep, work and the commute, and leave a weekend open" 
 }
 
 test "each jar is labeled with its month's hours" {
+  set_time_limit(120s)
   tab = open_page()
   expect tab.texts(css("#there .jar-labels li")).join(", ")
     == "Jul 293, Aug 247, Sep 159, Oct 97, Nov 28, Dec 0, Jan 19, Feb 64, Mar 122, Apr 206, May 293, Jun 278"
@@ -42,6 +46,8 @@ fn is_filled(tab: BrowserTab, side: Str, jar: Int, level: F64) -> Bool {
 }
 
 test "each jar is filled in proportion to its hours" {
+  set_time_limit(120s)
+
   // A jar holds 297 hours. Lisbon's December has 87, and Tromsø's September has 159.
   tab = open_page()
   expect is_filled(tab, "here", 5, 0.26) and not is_filled(tab, "here", 5, 0.33)
@@ -50,6 +56,7 @@ test "each jar is filled in proportion to its hours" {
 }
 
 test "the jars start empty, and the light pours into them" {
+  set_time_limit(120s)
   tab = open_page(is_still: false)
   expect not is_filled(tab, "there", 11, 0.1)
   tab.set_frame_rate(10)

@@ -6,7 +6,11 @@ import ../words
 // Two time fields, which a screen reader calls "`name` from" and "`name` to".
 pub view HoursFields(name: Str, hours: Hours, on.pick: Hours) {
   <div class="hours">
-    <TimeField name="{name} from" minutes={hours.from} on.pick={on.pick(Hours { ..hours, from: value })}/>
+    <TimeField
+      name="{name} from"
+      minutes={hours.from}
+      on.pick={on.pick(Hours { ..hours, from: value })}
+    />
     <span aria-hidden="true">"to"</span>
     <TimeField name="{name} to" minutes={hours.to} on.pick={on.pick(Hours { ..hours, to: value })}/>
   </div>

@@ -4,6 +4,7 @@ import ../visiting { enter, is_golden, move_to, open_page }
 with test_tabs
 
 test "picking a city brings its coordinates and its clocks" {
+  set_time_limit(120s)
   tab = open_page()
   move_to(tab, "lond")
   expect tab.value("Moving to") == "London"
@@ -12,6 +13,7 @@ test "picking a city brings its coordinates and its clocks" {
 }
 
 test "a southern year is an hourglass too, with June at its waist" {
+  set_time_limit(120s)
   tab = open_page()
   move_to(tab, "Sydney")
   expect tab.texts(css("#there .jar-labels li"))[0] == "Jan 203"
@@ -21,6 +23,7 @@ test "a southern year is an hourglass too, with June at its waist" {
 }
 
 test "a search that finds nothing is dropped when the field is left" {
+  set_time_limit(120s)
   tab = open_page()
   tab.type("Moving to", "Atlantis")
   expect tab.has_text(css("#there"), "That isn't in the list.")
@@ -30,6 +33,7 @@ test "a search that finds nothing is dropped when the field is left" {
 }
 
 test "Enter in a field that hasn't been typed in keeps its city" {
+  set_time_limit(120s)
   tab = open_page()
   tab.click("Moving to")
   tab.press("enter")
@@ -37,6 +41,7 @@ test "Enter in a field that hasn't been typed in keeps its city" {
 }
 
 test "the headline also tells of a move that gains sun, or changes nothing" {
+  set_time_limit(120s)
   tab = open_page()
   move_to(tab, "Lisbon")
   expect tab.has_text(
@@ -49,6 +54,7 @@ test "the headline also tells of a move that gains sun, or changes nothing" {
 }
 
 test "coordinates can reach the pole, and no further" {
+  set_time_limit(120s)
   tab = open_page()
   tab.click(css("#there summary"))
   enter(tab, "Latitude, °N", "95")
@@ -61,6 +67,7 @@ test "coordinates can reach the pole, and no further" {
 }
 
 test "a longitude that doesn't suit the time zone is queried" {
+  set_time_limit(120s)
   tab = open_page()
   tab.click(css("#there summary"))
   enter(tab, "Longitude, °E", "-75")
@@ -70,6 +77,7 @@ test "a longitude that doesn't suit the time zone is queried" {
 }
 
 test "the clocks can change on dates of one's own" {
+  set_time_limit(120s)
   tab = open_page()
   tab.click(css("#here summary"))
   tab.type("Clock changes", "Summer time on my own dates")

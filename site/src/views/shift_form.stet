@@ -10,12 +10,23 @@ pub view ShiftForm() {
   <section class="panel" aria-label="Move the workday">
     <h2>"Move the workday"</h2>
     <div class="limits">
-      <Limit label="Earlier by up to" minutes={limits.earlier} on.pick={state.change(it => it.limits.earlier = value)}/>
-      <Limit label="Later by up to" minutes={limits.later} on.pick={state.change(it => it.limits.later = value)}/>
+      <Limit
+        label="Earlier by up to"
+        minutes={limits.earlier}
+        on.pick={state.change(it => it.limits.earlier = value)}
+      />
+      <Limit
+        label="Later by up to"
+        minutes={limits.later}
+        on.pick={state.change(it => it.limits.later = value)}
+      />
     </div>
     <div class="segmented" role="group" aria-label="Aim">
       for goal in Goal.all {
-        <button aria-pressed={state.plan.goal == goal} on.click={state.change(it => it.goal = goal)}>
+        <button
+          aria-pressed={state.plan.goal == goal}
+          on.click={state.change(it => it.goal = goal)}
+        >
           if goal == :winter { "Best in winter" } else { "Best all year" }
         </button>
       }
@@ -42,7 +53,9 @@ view Limit(label: Str, minutes: Leeway, on.pick: Leeway) {
     {label}
     <select value={minutes} on.change={on.pick(value)}>
       <option value="0">"Not at all"</option>
-      for choice in step..=furthest by step { <option value="{choice}">{words.length(choice)}</option> }
+      for choice in step..=furthest by step {
+        <option value="{choice}">{words.length(choice)}</option>
+      }
     </select>
   </label>
 }

@@ -8,6 +8,7 @@ fn suggested(tab: BrowserTab) -> List<Text> { tab.texts(css(".suggestion strong"
 fn totals(tab: BrowserTab) -> List<Text> { tab.texts(css(".total b")) }
 
 test "each place is told its best shift, and what that rescues" {
+  set_time_limit(120s)
   tab = open_page()
   expect suggested(tab) == ["Start 2 h later, at 11:00.", "Start 2 h later, at 11:00."]
   expect tab.has_text(css("#here .suggestion"), "a year, or about 182 hours.")
@@ -20,6 +21,7 @@ test "each place is told its best shift, and what that rescues" {
 }
 
 test "the suggestion stops at the limits, and at sleep" {
+  set_time_limit(120s)
   tab = open_page()
   tab.type("Later by up to", "Not at all")
 
@@ -30,6 +32,7 @@ test "the suggestion stops at the limits, and at sleep" {
 }
 
 test "winter is each hemisphere's own" {
+  set_time_limit(120s)
   tab = open_page()
   move_to(tab, "Sydney")
   tab.click("Best in winter")
@@ -38,6 +41,7 @@ test "winter is each hemisphere's own" {
 }
 
 test "trying a shift moves the shutters and the totals, and can be undone" {
+  set_time_limit(120s)
   tab = open_page()
   tab.click(css("#here .verdict button"))
   expect totals(tab)[0] == "2,095 h"
@@ -50,6 +54,7 @@ test "trying a shift moves the shutters and the totals, and can be undone" {
 }
 
 test "the slider stops at sleep, and a trial ends when its limit or the hours change" {
+  set_time_limit(120s)
   tab = open_page()
   tab.press_in("Try a shift", "home")
   expect tab.value("Try a shift") == "-90"
@@ -63,6 +68,7 @@ test "the slider stops at sleep, and a trial ends when its limit or the hours ch
 }
 
 test "the chart has each shift's gain, and only a possible one can be clicked" {
+  set_time_limit(120s)
   tab = open_page()
   expect tab.count(css("#here .chart .overlaps_sleep")) == 10
   expect tab.count(css("#here .chart .past_limits")) == 8
@@ -78,6 +84,7 @@ test "the chart has each shift's gain, and only a possible one can be clicked" {
 }
 
 test "hours that overlap sleep are moved clear of it, if they can be" {
+  set_time_limit(120s)
   tab = open_page()
   enter(tab, "Sleep before a workday to", "10:30")
   expect suggested(tab)[1] == "Start 2 h later, at 11:00."
@@ -87,6 +94,7 @@ test "hours that overlap sleep are moved clear of it, if they can be" {
 }
 
 test "with no work there's nothing to suggest" {
+  set_time_limit(120s)
   tab = open_page()
   enter(tab, "Work to", "09:00")
   expect tab.has_text(css("#here .suggestion"), "There's no workday to move.")

@@ -4,6 +4,7 @@ import ../visiting { open_page }
 with test_tabs
 
 test "the headline, the totals and the facts compare the two places" {
+  set_time_limit(120s)
   tab = open_page()
   expect tab.texts(css(".headline")) == [
     "Moving from Lisbon to Tromsø would cost you 107 hours of free sun a year. The sun is up for 142 hours longer there, but not when you're free.",

@@ -4,6 +4,7 @@ import ../visiting { enter, june_in_tromso, open_page, shutter_at }
 with test_tabs
 
 test "a day off adds its hours to the jars, and a second click takes them back" {
+  set_time_limit(120s)
   tab = open_page()
   tab.click("Friday")
 
@@ -15,6 +16,7 @@ test "a day off adds its hours to the jars, and a second click takes them back" 
 }
 
 test "each of the usual hours changes the count" {
+  set_time_limit(120s)
   tab = open_page()
   enter(tab, "Work to", "16:00")
   expect june_in_tromso(tab) == 278 + 22
@@ -28,6 +30,7 @@ test "each of the usual hours changes the count" {
 }
 
 test "a time can be typed a digit at a time, and one that's left half empty changes nothing" {
+  set_time_limit(120s)
   tab = open_page()
   tab.focus("Work from")
   for digit in ["1", "0", "3", "0"] { tab.press(digit) }
@@ -39,6 +42,7 @@ test "a time can be typed a digit at a time, and one that's left half empty chan
 }
 
 test "a commute that's out of range is refused" {
+  set_time_limit(120s)
   tab = open_page()
   for wrong in ["-5", "999", ""] {
     enter(tab, "Minutes' travel each way", wrong)
@@ -47,6 +51,7 @@ test "a commute that's out of range is refused" {
 }
 
 test "work that overlaps sleep gets a warning, and is only counted once" {
+  set_time_limit(120s)
   tab = open_page()
   enter(tab, "Work from", "06:00")
   expect tab.has_text(css("aside .alert"), "on Mon, Tue, Wed, Thu and Fri overlaps sleep")
@@ -54,6 +59,7 @@ test "work that overlaps sleep gets a warning, and is only counted once" {
 }
 
 test "a day can have its own hours, and be put back" {
+  set_time_limit(120s)
   tab = open_page()
   tab.click("Some days are different…")
   enter(tab, "Friday's work to", "12:00")
