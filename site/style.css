@@ -19,6 +19,9 @@
   --primary: #ffc24d;
   --primary-text: #ffcd6b;
   --primary-foreground: #241703;
+  --selected: #272c58;
+  --destructive: #ff9db0;
+  --destructive-foreground: #241703;
   --asleep: #5657c4;
   --busy: #a4562a;
   --font-heading: "Iowan Old Style", "Palatino Linotype", Palatino, Georgia, serif;

@@ -2,6 +2,7 @@ import widgets/tooltips { Tooltips }
 import ./outlook { outlook }
 import ./state
 import ./views/hourglass { Hourglass }
+import ./views/minute_table { MinuteTable }
 import ./views/place_form { CityPicker, PlaceDetails }
 import ./views/shift_form { ShiftForm }
 import ./views/suggestion { Suggestion }
@@ -24,6 +25,7 @@ view Page() {
         <Column year={state.here}/>
         <Column year={state.there}/>
       </div>
+      <MinuteTable/>
     </main>
     <Tooltips/>
   </div>

@@ -1,4 +1,5 @@
 // Lays a routine over a year, and adds up where the time goes.
+import fields
 import ./almanac { Almanac }
 import ./calendar { Period }
 import ./meter { Meter, Spent, minutes_spent, true_count }
@@ -6,6 +7,7 @@ import ./routine { Routine }
 
 // These are all in minutes.
 pub data Tally { asleep: Int, busy: Int, sunny: Int, dark: Int }
+pub Tally is fields.Fields
 
 pub fn Tally.free(self) -> Int { @sunny + @dark }
 

@@ -1,0 +1,19 @@
+import test_tabs { css, role }
+import ../visiting { open_page }
+
+with test_tabs
+
+test "the table accounts for each month's minutes, with the hours that the clocks move" {
+  set_time_limit(120s)
+  tab = open_page()
+  rows = tab.texts(css("tbody tr"))
+  expect rows[5] == "June 244 h 00 min 198 h 00 min 278 h 00 min 0 h 00 min 720 h"
+  expect rows[11] == "December 251 h 00 min 207 h 00 min 0 h 00 min 286 h 00 min 744 h"
+  expect rows[2].ends_with(" 743 h") and rows[9].ends_with(" 745 h")
+
+  // This line was counted apart too, but with the page's formulas. NOAA's give 8 minutes less sun.
+  expect rows[12]
+    == "Whole year 2,971 h 00 min 2,349 h 00 min 1,806 h 03 min 1,633 h 57 min 8,760 h"
+  tab.click(role(:tab, "Lisbon"))
+  expect tab.texts(css("tbody tr"))[11].starts_with("December 251 h 00 min 207 h 00 min 86 h")
+}
