@@ -2,26 +2,22 @@
 
 @palette { color: #ffc24d }
 
-/* The page is always a night sky, since the hourglasses only glow against the dark. */
+/* A screen always gets the night sky, since the hourglasses only glow against the dark. The light
+   colors are for paper. */
 :root {
-  color-scheme: dark;
-  --background: #0a0c20;
-  --foreground: #f3efe6;
-  --card: #12152f;
-  --popover: #191d3d;
-  --muted: #1d2144;
-  --secondary: #22274e;
-  --accent: #272c58;
-  --muted-foreground: #a9add0;
-  --border: #292e56;
+  --background: light-dark(#fff, #0a0c20);
+  --foreground: light-dark(#14162b, #f3efe6);
+  --card: light-dark(#fff, #12152f);
+  --popover: light-dark(#fff, #191d3d);
+  --muted: light-dark(#f4f4f9, #1d2144);
+  --secondary: light-dark(#f4f4f9, #22274e);
+  --accent: light-dark(#f4f4f9, #252a54);
+  --muted-foreground: light-dark(#555978, #a9add0);
+  --border: light-dark(#dddeea, #292e56);
   --input: #7379aa;
-  --sidebar: #12152f;
   --primary: #ffc24d;
-  --primary-text: #ffcd6b;
+  --primary-text: light-dark(#835700, #ffcd6b);
   --primary-foreground: #241703;
-  --selected: #272c58;
-  --destructive: #ff9db0;
-  --destructive-foreground: #241703;
   --asleep: #5657c4;
   --busy: #a4562a;
   --font-heading: "Iowan Old Style", "Palatino Linotype", Palatino, Georgia, serif;

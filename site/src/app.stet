@@ -1,13 +1,19 @@
+import site
+import widgets/toasts { ToastList }
 import widgets/tooltips { Tooltips }
 import ./outlook { outlook }
 import ./state
 import ./views/hourglass { Hourglass }
 import ./views/minute_table { MinuteTable }
 import ./views/place_form { CityPicker, PlaceDetails }
+import ./views/sharing { LinkNotice, PlanButtons }
 import ./views/shift_form { ShiftForm }
 import ./views/suggestion { Suggestion }
 import ./views/summary { Facts, Headline, Total }
 import ./views/week_form { WeekForm }
+
+// This lets the page be served from any folder.
+const config = site.Config { base: "./" }
 
 view Page() {
   <div class="page dark">
@@ -18,8 +24,10 @@ view Page() {
     <aside>
       <WeekForm/>
       <ShiftForm/>
+      <PlanButtons/>
     </aside>
     <main>
+      <LinkNotice/>
       <Headline/>
       <div class="places">
         <Column year={state.here}/>
@@ -28,6 +36,7 @@ view Page() {
       <MinuteTable/>
     </main>
     <Tooltips/>
+    <ToastList/>
   </div>
 }
 

@@ -1,4 +1,7 @@
 // What the page knows, and the only ways to change it.
+import json
+import router
+import storage
 import time
 import ./outlook { outlook }
 import ./rules/advice { furthest, step }
@@ -7,8 +10,15 @@ import ./rules/place { Place }
 import ./rules/plan { Plan, Side }
 
 pub var calendar = Calendar { year: time.date(Clock.now()).year }
-pub var plan = Plan.example()
 var tried_shift = 0
+
+// A plan from a link is kept apart, so that playing with a friend's doesn't overwrite one's own.
+var linked_plan: Plan? = json.try_decode<Plan>(router.query("plan") else "")
+live own_plan = storage.slot("plan", Plan.example())
+
+pub live has_link = router.query("plan") is not none
+pub live is_visiting = @linked_plan is not none
+pub live plan: Plan = @linked_plan else @own_plan.value
 
 live usual = @plan.schedule.routine()
 
@@ -25,7 +35,11 @@ pub live there = outlook(@plan, :there, @calendar, @usual, @shift)
 
 pub fn change(make_change: pure fn(edit Plan)) {
   routine_before = copy @usual
-  make_change(edit @plan)
+  var changed = copy @plan
+  make_change(edit changed)
+  if @is_visiting { @linked_plan = changed } else { @own_plan.set(changed) }
+
+  // A trial ends if the hours that it moved have changed, or if it's no longer allowed.
   @tried_shift = if @usual == routine_before { @shift } else { 0 }
 }
 
@@ -43,4 +57,14 @@ pub fn try_shift(wanted: Int) {
   } else {
     advice.nearest_possible(@usual, @plan.limits, within_reach)
   }
+}
+
+pub fn keep_linked_plan() {
+  @own_plan.set(copy @plan)
+  leave_link()
+}
+
+pub fn leave_link() {
+  @linked_plan = none
+  router.replace("?")
 }

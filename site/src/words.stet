@@ -66,7 +66,9 @@ pub fn length(minutes: Int) -> Text {
 }
 
 // As in "5 h 00 min", which lines up in a column.
-pub fn exact_length(minutes: Int) -> Text { "{(minutes / 60).with_commas()} h {(minutes % 60).zero_pad(2)} min" }
+pub fn exact_length(minutes: Int) -> Text {
+  "{(minutes / 60).with_commas()} h {(minutes % 60).zero_pad(2)} min"
+}
 
 pub fn shift(minutes: Int) -> Text {
   if minutes == 0 { return "usual hours" }

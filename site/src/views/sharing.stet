@@ -1,0 +1,55 @@
+// Sending a plan to a friend, opening one, and starting over.
+import browser
+import icons { Icon }
+import json
+import widgets/toasts
+import ../rules/plan { Plan }
+import ../state
+
+action copy_link() {
+  skip if running
+
+  query: Href = "?plan={json.encode(state.plan)}"
+  if await Clipboard.write("{window.location.origin}{window.location.pathname}{query}") {
+    toasts.show("Copied a link to your places and your hours.", kind: :success)
+  } else {
+    toasts.show("This browser wouldn't copy the link.", kind: :error)
+  }
+}
+
+action start_over() {
+  restart if running
+
+  before = copy state.plan
+  state.change(it => it = Plan.example())
+  if await toasts.show_with_button("Back to the example.", "Undo") {
+    state.change(it => it = before)
+  }
+}
+
+pub view PlanButtons() {
+  <div class="row plan-buttons">
+    <button class="ghost small" on.click={copy_link()}>
+      <Icon name={icons.link}/>"Copy a link"
+    </button>
+    <button class="ghost small" disabled={state.plan == Plan.example()} on.click={start_over()}>
+      <Icon name={icons.rotate_ccw}/>"Start over"
+    </button>
+  </div>
+}
+
+pub view LinkNotice() {
+  if state.has_link {
+    <div class="panel link-notice">
+      if state.is_visiting {
+        <p>"This plan came from a link. Changes to it aren't saved."</p>
+        <button class="small" on.click={state.keep_linked_plan()}>
+          "Save it in place of mine"
+        </button>
+      } else {
+        <p>"That link couldn't be read. It may have been cut short."</p>
+      }
+      <button class="small" on.click={state.leave_link()}>"Go to my own plan"</button>
+    </div>
+  }
+}

@@ -1,0 +1,58 @@
+import test_tabs { css }
+import ../visiting { june_in_tromso, move_to, open_page }
+
+with test_tabs
+
+test "a plan outlasts a reload, and two tabs build on each other's changes" {
+  set_time_limit(120s)
+  (first, second) = (open_page(), open_page())
+  first.click("Friday")
+  second.click("Monday")
+  first.reload()
+  expect june_in_tromso(first) == 278 + 2 * 34 and june_in_tromso(second) == 278 + 2 * 34
+}
+
+test "the page still works when nothing can be saved" {
+  set_time_limit(120s)
+  tab = open_page()
+  tab.set_storage_full(true)
+  tab.click("Friday")
+  tab.click("Monday")
+  expect june_in_tromso(tab) == 278 + 2 * 34
+}
+
+test "a link shows its plan, and only replaces one's own when asked to" {
+  set_time_limit(120s)
+  tab = open_page()
+  move_to(tab, "Oslo")
+  tab.click("Copy a link")
+  query = (tab.copied() else "").cut('?').1 else ""
+  move_to(tab, "Bergen")
+  tab.visit("/?{query}")
+  expect tab.value("Moving to") == "Oslo"
+  move_to(tab, "Kiruna")
+  (button, kept) = each(("Go to my own plan", "Bergen"), ("Save it in place of mine", "Kiruna"))
+  tab.click(button)
+  expect tab.value("Moving to") == kept
+  tab.reload()
+  expect tab.value("Moving to") == kept
+}
+
+test "a link that's cut short or out of range says so" {
+  set_time_limit(120s)
+  text = json.encode(Plan.example())
+  address: Href = "/?plan={each(Text(text[..40]), text.replace("69.65", "169.65"))}"
+  tab = open_page(address: "{address}")
+  expect tab.has_text(css(".link-notice"), "That link couldn't be read.")
+  expect tab.value("Moving to") == "Tromsø"
+}
+
+test "starting over can be undone" {
+  set_time_limit(120s)
+  tab = open_page()
+  move_to(tab, "Oslo")
+  tab.click("Start over")
+  expect tab.value("Moving to") == "Tromsø" and tab.is_disabled("Start over")
+  tab.click("Undo")
+  expect tab.value("Moving to") == "Oslo"
+}
