@@ -94,7 +94,7 @@ h1 + p {
   margin: 0;
 }
 
-.panel > h2 {
+h2 {
   font: 600 1.2rem / 1.25 var(--font-heading);
 }
 

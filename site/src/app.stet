@@ -3,6 +3,7 @@ import widgets/toasts { ToastList }
 import widgets/tooltips { Tooltips }
 import ./outlook { outlook }
 import ./state
+import ./views/guide { Guide }
 import ./views/hourglass { Hourglass }
 import ./views/minute_table { MinuteTable }
 import ./views/place_form { CityPicker, PlaceDetails }
@@ -34,6 +35,7 @@ view Page() {
         <Column year={state.there}/>
       </div>
       <MinuteTable/>
+      <Guide/>
     </main>
     <Tooltips/>
     <ToastList/>

@@ -13,7 +13,13 @@ pub helper outlook(plan: Plan, of_side: Side, calendar: Calendar, usual: Routine
   pub live name = words.place_name(@place)
   pub live almanac = @place.almanac(calendar)
   pub live daylight = @almanac.daylight()
-  pub live ledger = Ledger(@almanac, usual.shifted(shift))
+  pub live usual_ledger = Ledger(@almanac, usual)
+
+  pub live ledger: Ledger = if shift == 0 {
+    @usual_ledger
+  } else {
+    Ledger(@almanac, usual.shifted(shift))
+  }
 
   live limits = plan.limits
   live period = plan.goal.period(calendar, @place)

@@ -20,6 +20,16 @@ pub fn paint(pen: CanvasRenderingContext2D, frame: Frame, pour: Pour, grains: [G
   }
 }
 
+// Rules a line across some of the jars, to compare their contents with.
+pub fn mark_levels(pen: CanvasRenderingContext2D, frame: Frame, levels: [F64?]) {
+  pen.fill_style = "#d1452e"
+  for jar, level in levels {
+    mouth = frame.mouth_of(jar)
+    y = mouth.y + jar_height - body_height * (level else continue)
+    pen.fill_rect(mouth.x - frame.jar_width() / 2.0, y - 0.75, frame.jar_width(), 1.5)
+  }
+}
+
 fn paint_stream(pen: CanvasRenderingContext2D, spout: Point, mouth: Point, level: F64) {
   light = pen.create_linear_gradient(0, spout.y, 0, mouth.y)
   light.add_color_stop(0, "rgb(255 226 150 / 0.6)")

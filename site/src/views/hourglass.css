@@ -10,6 +10,19 @@ canvas {
   height: 100%;
 }
 
+button {
+  position: absolute;
+  bottom: 0;
+  left: 0;
+  color: var(--muted-foreground);
+}
+
+@media (prefers-reduced-motion: reduce) {
+  button {
+    display: none;
+  }
+}
+
 /* The margins are those of the glass, in picture/frame.stet, so each label is under its jar. */
 .jar-labels {
   position: relative;

@@ -1,12 +1,15 @@
 // One place's picture. It's a stack of canvases, so that each is only painted when it has to be.
 import browser
+import icons { Icon }
 import ../outlook { outlook }
 import ../picture/frame { Frame }
 import ../picture/glass
 import ../picture/jars
-import ../picture/pour { Pour }
+import ../picture/pour { Grain, Pour }
 import ../picture/rim
 import ../picture/shutters
+import ../rules/cities
+import ../rules/tally { Ledger }
 import ../state
 import ../words
 import ./day_probe { DayProbe }
@@ -14,6 +17,7 @@ import ./day_probe { DayProbe }
 pub view Hourglass(year: outlook) {
   var size = (0.0, 0.0)
   var flow = Pour.starting([0.0; 12])
+  var pour_count = 0
 
   live frame = Frame {
     width: @size.0,
@@ -24,9 +28,26 @@ pub view Hourglass(year: outlook) {
 
   // A jar could hold all the free time of the freest month, so both places' jars are of one size.
   live jar_size = max(year.ledger.months.map(month => month.free()).max() else 0, 1)
-  live levels = List.filled_by(12, jar => F64(minutes_in(jar)) / F64(@jar_size))
+  live levels = levels_of(year.ledger)
+  live usual_levels = levels_of(year.usual_ledger)
+  live marks = List.filled_by(12, jar => if @usual_levels[jar] == @levels[jar] {
+    none
+  } else {
+    some(@usual_levels[jar])
+  })
 
-  fn minutes_in(jar: Int) -> Int { year.ledger.months[@frame.month_in(jar) - 1].sunny }
+  live city = cities.at(year.place)
+
+  fn minutes_in(ledger: Ledger, jar: Int) -> Int { ledger.months[@frame.month_in(jar) - 1].sunny }
+
+  fn levels_of(ledger: Ledger) -> List<F64> {
+    List.filled_by(12, jar => F64(minutes_in(ledger, jar)) / F64(@jar_size))
+  }
+
+  fn pour_again() {
+    @flow = Pour.starting(@levels)
+    @pour_count += 1
+  }
 
   fn follow_size(box: HTMLElement) {
     ResizeObserver(_ => @size = (F64(box.client_width), F64(box.client_height))).observe(box)
@@ -63,21 +84,33 @@ pub view Hourglass(year: outlook) {
     shutters.paint(pen, @frame, state.routine)
   }
 
+  // Smaller changes, such as a slider's, only raise or lower the jars' levels.
+  task pour_for_new_city {
+    restart on @city
+
+    if @city is not none { pour_again() }
+  }
+
+  fn paint_jars(pen: CanvasRenderingContext2D, grains: [Grain]) {
+    jars.paint(pen, @frame, @flow, grains)
+    jars.mark_levels(pen, @frame, @marks)
+  }
+
   // This ends once the jars are at rest, so an idle page draws nothing.
   task fill_jars {
-    restart on @frame, @levels
+    restart on @frame, @levels, @marks, @pour_count
 
     await next_draw()
     pen = fresh_pen("jars") else return
     if Window.matches_media("(prefers-reduced-motion: reduce)") { @flow = Pour.finished(@levels) }
     grains = pour.grains(@frame, year.almanac, state.routine)
-    jars.paint(pen, @frame, @flow, grains)
+    paint_jars(pen, grains)
     var last_frame = await Window.next_frame()
     while @flow != Pour.finished(@levels) {
       now = await Window.next_frame()
       @flow.advance(@levels, min(now - last_frame, 100.0) / 1000.0)
       last_frame = now
-      jars.paint(pen, @frame, @flow, grains)
+      paint_jars(pen, grains)
     }
   }
 
@@ -89,10 +122,21 @@ pub view Hourglass(year: outlook) {
       <canvas class="jars"></canvas>
     </div>
     <DayProbe year={year} frame={@frame}/>
+    <button
+      class="ghost icon small"
+      aria-label="Pour {year.name} again"
+      data-tip="Pour again"
+      on.click={pour_again()}
+    >
+      <Icon name={icons.hourglass}/>
+    </button>
   </div>
   <ol class="jar-labels" aria-label="Hours of free sun in {year.name}">
     for jar in 0..12 {
-      <li>"{words.short_month(@frame.month_in(jar))} " <b>{words.hours(minutes_in(jar))}</b></li>
+      <li>
+        "{words.short_month(@frame.month_in(jar))} "
+        <b>{words.hours(minutes_in(year.ledger, jar))}</b>
+      </li>
     }
   </ol>
 }

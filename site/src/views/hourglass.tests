@@ -1,5 +1,5 @@
-import test_tabs { BrowserTab, css, wait }
-import ../visiting { is_golden, open_page, shutter_at }
+import test_tabs { BrowserTab, TestColor, css, wait }
+import ../visiting { is_golden, move_to, open_page, shutter_at }
 
 with test_tabs
 
@@ -39,10 +39,14 @@ test "each jar is labeled with its month's hours" {
   expect tab.texts(css("#here .jar-labels li"))[4..7] == ["Nov 98", "Dec 87", "Jan 109"]
 }
 
-fn is_filled(tab: BrowserTab, side: Str, jar: Int, level: F64) -> Bool {
+fn jar_color(tab: BrowserTab, side: Str, jar: Int, level: F64) -> TestColor {
   box = tab.bounding_box(css("#{side} .jars"))
   x = 34.0 + (box.width - 44.0) * (F64(jar) + 0.5) / 12.0
-  tab.color_at(css("#{side} .jars"), x, box.height - 2.0 - 64.0 * level).a == 255
+  tab.color_at(css("#{side} .jars"), x, box.height - 2.0 - 64.0 * level)
+}
+
+fn is_filled(tab: BrowserTab, side: Str, jar: Int, level: F64) -> Bool {
+  jar_color(tab, side, jar, level).a == 255
 }
 
 test "each jar is filled in proportion to its hours" {
@@ -62,4 +66,25 @@ test "the jars start empty, and the light pours into them" {
   tab.set_frame_rate(10)
   wait(5s)
   expect is_filled(tab, "there", 11, 0.9)
+}
+
+test "the jars are emptied for another pour, or for another city" {
+  set_time_limit(120s)
+  tab = open_page(is_still: false)
+  tab.set_frame_rate(10)
+  wait(3s)
+  expect is_filled(tab, "here", 0, 0.5) and is_filled(tab, "there", 0, 0.5)
+  tab.click("Pour Lisbon again")
+  move_to(tab, "Oslo")
+  expect not is_filled(tab, "here", 0, 0.5) and not is_filled(tab, "there", 0, 0.5)
+}
+
+test "a shift that's tried raises a jar above a mark at its usual level" {
+  set_time_limit(120s)
+  tab = open_page()
+  tab.click(css("#here .verdict button"))
+
+  // Lisbon's December gains two hours on each of 23 workdays, so it goes from 87 to 133.
+  expect is_filled(tab, "here", 5, 0.41) and not is_filled(tab, "here", 5, 0.48)
+  expect jar_color(tab, "here", 5, 87.0 / 297.0).g < 120 < jar_color(tab, "here", 5, 0.36).g
 }

@@ -11,6 +11,7 @@
 }
 
 label,
+.hint,
 .trial {
   color: var(--muted-foreground);
   font-size: 0.8rem;

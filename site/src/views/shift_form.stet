@@ -45,6 +45,7 @@ pub view ShiftForm() {
         on.input={state.try_shift(value)}
       />
     </div>
+    <p class="hint">"Or drag an hourglass's slats sideways. Point at any day to read it."</p>
   </section>
 }
 
