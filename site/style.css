@@ -25,7 +25,10 @@
 
 .page {
   display: grid;
-  grid-template: "title main" auto "controls main" 1fr / 17.5rem minmax(0, 1fr);
+  grid-template:
+    "title comparison" auto
+    "controls comparison" 1fr
+    "controls workings" auto / 17.5rem minmax(0, 1fr);
   gap: 0.9rem 2rem;
   max-width: 100rem;
   margin-inline: auto;
@@ -33,15 +36,20 @@
 }
 
 .page > header { grid-area: title }
-.page > main { grid-area: main }
+.comparison { grid-area: comparison }
+.workings { grid-area: workings }
+.to-controls { display: none }
 
-.page > aside {
+#controls {
   position: sticky;
   top: 1rem;
   display: grid;
   grid-area: controls;
   align-self: start;
   gap: 0.75rem;
+  max-height: calc(100svh - 2rem);
+  overflow-y: auto;
+  scrollbar-width: thin;
 }
 
 h1 {
@@ -124,12 +132,15 @@ h3.key {
 
 @media (width < 66rem) {
   .page {
-    grid-template: "title" "main" "controls" / minmax(0, 1fr);
+    grid-template: "title" "comparison" "controls" "workings" / minmax(0, 1fr);
     padding-inline: 1rem;
   }
 
-  .page > aside {
+  .to-controls { display: inline-block }
+
+  #controls {
     position: static;
+    max-height: none;
     grid-template-columns: repeat(auto-fit, minmax(16rem, 1fr));
   }
 }

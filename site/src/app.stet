@@ -17,29 +17,34 @@ import ./views/week_form { WeekForm }
 const config = site.Config { base: "./" }
 
 view Page() {
-  <div class="page dark">
+  <main class="page dark">
     <header>
       <h1>"The Daylight You Get"</h1>
-      <p>"The sun of {state.calendar.year}, less what you sleep and work through."</p>
+      <p>
+        "The sun of {state.calendar.year}, less what you sleep and work through. "
+        <a class="to-controls" href="#controls">"Set your own hours"</a>
+      </p>
     </header>
-    <aside>
-      <WeekForm/>
-      <ShiftForm/>
-      <PlanButtons/>
-    </aside>
-    <main>
+    <div class="comparison">
       <LinkNotice/>
       <Headline/>
       <div class="places">
         <Column year={state.here}/>
         <Column year={state.there}/>
       </div>
+    </div>
+    <div id="controls">
+      <WeekForm/>
+      <ShiftForm/>
+      <PlanButtons/>
+    </div>
+    <div class="workings">
       <MinuteTable/>
       <Guide/>
-    </main>
+    </div>
     <Tooltips/>
     <ToastList/>
-  </div>
+  </main>
 }
 
 view Column(year: outlook) {

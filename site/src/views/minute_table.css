@@ -20,7 +20,7 @@ header {
 
 .shares {
   display: flex;
-  width: 13rem;
+  width: clamp(3.5rem, 16vw, 13rem);
   height: 0.7rem;
   overflow: hidden;
   border-radius: 3px;

@@ -53,7 +53,7 @@ pub view MinuteTable() {
 fn columns() -> List<data_table.Column> {
   var all: List<data_table.Column> = [
     data_table.column("name", "Month"),
-    data_table.column("shares", "Shares", cell_class: "wide-only", has_data: false),
+    data_table.column("shares", "Shares", has_data: false),
   ]
 
   for spent in Spent.all {

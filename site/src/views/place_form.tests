@@ -49,8 +49,9 @@ test "the headline also tells of a move that gains sun, or changes nothing" {
     "would leave you as much free sun in a year as you have now.",
   )
   enter(tab, "Living in", "tromso")
-  expect tab.texts(css(".headline"))
-    == ["Moving from Tromsø to Lisbon would give you an extra 107 hours of free sun a year."]
+  expect tab.texts(css(".headline")) == [
+    "Moving from Tromsø to Lisbon would give you an extra 107 hours of free sun a year. Your darkest month would have 87 h, where it has 0 h now.",
+  ]
 }
 
 test "coordinates can reach the pole, and no further" {

@@ -45,7 +45,7 @@ test "trying a shift moves the shutters and the totals, and can be undone" {
   tab = open_page()
   tab.click(css("#here .verdict button"))
   expect totals(tab)[0] == "2,095 h"
-  expect tab.has_text(css(".headline"), "With work 2 h later, moving from Lisbon")
+  expect tab.has_text(css(".headline"), "That's with work 2 h later in both places.")
   expect [10.3, 10.7, 19.3, 19.7].map(hour => shutter_at(tab, 9, 15, hour))
     == ["open", "work", "work", "open"]
   expect suggested(tab)[0] == "Start 2 h later, at 11:00."

@@ -3,17 +3,14 @@ import ../outlook { outlook }
 import ../state
 import ../words
 
-pub view Headline() {
-  (here, there) = (state.here.name, state.there.name)
+// This subtracts rounded hours, so that it agrees with the totals that are shown.
+fn hours_gained(here: Int, there: Int) -> Int { words.whole_hours(there) - words.whole_hours(here) }
 
-  // These subtract rounded hours, so that they agree with the totals that are shown.
-  gain = words.whole_hours(state.there.ledger.year.sunny)
-    - words.whole_hours(state.here.ledger.year.sunny)
-  extra_daylight = words.whole_hours(state.there.daylight) - words.whole_hours(state.here.daylight)
+pub view Headline() {
+  gain = hours_gained(state.here.ledger.year.sunny, state.there.ledger.year.sunny)
 
   <p class="headline" role="status">
-    if state.shift == 0 { "Moving" } else { "With work {words.shift(state.shift)}, moving" }
-    " from {here} to {there} would "
+    "Moving from {state.here.name} to {state.there.name} would "
     if gain == 0 {
       "leave you " <strong>"as much free sun"</strong> " in a year as you have now."
     } else {
@@ -21,13 +18,27 @@ pub view Headline() {
       <strong>{gain.abs().with_noun("hour", "hours")}</strong>
       " of free sun a year."
     }
-    if gain < 0 and extra_daylight > 0 {
-      " "
-      <span class="muted">
-        "The sun is up for {extra_daylight.with_noun("hour", "hours")} longer there, but not when you're free."
-      </span>
-    }
+    " "
+    <span class="muted">{afterthought(gain)}</span>
   </p>
+}
+
+fn afterthought(gain: Int) -> Text {
+  if state.shift != 0 {
+    return "That's with work {words.shift(state.shift)} in both places."
+  }
+
+  longer = hours_gained(state.here.daylight, state.there.daylight)
+  if gain < 0 and longer > 0 {
+    hours = longer.with_noun("hour", "hours")
+    return "The sun is up for {hours} longer there, but not when you're free."
+  }
+
+  "Your darkest month would have {darkest(state.there)} h, where it has {darkest(state.here)} h now."
+}
+
+fn darkest(year: outlook) -> Text {
+  words.hours(year.ledger.months.map(month => month.sunny).min() else 0)
 }
 
 pub view Total(year: outlook) {
@@ -42,7 +53,7 @@ pub view Facts(year: outlook) {
   <ul class="facts">
     <li><b>"{share.to_fixed(0)}%"</b> " of the daylight is yours"</li>
     <li class.bleak={sunless > 0}>
-      <b>{sunless.with_noun("day", "days")}</b> " with no free sun at all"
+      <b>{sunless.with_noun("day", "days")}</b> " with no free sun"
     </li>
     <li class.bleak={sunless > 0}>
       <b>"{year.ledger.longest_sunless_run()}"</b> " of those in a row"

@@ -54,7 +54,7 @@ test "work that overlaps sleep gets a warning, and is only counted once" {
   set_time_limit(120s)
   tab = open_page()
   enter(tab, "Work from", "06:00")
-  expect tab.has_text(css("aside .alert"), "on Mon, Tue, Wed, Thu and Fri overlaps sleep")
+  expect tab.has_text(css("#controls .alert"), "on Mon, Tue, Wed, Thu and Fri overlaps sleep")
   expect june_in_tromso(tab) == 278 - 33
 }
 
