@@ -13,12 +13,18 @@ pub var calendar = Calendar { year: time.date(Clock.now()).year }
 var tried_shift = 0
 
 // A plan from a link is kept apart, so that playing with a friend's doesn't overwrite one's own.
-var linked_plan: Plan? = json.try_decode<Plan>(router.query("plan") else "")
+var edited_link: Plan? = none
+live linked_plan = json.try_decode<Plan>(router.query("plan") else "")
 live own_plan = storage.slot("plan", Plan.example())
 
 pub live has_link = router.query("plan") is not none
 pub live is_visiting = @linked_plan is not none
-pub live plan: Plan = @linked_plan else @own_plan.value
+
+pub live plan: Plan = if @linked_plan is some(linked) {
+  @edited_link else linked
+} else {
+  @own_plan.value
+}
 
 live usual = @plan.schedule.routine()
 
@@ -33,11 +39,15 @@ pub live routine = @usual.shifted(@shift)
 pub live here = outlook(@plan, :here, @calendar, @usual, @shift)
 pub live there = outlook(@plan, :there, @calendar, @usual, @shift)
 
+// A jar could just hold all the free minutes of the freest month in either place.
+pub live jar_size =
+  max((@here.ledger.months + @there.ledger.months).map(month => month.free()).max() else 0, 1)
+
 pub fn change(make_change: pure fn(edit Plan)) {
   routine_before = copy @usual
   var changed = copy @plan
   make_change(edit changed)
-  if @is_visiting { @linked_plan = changed } else { @own_plan.set(changed) }
+  if @is_visiting { @edited_link = changed } else { @own_plan.set(changed) }
 
   // A trial ends if the hours that it moved have changed, or if it's no longer allowed.
   @tried_shift = if @usual == routine_before { @shift } else { 0 }
@@ -50,13 +60,11 @@ pub fn change_place(side: Side, make_change: pure fn(edit Place)) {
 pub fn try_shift(wanted: Int) {
   if @usual.work.is_empty() { return }
 
-  // The usual hours can always be gone back to, even if they overlap sleep.
-  within_reach = wanted.clamp(-furthest, furthest)
-  @tried_shift = if wanted.abs() <= step / 2 {
-    0
-  } else {
-    advice.nearest_possible(@usual, @plan.limits, within_reach)
-  }
+  nearest = advice.nearest_possible(@usual, @plan.limits, wanted.clamp(-furthest, furthest))
+
+  // If the usual hours overlap sleep, every possible shift may be to one side of them. Asking for
+  // the other side then goes back to the usual hours.
+  @tried_shift = if nearest * wanted > 0 { nearest } else { 0 }
 }
 
 pub fn keep_linked_plan() {
@@ -65,6 +73,7 @@ pub fn keep_linked_plan() {
 }
 
 pub fn leave_link() {
-  @linked_plan = none
+  @edited_link = none
+  @tried_shift = 0
   router.replace("?")
 }

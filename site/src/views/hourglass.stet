@@ -26,8 +26,6 @@ pub view Hourglass(year: outlook) {
     first_month: year.first_month,
   }
 
-  // A jar could hold all the free time of the freest month, so both places' jars are of one size.
-  live jar_size = max(year.ledger.months.map(month => month.free()).max() else 0, 1)
   live levels = levels_of(year.ledger)
   live usual_levels = levels_of(year.usual_ledger)
   live marks = List.filled_by(12, jar => if @usual_levels[jar] == @levels[jar] {
@@ -41,7 +39,7 @@ pub view Hourglass(year: outlook) {
   fn minutes_in(ledger: Ledger, jar: Int) -> Int { ledger.months[@frame.month_in(jar) - 1].sunny }
 
   fn levels_of(ledger: Ledger) -> List<F64> {
-    List.filled_by(12, jar => F64(minutes_in(ledger, jar)) / F64(@jar_size))
+    List.filled_by(12, jar => F64(minutes_in(ledger, jar)) / F64(state.jar_size))
   }
 
   fn pour_again() {

@@ -27,6 +27,12 @@ action start_over() {
   }
 }
 
+// An Undo that's still on offer would put the linked plan in place of one's own.
+fn go_to_own_plan() {
+  start_over.stop()
+  state.leave_link()
+}
+
 pub view PlanButtons() {
   <div class="row plan-buttons">
     <button class="ghost small" on.click={copy_link()}>
@@ -49,7 +55,7 @@ pub view LinkNotice() {
       } else {
         <p>"That link couldn't be read. It may have been cut short."</p>
       }
-      <button class="small" on.click={state.leave_link()}>"Go to my own plan"</button>
+      <button class="small" on.click={go_to_own_plan()}>"Go to my own plan"</button>
     </div>
   }
 }

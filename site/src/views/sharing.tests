@@ -56,3 +56,13 @@ test "starting over can be undone" {
   tab.click("Undo")
   expect tab.value("Moving to") == "Oslo"
 }
+
+test "an Undo from a linked plan goes when the link is left" {
+  set_time_limit(120s)
+  address: Href = "/?plan={json.encode(Plan { ..Plan.example(), goal: :winter })}"
+  tab = open_page(address: "{address}")
+  tab.click("Start over")
+  expect tab.is_visible("Undo")
+  tab.click("Go to my own plan")
+  expect not tab.is_visible("Undo")
+}

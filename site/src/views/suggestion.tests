@@ -89,6 +89,10 @@ test "hours that overlap sleep are moved clear of it, if they can be" {
   enter(tab, "Sleep before a workday to", "10:30")
   expect suggested(tab)[1] == "Start 2 h later, at 11:00."
   expect tab.has_text(css("#there .suggestion"), "gets work clear of your sleep, at a cost of")
+  tab.press_in("Try a shift", "right")
+  expect tab.value("Try a shift") == "120"
+  tab.press("home")
+  expect tab.value("Try a shift") == "0"
   enter(tab, "Sleep before a workday to", "10:31")
   expect tab.has_text(css("#there .suggestion"), "No shift within your limits keeps work clear")
 }
