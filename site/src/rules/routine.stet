@@ -14,6 +14,10 @@ pub fn Block.at(start: Int, length: Length) -> Block {
 }
 
 pub fn Block.covers(self, minute: Int) -> Bool {
+  claim if 0 <= minute < minutes_per_week {
+    result == ((minute - @start).floor_mod(minutes_per_week) < @length)
+  }
+
   @start <= minute < @start + @length or minute < @start + @length - minutes_per_week
 }
 

@@ -1,3 +1,4 @@
+import ./calendar { Calendar }
 import ./samples { day_of, london, office, place_at, sydney, tromso, year }
 
 test "2027 has 365 nights and 261 workdays" {
@@ -35,4 +36,16 @@ test "a run of sunless days carries on across New Year" {
 test "someone who never wakes has one sunless year, and no more" {
   ledger = Ledger(london.almanac(year), Routine { sleep: [routine.Block.at(0, 10_080)], work: [] })
   expect ledger.longest_sunless_run() == 365
+}
+
+test "a leap year is about half daylight, even at a pole or on a clock that's far from the sun" {
+  almanac = each(
+    place_at(90.0, -180.0, 14, :europe),
+    place_at(-90.0, 180.0, -12, :new_zealand),
+    place_at(0.0, 0.0, -12, :europe),
+    place_at(66.56, 0.0, 14, :always_summer),
+  ).almanac(Calendar { year: 2028 })
+  ledger = Ledger(almanac, Routine { sleep: [], work: [] })
+  expect ledger.months[1].total() == 29 * 1440 and ledger.year.sunny == almanac.daylight()
+  expect 49 <= 100 * ledger.year.sunny / (366 * 1440) <= 53
 }
