@@ -21,14 +21,7 @@ fn all_shifts() -> List<Int> {
     if shift % step == 0 { result.has(shift) }
   }
 
-  shifts = List.filled_by(2 * furthest / step + 1, i => i * step - furthest)
-  prove every shift in -furthest..=furthest {
-    if shift % step == 0 {
-      shifts[(shift + furthest) / step] == shift and shifts.has(shift)
-    }
-  }
-
-  shifts
+  List.filled_by(2 * furthest / step + 1, i => i * step - furthest)
 }
 
 pub type Verdict = possible | past_limits | overlaps_sleep

@@ -25,7 +25,7 @@ pub spec fn spent_at(almanac: Almanac, routine: Routine, minute: Int) -> Spent {
 }
 
 // How many of the minutes in `from..to` fall in the period, and are spent in that way.
-pub spec fn minutes_spent(
+spec fn minutes_spent(
   almanac: Almanac,
   routine: Routine,
   period: Period,

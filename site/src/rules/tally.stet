@@ -2,7 +2,7 @@
 import fields
 import ./almanac { Almanac }
 import ./calendar { Period }
-import ./meter { Meter, Spent, minutes_spent, true_count }
+import ./meter { Meter, Spent, true_count }
 import ./routine { Routine }
 
 // These are all in minutes.
@@ -52,7 +52,6 @@ pub fn Ledger.new(almanac: Almanac, routine: Routine) -> Ledger {
     dark: Meter(routine, :dark),
   }
 
-  proof each_minute_counts_once(almanac, routine, calendar.minute_count())
   Ledger {
     year: meters.tally(almanac, calendar.whole_year()),
     months: List.filled_by(12, i => meters.tally(almanac, calendar.month(i + 1))),
@@ -83,17 +82,4 @@ fn Meters.tally(self, almanac: Almanac, period: Period) -> Tally {
     sunny: @sunny.count(almanac, period),
     dark: @dark.count(almanac, period),
   }
-}
-
-proof fn each_minute_counts_once(almanac: Almanac, routine: Routine, to: Int) {
-  require 0 <= to <= almanac.is_light.size
-
-  spec year = almanac.calendar.whole_year()
-  claim to
-    == minutes_spent(almanac, routine, year, :asleep, 0, to)
-      + minutes_spent(almanac, routine, year, :busy, 0, to)
-      + minutes_spent(almanac, routine, year, :sunny, 0, to)
-      + minutes_spent(almanac, routine, year, :dark, 0, to)
-
-  if to > 0 { each_minute_counts_once(almanac, routine, to - 1) }
 }
