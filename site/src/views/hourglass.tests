@@ -1,5 +1,5 @@
 import test_tabs { BrowserTab, TestColor, css, wait }
-import ../visiting { is_golden, move_to, open_page, shutter_at }
+import ../visiting { is_golden, move_to, open_page, shutter_at, spot }
 
 with test_tabs
 
@@ -87,4 +87,16 @@ test "a shift that's tried raises a jar above a mark at its usual level" {
   // Lisbon's December gains two hours on each of 23 workdays, so it goes from 87 to 133.
   expect is_filled(tab, "here", 5, 0.41) and not is_filled(tab, "here", 5, 0.48)
   expect jar_color(tab, "here", 5, 87.0 / 297.0).g < 120 < jar_color(tab, "here", 5, 0.36).g
+}
+
+fn has_rim(tab: BrowserTab, side: Str, hour: F64) -> Bool {
+  (x, y) = spot(tab, side, 12, 21, hour)
+  tab.color_at(css("#{side} .rim"), x, y).a > 0
+}
+
+test "the rim follows midwinter's sunrise and sunset, and doesn't cross the polar night" {
+  set_time_limit(120s)
+  tab = open_page()
+  expect [7.85, 12.0, 17.3].map(hour => has_rim(tab, "here", hour)) == [true, false, true]
+  expect not [11.2, 11.4, 11.6, 11.8, 12.0].any(hour => has_rim(tab, "there", hour))
 }

@@ -17,3 +17,13 @@ test "the table accounts for each month's minutes, with the hours that the clock
   tab.click(role(:tab, "Lisbon"))
   expect tab.texts(css("tbody tr"))[11].starts_with("December 251 h 00 min 207 h 00 min 86 h")
 }
+
+test "a month's bar is split as its figures are" {
+  set_time_limit(120s)
+  tab = open_page()
+  june = "tbody tr:nth-child(6)"
+  whole = tab.bounding_box(css("{june} .shares")).width
+  for (part, hours) in [("asleep", 244.0), ("busy", 198.0), ("sunny", 278.0)] {
+    expect tab.bounding_box(css("{june} .spent-{part}")).width.is_near(whole * hours / 720.0, 0.5)
+  }
+}
