@@ -49,8 +49,9 @@ test "dragging moves work as far as the limits and sleep allow, and stops when i
   expect shift_shown(tab) == "1 h 30 min earlier"
   point_at(tab, 9, 15, hour: 13.05)
   tab.pointer_up()
-  point_at(tab, 9, 15, hour: 18.0)
+  point_at(tab, 12, 21, hour: 18.0)
   expect shift_shown(tab) == "1 h later"
+  expect tab.has_text(css("#here .reading"), "1 h 39 min of free sun")
 
   // A second drag starts from there, and Escape takes it back.
   tab.pointer_down()

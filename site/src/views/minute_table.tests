@@ -16,6 +16,8 @@ test "the table accounts for each month's minutes, with the hours that the clock
     == "Whole year 2,971 h 00 min 2,349 h 00 min 1,806 h 03 min 1,633 h 57 min 8,760 h"
   tab.click(role(:tab, "Lisbon"))
   expect tab.texts(css("tbody tr"))[11].starts_with("December 251 h 00 min 207 h 00 min 86 h")
+  tab.type("Try a shift", "60")
+  expect tab.texts(css("tbody tr"))[11].starts_with("December 251 h 00 min 207 h 00 min 109 h")
 }
 
 test "a month's bar is split as its figures are" {

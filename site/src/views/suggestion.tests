@@ -49,6 +49,7 @@ test "trying a shift moves the shutters and the totals, and can be undone" {
   expect [10.3, 10.7, 19.3, 19.7].map(hour => shutter_at(tab, 9, 15, hour))
     == ["open", "work", "work", "open"]
   expect suggested(tab)[0] == "Start 2 h later, at 11:00."
+  expect tab.has_text(css("#here .suggestion"), "or about 182 hours.")
   tab.click(css("#here .verdict button", text: "Put it back"))
   expect totals(tab) == ["1,913 h", "1,806 h"]
 }
