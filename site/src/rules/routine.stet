@@ -81,6 +81,8 @@ pub fn Routine.shifted(self, shift: Int) -> Routine {
 }
 
 pub fn Routine.cuts_into_sleep(self, work: Block) -> Bool {
+  claim result == any minute in 0..minutes_per_week { work.covers(minute) and @is_asleep(minute) }
+
   @sleep.any(sleep => sleep.overlaps(work))
 }
 

@@ -1,6 +1,6 @@
 // A week as someone enters it: the usual hours, and any days that differ from them.
 import json { Json }
-import ./calendar { Weekday, minutes_per_day }
+import ./calendar { Weekday, minutes_per_day, minutes_per_week }
 import ./routine { Block, Routine }
 
 // Minutes after midnight.
@@ -29,6 +29,38 @@ pub data Schedule is Json {
   days: [Day; 7],
 }
 
+// These say what the entered hours mean, a minute at a time. They read the fields themselves, so
+// that they share no slip with the code below.
+spec fn Schedule.is_in_sleep_of(self, day: Weekday, minute: Int) -> Bool {
+  usual = if @days[day].is_workday { @workday_sleep } else { @day_off_sleep }
+  hours = @days[day].own_sleep else usual
+  bedtime = if hours.from <= hours.to { hours.from } else { hours.from - minutes_per_day }
+  is_between(minute, day, bedtime, hours.to)
+}
+
+spec fn Schedule.is_in_work_of(self, day: Weekday, minute: Int) -> Bool {
+  hours = @days[day].own_work else @work
+  end = if hours.from <= hours.to { hours.to } else { hours.to + minutes_per_day }
+  @days[day].is_workday
+    and hours.from != hours.to
+    and is_between(minute, day, hours.from - @commute, end + @commute)
+}
+
+// `from` and `to` count from the midnight that begins the day, and may reach into the week before
+// or the week after.
+spec fn is_between(minute: Int, day: Weekday, from: Int, to: Int) -> Bool {
+  time = minute - day * minutes_per_day
+  from <= time < to or from <= time - minutes_per_week < to or from <= time + minutes_per_week < to
+}
+
+pub spec fn Schedule.is_asleep(self, minute: Int) -> Bool {
+  any day in 0..7 { @is_in_sleep_of(day, minute) }
+}
+
+pub spec fn Schedule.is_working(self, minute: Int) -> Bool {
+  any day in 0..7 { @is_in_work_of(day, minute) }
+}
+
 pub fn Schedule.nine_to_five() -> Schedule {
   (on, off) = (Day { is_workday: true }, Day { is_workday: false })
   Schedule {
@@ -49,6 +81,9 @@ pub fn Schedule.sleep_on(self, day: Weekday) -> Hours {
 }
 
 pub fn Schedule.work_on(self, day: Weekday) -> Hours? {
+  // A day off is never worked, whatever hours it once had.
+  claim (result is none) == not @days[day].is_workday
+
   if @days[day].is_workday { @days[day].own_work else @work } else { none }
 }
 
@@ -66,11 +101,19 @@ pub fn Schedule.forget_own_hours(edit self) {
 }
 
 fn Schedule.sleep_block(self, day: Weekday) -> Block {
+  claim every minute in 0..minutes_per_week {
+    result.covers(minute) == @is_in_sleep_of(day, minute)
+  }
+
   hours = @sleep_on(day)
   Block.at(day * minutes_per_day + hours.to - hours.length(), hours.length())
 }
 
 fn Schedule.work_block(self, day: Weekday) -> Block? {
+  claim every minute in 0..minutes_per_week {
+    (result is some(block) and block.covers(minute)) == @is_in_work_of(day, minute)
+  }
+
   hours = try @work_on(day)
   if hours.length() == 0 { return none }
   Block.at(day * minutes_per_day + hours.from - @commute, hours.length() + 2 * @commute)
@@ -79,6 +122,9 @@ fn Schedule.work_block(self, day: Weekday) -> Block? {
 pub const weekdays: [Weekday; 7] = [0, 1, 2, 3, 4, 5, 6]
 
 pub fn Schedule.routine(self) -> Routine {
+  claim every minute in 0..minutes_per_week { result.is_asleep(minute) == @is_asleep(minute) }
+  claim every minute in 0..minutes_per_week { result.is_working(minute) == @is_working(minute) }
+
   Routine {
     sleep: weekdays.map(day => @sleep_block(day)),
     work: weekdays.filter_map(day => @work_block(day)),
@@ -87,6 +133,11 @@ pub fn Schedule.routine(self) -> Routine {
 
 // The days whose work, or the journey to or from it, overlaps some day's sleep.
 pub fn Schedule.clashing_days(self) -> List<Weekday> {
+  claim every day in 0..7 {
+    result.has(day)
+      == any minute in 0..minutes_per_week { @is_in_work_of(day, minute) and @is_asleep(minute) }
+  }
+
   week = @routine()
   weekdays.filter(day => @work_block(day) is some(block) and week.cuts_into_sleep(block))
 }

@@ -33,6 +33,28 @@ test "Friday's night shift runs into Saturday's sleep" {
   expect week.clashing_days() == [friday]
 }
 
+test "travel to work at 00:10 begins the evening before, even for a Monday" {
+  week = Schedule {
+    ..Schedule.nine_to_five(),
+    work: Hours { from: 10, to: 8 * 60 },
+    workday_sleep: Hours { from: 10 * 60, to: 18 * 60 },
+  }
+
+  evening = each(sunday, monday)
+  expect doing(week, evening, 23, 39) == :free and doing(week, evening, 23, 40) == :busy
+  expect doing(week, monday, 8, 29) == :busy and doing(week, monday, 8, 30) == :free
+  expect doing(week, friday, 23, 40) == :free
+}
+
+test "a day that's switched off isn't worked, and has its own hours back when it's switched on" {
+  var week = Schedule.nine_to_five()
+  week.set_work_on(friday, Hours { from: 540, to: 720 })
+  week.days[friday].is_workday = false
+  expect doing(week, friday, 10, 0) == :free and not week.days[friday].has_own_hours()
+  week.days[friday].is_workday = true
+  expect doing(week, friday, 10, 0) == :busy and doing(week, friday, 13, 0) == :free
+}
+
 test "work of no length has no commute" {
   week = Schedule { ..Schedule.nine_to_five(), work: Hours { from: 540, to: 540 } }
   expect week.routine().work.is_empty()
