@@ -87,16 +87,34 @@ pub fn Schedule.work_on(self, day: Weekday) -> Hours? {
   if @days[day].is_workday { @days[day].own_work else @work } else { none }
 }
 
+spec fn Schedule.differs_only_on(self, day: Weekday, before: Schedule) -> Bool {
+  self == Schedule { ..before, days: @days }
+    and every other in 0..7 { other == day or @days[other] == before.days[other] }
+}
+
 // A day that's set back to the usual hours follows them again.
 pub fn Schedule.set_sleep_on(edit self, day: Weekday, hours: Hours) {
+  claim @sleep_on(day) == hours
+  claim (@days[day].own_sleep is none) == (hours == @usual_sleep(day))
+  claim @days[day] == Day { ..old @days[day], own_sleep: @days[day].own_sleep }
+  claim @differs_only_on(day, old self)
+
   @days[day].own_sleep = if hours == @usual_sleep(day) { none } else { hours }
 }
 
 pub fn Schedule.set_work_on(edit self, day: Weekday, hours: Hours) {
+  claim if @days[day].is_workday { @work_on(day) == hours }
+  claim (@days[day].own_work is none) == (hours == @work)
+  claim @days[day] == Day { ..old @days[day], own_work: @days[day].own_work }
+  claim @differs_only_on(day, old self)
+
   @days[day].own_work = if hours == @work { none } else { hours }
 }
 
 pub fn Schedule.forget_own_hours(edit self) {
+  claim every day in 0..7 { @days[day] == Day { is_workday: old @days[day].is_workday } }
+  claim self == Schedule { ..old self, days: @days }
+
   for edit day in @days { day = Day { is_workday: day.is_workday } }
 }
 
@@ -144,6 +162,12 @@ pub fn Schedule.clashing_days(self) -> List<Weekday> {
 
 // When work would start after a shift, if that's the same on every workday.
 pub fn Schedule.common_start(self, shift: Int) -> Time? {
+  claim every day in 0..7 {
+    if result is some(start) and @work_on(day) is some(hours) {
+      start == (hours.from + shift).floor_mod(minutes_per_day)
+    }
+  }
+
   starts = weekdays.filter_map(day => @work_on(day)?.from)
   first = try starts.first()
   if starts.all(start => start == first) {

@@ -69,6 +69,15 @@ test "a day keeps its own hours until they're set back to the usual ones" {
   expect not week.days[friday].has_own_hours()
 }
 
+test "a day's own sleep outlasts its being switched off, and then a day off's hours are the usual" {
+  var week = Schedule.nine_to_five()
+  week.set_sleep_on(friday, Hours { from: 22 * 60, to: 6 * 60 })
+  week.days[friday].is_workday = false
+  expect doing(week, friday, 6, 0) == :free and week.days[friday].has_own_hours()
+  week.set_sleep_on(friday, Hours { from: 0, to: 8 * 60 + 30 })
+  expect doing(week, friday, 6, 0) == :asleep and not week.days[friday].has_own_hours()
+}
+
 test "any schedule makes a routine, whose clashes can be named" (week: Schedule) {
   expect week.routine().has_clash() == not week.clashing_days().is_empty()
 }
