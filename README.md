@@ -26,7 +26,7 @@ It's written in Stet, whose pages are experimental, and it has only been tried i
 - Your own dates for clock changes take effect at 02:00 standard time. The cities' clocks are those of 2027, and will go stale as laws change.
 - A day's sleep is the one that ends on it, and its work is the one that begins on it. Hours that begin and end at the same time are empty. Travel is busy time, and moves with work.
 - If the hours that you enter overlap, the page warns you and counts those minutes as sleep. It then suggests the best shift that clears sleep, even if that costs sun, or says that there's none.
-- Shifts are tried every 15 minutes, up to 4 hours each way. One shift moves every workday. Trying one moves it in both places, and isn't saved.
+- Shifts are tried every 15 minutes, up to 4 hours each way. Of two that gain the same, the smaller move wins, and if they move as far, the earlier. One shift moves every workday. Trying one moves it in both places, and isn't saved.
 
 ## Its rules, and how they're checked
 

@@ -17,6 +17,7 @@ pub data Limits is Json { earlier: Leeway, later: Leeway }
 pub fn Limits.allow(self, shift: Int) -> Bool { -@earlier <= shift <= @later and shift % step == 0 }
 
 fn all_shifts() -> List<Int> {
+  claim result.size == 33 and every i in 0..33 { result[i] == 15 * i - 240 }
   claim every shift in -furthest..=furthest {
     if shift % step == 0 { result.has(shift) }
   }
@@ -32,8 +33,15 @@ spec fn is_possible(routine: Routine, limits: Limits, shift: Int) -> Bool {
     and not routine.shifted(shift).has_clash()
 }
 
+// A shift that's both past the limits and into sleep is said to overlap sleep, since wider limits
+// wouldn't help.
+spec fn Verdict.is_true_of(self, routine: Routine, limits: Limits, shift: Int) -> Bool {
+  (self == :possible) == is_possible(routine, limits, shift)
+    and (self == :overlaps_sleep) == routine.shifted(shift).has_clash()
+}
+
 pub fn verdict(routine: Routine, limits: Limits, shift: Int) -> Verdict {
-  claim (result == :possible) == is_possible(routine, limits, shift)
+  claim result.is_true_of(routine, limits, shift)
 
   if routine.shifted(shift).has_clash() { return :overlaps_sleep }
   if limits.allow(shift) { :possible } else { :past_limits }
@@ -51,6 +59,10 @@ spec fn true_gain(almanac: Almanac, routine: Routine, period: Period, shift: Int
 }
 
 pub fn Advice.new(almanac: Almanac, routine: Routine, limits: Limits, period: Period) -> Advice {
+  // The chart has each quarter of an hour once, in order, from four hours earlier to four later.
+  claim result.trials.size == 33 and every i in 0..33 { result.trials[i].shift == 15 * i - 240 }
+  claim every trial in result.trials { trial.verdict.is_true_of(routine, limits, trial.shift) }
+  claim if result.best is some(best) { result.trials.has(best) and best.verdict == :possible }
   claim every trial in result.trials {
     trial.gain == true_gain(almanac, routine, period, trial.shift)
   }
@@ -77,6 +89,18 @@ pub fn Advice.new(almanac: Almanac, routine: Routine, limits: Limits, period: Pe
     }
   }
 
+  // Of two that gain the same and move as far, the earlier wins.
+  claim if result.best is some(best)
+      and best.shift > 0
+      and is_possible(routine, limits, -best.shift) {
+    true_gain(almanac, routine, period, -best.shift) < best.gain
+  }
+
+  // Someone whose hours are clear of sleep is never told to move them for nothing, or for a loss.
+  claim if not routine.has_clash() {
+    result.best is some(best) and (best.gain > 0 or best.shift == 0 and best.gain == 0)
+  }
+
   usual = Meter(routine, :sunny).count(almanac, period)
   trials = all_shifts().map(shift => Trial {
     shift,
@@ -84,11 +108,17 @@ pub fn Advice.new(almanac: Almanac, routine: Routine, limits: Limits, period: Pe
     gain: Meter(routine.shifted(shift), :sunny).count(almanac, period) - usual,
   })
 
-  Advice { best: best_of(trials), trials }
+  chosen = best_of(trials)
+  prove routine.shifted(0) == routine
+  prove trials[16].shift == 0 and trials[16].gain == 0
+  prove if chosen is some(best) { trials[16 - best.shift / step].shift == -best.shift }
+  Advice { best: chosen, trials }
 }
 
 fn Trial.beats(self, other: Trial) -> Bool {
-  @gain > other.gain or (@gain == other.gain and @shift.abs() < other.shift.abs())
+  if @gain != other.gain { return @gain > other.gain }
+  if @shift.abs() != other.shift.abs() { return @shift.abs() < other.shift.abs() }
+  @shift < other.shift
 }
 
 fn best_of(trials: [Trial]) -> Trial? {
@@ -99,7 +129,7 @@ fn best_of(trials: [Trial]) -> Trial? {
 
   trials
     .filter(trial => trial.verdict == :possible)
-    .min_by(trial => (-trial.gain, trial.shift.abs()))
+    .min_by(trial => (-trial.gain, trial.shift.abs(), trial.shift))
 }
 
 // The possible shift that's closest to the one that someone has asked for, or else 0.
@@ -107,7 +137,20 @@ pub fn nearest_possible(routine: Routine, limits: Limits, wanted: Shift) -> Int 
   claim result == 0 or is_possible(routine, limits, result)
   claim if is_possible(routine, limits, wanted) { result == wanted }
 
+  // No possible shift is nearer, or as near and earlier.
+  claim every shift in -furthest..=furthest {
+    if is_possible(routine, limits, shift) {
+      (miss, other_miss) = ((result - wanted).abs(), (shift - wanted).abs())
+      is_possible(routine, limits, result)
+        and (miss < other_miss or miss == other_miss and result <= shift)
+    }
+  }
+
   possible = all_shifts().filter(shift => verdict(routine, limits, shift) == :possible)
+  prove every shift in all_shifts() {
+    if is_possible(routine, limits, shift) { possible.has(shift) }
+  }
+
   prove if is_possible(routine, limits, wanted) { possible.has(wanted) }
-  possible.min_by(shift => (shift - wanted).abs()) else 0
+  possible.min_by(shift => ((shift - wanted).abs(), shift)) else 0
 }

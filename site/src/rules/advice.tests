@@ -50,3 +50,30 @@ test "a shift that's asked for stops at sleep and at the limits" {
   expect [-240, -8, 7, 38, 240].map(wanted => nearest_possible(office, limits, wanted))
     == [-120, -15, 0, 45, 60]
 }
+
+test "of two shifts that gain the same and move as far, the earlier is suggested" {
+  // Tromsø's sun is up for less than an hour on 15 January, at about noon. Work from 11:25 to
+  // 12:25 hides all of it, and has to move a whole hour, either way, to hide none.
+  lunch = Routine { sleep: [], work: [Block.at(4 * 1440 + 11 * 60 + 25, 60)] }
+  advice = Advice(tromso.almanac(year), lunch, anything, Period.only(day_of(1, 15)))
+  (earlier, later) = (advice.trials[12], advice.trials[20])
+  expect (earlier.shift, later.shift) == (-60, 60) and earlier.gain == later.gain > 0
+  expect advice.best == earlier
+}
+
+test "a shift that's asked for in the middle of a nap goes to its nearer side, or else before it" {
+  napper = Routine { sleep: [Block.at(720, 30)], work: [Block.at(660, 30)] }
+  expect [59, 60, 61].map(wanted => nearest_possible(napper, anything, wanted)) == [30, 30, 90]
+}
+
+test "each shift is marked as possible, past the limits, or overlapping sleep" {
+  limits = Limits { earlier: 60, later: 30 }
+  trials = Advice(london.almanac(year), office, limits, Period.only(0)).trials
+  (kind, first, last) = each(
+    (Verdict.overlaps_sleep, -240, -135),
+    (Verdict.past_limits, -120, -75),
+    (Verdict.possible, -60, 30),
+    (Verdict.past_limits, 45, 240),
+  )
+  expect trials.filter(it => first <= it.shift <= last).all(it => it.verdict == kind)
+}
