@@ -10,12 +10,26 @@ pub data Crossing { minute: Int, is_sunrise: Bool }
 
 pub type Sky = polar_day | polar_night | changing(List<Crossing>)
 
+spec fn has_minute(almanac: Almanac, day: Int, is_light: Bool) -> Bool {
+  any minute in 0..almanac.is_light.size {
+    almanac.day_at(minute) == day and almanac.is_light[minute] == is_light
+  }
+}
+
 pub fn on_day(almanac: Almanac, day: Int) -> Sky {
   claim if result is :changing(crossings) { crossings == crossings_on(almanac, day) }
   claim every minute in 0..almanac.is_light.size {
     if almanac.day_at(minute) == day and result is not :changing(_) {
       almanac.is_light[minute] == (result is :polar_day)
     }
+  }
+
+  // A polar day or night hides no sunrise or sunset, even one in its first minute.
+  claim if result is not :changing(_) { crossings_on(almanac, day).is_empty() }
+
+  // And any other day has a sunrise or a sunset, or at least has both light and dark.
+  claim if result is :changing(crossings) and crossings.is_empty() {
+    has_minute(almanac, day, true) and has_minute(almanac, day, false)
   }
 
   crossings = crossings_on(almanac, day)
@@ -44,6 +58,9 @@ pub fn crossings_on(almanac: Almanac, day: Int) -> List<Crossing> {
     }
   }
 
+  // They come in the order that they happen, so none comes twice.
+  claim every i in 1..result.size { result[i - 1].minute < result[i].minute }
+
   is_light = almanac.is_light
   minutes_on(almanac, day)
     .filter(minute => minute > 0 and is_light[minute] != is_light[minute - 1])
@@ -57,6 +74,10 @@ fn minutes_on(almanac: Almanac, day: Int) -> List<Int> {
 
   claim every minute in 0..almanac.is_light.size {
     if almanac.day_at(minute) == day { result.has(minute) }
+  }
+
+  claim every later in 0..result.size {
+    every earlier in 0..later { result[earlier] < result[later] }
   }
 
   slack = almanac.clock.jump.abs()

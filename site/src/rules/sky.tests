@@ -1,4 +1,4 @@
-import ./samples { day_of, london, place_at, reykjavik, sydney, tromso, year }
+import ./samples { day_of, london, place_at, reykjavik, split_day, sydney, tromso, year }
 
 // The expected times are from NOAA's longer formulas. Those can round to the next minute.
 fn crosses_at(almanac: Almanac, day: Int, expected: [(Str, Int, Int)]) -> Bool {
@@ -47,4 +47,11 @@ test "a pole has one sunrise and one sunset in a year" {
   days = skies(place_at(latitude, 0.0, 0, :europe).almanac(year))
   expect days.sum(sky => if sky is :changing(crossings) { crossings.size } else { 0 }) == 2
   expect days[0] == if latitude > 0.0 { Sky.polar_night } else { Sky.polar_day }
+}
+
+test "a day that the clocks split in two isn't a polar night if its first part was light" {
+  almanac = split_day.almanac(year)
+  expect crossings_on(almanac, day_of(10, 30)).last()?.is_sunrise == false
+  expect on_day(almanac, day_of(10, 31)) == :changing([])
+  expect on_day(almanac, day_of(11, 1)) == :polar_night
 }

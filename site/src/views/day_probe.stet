@@ -102,6 +102,7 @@ fn describe_sky(almanac: Almanac, day: Int) -> Text {
   match sky.on_day(almanac, day) {
     :polar_day => "Midnight sun: it never sets"
     :polar_night => "Polar night: the sun never rises"
+    :changing([]) => "The sun rises or sets in the repeated hour"
     :changing(crossings) => crossings
       .map(crossing => {
         time = words.time_of_day(almanac.time_at(crossing.minute))

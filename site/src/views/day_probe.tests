@@ -1,4 +1,7 @@
+import json
 import test_tabs { BrowserTab, css }
+import ../rules/plan { Plan }
+import ../rules/samples { split_day }
 import ../visiting { move_to, open_page, spot }
 
 with test_tabs
@@ -27,6 +30,15 @@ test "pointing at a day reads it off in both places, with no sunrise where there
   expect tab.has_text(css("#here .reading"), "Clocks go forward")
   tab.hover(css("h1"))
   expect tab.count(css(".reading")) == 0
+}
+
+test "a day whose sunset was in the day before, as the clocks went back, still gets a reading" {
+  set_time_limit(120s)
+  address: Href = "/?plan={json.encode(Plan { ..Plan.example(), here: split_day })}"
+  tab = open_page(address: "{address}")
+  point_at(tab, 10, 31)
+  expect tab.texts(css("#here .reading"))
+    == ["Sun 31 Oct · no free sun The sun rises or sets in the repeated hour · Clocks go back"]
 }
 
 test "the keys step through the days, which are the same in the other hemisphere" {
