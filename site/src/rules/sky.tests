@@ -29,6 +29,14 @@ test "Sydney's long days are in December" {
   expect crosses_at(almanac, day_of(12, 21), [("rise", 5, 41), ("set", 20, 5)])
 }
 
+test "New York is behind UTC, and its sunrises follow its own clocks" {
+  almanac = place_at(40.71, -74.01, -5, :north_america).almanac(year)
+  expect crosses_at(almanac, day_of(3, 13), [("rise", 6, 11), ("set", 18, 0)])
+  expect crosses_at(almanac, day_of(3, 14), [("rise", 7, 10), ("set", 19, 2)])
+  expect crosses_at(almanac, day_of(6, 21), [("rise", 5, 25), ("set", 20, 31)])
+  expect crosses_at(almanac, day_of(11, 7), [("rise", 6, 33), ("set", 16, 46)])
+}
+
 test "at midsummer in Reykjavík, the sun sets before it rises" {
   expect crosses_at(reykjavik.almanac(year), day_of(6, 21), [("set", 0, 4), ("rise", 2, 55)])
 }
