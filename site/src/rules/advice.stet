@@ -3,7 +3,8 @@ import json { Json }
 import ./almanac { Almanac }
 import ./calendar { Period, minutes_per_week }
 import ./meter { Meter, true_count }
-import ./routine { Routine }
+import ./routine { Routine, WeekMinute, work_moves_whole }
+import ./schedule { Schedule }
 
 pub const step = 15
 pub const furthest = 240
@@ -115,6 +116,23 @@ pub fn Advice.new(almanac: Almanac, routine: Routine, limits: Limits, period: Pe
   Advice { best: chosen, trials }
 }
 
+// From the form to the suggestion: no minute of the work or travel that someone entered is moved
+// into the sleep that they entered.
+pub proof fn nobody_is_woken(
+  almanac: Almanac,
+  schedule: Schedule,
+  limits: Limits,
+  period: Period,
+  minute: WeekMinute,
+) {
+  spec suggested = Advice(almanac, schedule.routine(), limits, period).best
+  claim if suggested is some(best) and schedule.is_working(minute) {
+    not schedule.is_asleep((minute + best.shift).floor_mod(minutes_per_week))
+  }
+
+  if suggested is some(best) { work_moves_whole(schedule.routine(), best.shift, minute) }
+}
+
 fn Trial.beats(self, other: Trial) -> Bool {
   if @gain != other.gain { return @gain > other.gain }
   if @shift.abs() != other.shift.abs() { return @shift.abs() < other.shift.abs() }
@@ -151,6 +169,6 @@ pub fn nearest_possible(routine: Routine, limits: Limits, wanted: Shift) -> Int 
     if is_possible(routine, limits, shift) { possible.has(shift) }
   }
 
-  prove if is_possible(routine, limits, wanted) { possible.has(wanted) }
+  prove if wanted % step == 0 { all_shifts()[16 + wanted / step] == wanted }
   possible.min_by(shift => ((shift - wanted).abs(), shift)) else 0
 }

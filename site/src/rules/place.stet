@@ -13,7 +13,9 @@ pub fn Place.track(self, calendar: Calendar) -> Track {
 
 pub fn Place.almanac(self, calendar: Calendar) -> Almanac {
   claim result.calendar == calendar and result.clock == @clocks.in_year(calendar)
-  claim every minute in 0..calendar.minute_count() { result.is_light[minute] == @track(calendar).is_up(minute) }
+  claim every minute in 0..calendar.minute_count() {
+    result.is_light[minute] == @track(calendar).is_up(minute)
+  }
 
   Almanac(calendar, @clocks.in_year(calendar), @track(calendar))
 }

@@ -71,13 +71,24 @@ fn paint(edit week: [Activity], blocks: [Block], activity: Activity) {
 
 // The same routine with all its work moved later, or earlier if `shift` is negative.
 pub fn Routine.shifted(self, shift: Int) -> Routine {
+  claim never panics
   claim result.sleep == @sleep and result.work.size == @work.size
   claim every i in 0..@work.size {
     result.work[i].length == @work[i].length
       and result.work[i].start == (@work[i].start + shift).floor_mod(minutes_per_week)
   }
 
-  Routine { sleep: @sleep, work: @work.map(block => Block.at(block.start + shift, block.length)) }
+  within_week = shift.floor_mod(minutes_per_week)
+  Routine {
+    sleep: @sleep,
+    work: @work.map(block => Block.at(block.start + within_week, block.length)),
+  }
+}
+
+// A shift carries each minute of work along, and adds none.
+pub proof fn work_moves_whole(routine: Routine, shift: Int, minute: WeekMinute) {
+  claim routine.shifted(shift).is_working((minute + shift).floor_mod(minutes_per_week))
+    == routine.is_working(minute)
 }
 
 pub fn Routine.cuts_into_sleep(self, work: Block) -> Bool {

@@ -13,7 +13,11 @@ pub const sydney = place_at(-33.87, 151.21, 10, :australia)
 
 // These clocks go back from 00:30 on 31 October to 23:30 on the 30th, and the sun sets for the
 // winter before that second midnight. No real zone does this, but a link can ask for it.
-pub const split_day = Place { latitude: 76.8, longitude: 164.5, clocks: Clocks { standard_offset: -90, changes: :europe } }
+pub const split_day = Place {
+  latitude: 76.8,
+  longitude: 164.5,
+  clocks: Clocks { standard_offset: -90, changes: :europe },
+}
 
 pub fn place_at(latitude: F64, longitude: F64, hours_ahead: Int, changes: Changes) -> Place {
   Place { latitude, longitude, clocks: Clocks { standard_offset: hours_ahead * 60, changes } }
