@@ -16,7 +16,11 @@ const days_before_month = [0, 31, 59, 90, 120, 151, 181, 212, 243, 273, 304, 334
 // round New Year, as a northern winter does.
 pub data Period { first: Int, last: Int }
 
-pub fn Period.only(day: Int) -> Period { Period { first: day, last: day } }
+pub fn Period.only(day: Int) -> Period {
+  claim every other: Int { result.has(other) == (other == day) }
+
+  Period { first: day, last: day }
+}
 
 pub fn Period.has(self, day: Int) -> Bool {
   if @first <= @last { @first <= day <= @last } else { day >= @first or day <= @last }

@@ -1,7 +1,9 @@
 import tzdata
-import ./samples { year }
+import ./calendar { Calendar }
 
 test "every city's clocks agree with the tz database, at each change and on each day" {
+  // The page shows the current year. In these, a change falls on each date that it can.
+  year = Calendar { year: each(2027..=2037) }
   var wrong = Set<Text>()
   for city in all {
     zone = tzdata.load(city.zone) else panic("no such zone")

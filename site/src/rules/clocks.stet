@@ -51,6 +51,15 @@ pub fn WallClock.reading(self, minute: Int) -> Int {
 }
 
 pub fn Clocks.in_year(self, calendar: Calendar) -> WallClock {
+  claim never panics
+  claim result.minute_count == calendar.minute_count()
+
+  // A clock is always on standard time, or an hour ahead of it.
+  claim every minute in 0..calendar.minute_count() {
+    ahead = result.utc_offset + result.reading(minute) - minute - @standard_offset
+    ahead == 0 and @changes != :always_summer or ahead == 60 and @changes != :unchanging
+  }
+
   standard = WallClock { minute_count: calendar.minute_count(), utc_offset: @standard_offset }
   summer = WallClock { ..standard, utc_offset: @standard_offset + hour }
   if @changes == :always_summer { return summer }

@@ -41,6 +41,15 @@ test "summer time all year is an hour ahead, and never jumps" {
   expect clocks.in_year(year).utc_offset == 120 and jumps(clocks).is_empty()
 }
 
+test "one's own dates take effect at 02:00 standard time, in either order" {
+  (first, last) = (Anniversary { month: 1, day: 1 }, Anniversary { month: 12, day: 31 })
+  northern = Clocks { standard_offset: -180, changes: :own_dates, forward_on: first, back_on: last }
+  expect jumps(northern)
+    == ["2027-01-01 01:59 to 2027-01-01 03:00", "2027-12-31 02:59 to 2027-12-31 02:00"]
+  expect jumps(Clocks { ..northern, forward_on: last, back_on: first })
+    == ["2027-01-01 02:59 to 2027-01-01 02:00", "2027-12-31 01:59 to 2027-12-31 03:00"]
+}
+
 test "two changes on one day cancel out" {
   forward_on = Anniversary { month: 2, day: 28 }
   back_on = Anniversary { month: 2, day: each(28, 31) }

@@ -15,6 +15,12 @@ pub table Side | label: Str {
 pub type Goal = whole_year | winter
 
 pub fn Goal.period(self, calendar: Calendar, place: Place) -> Period {
+  spec winter_months = if place.is_southern() { [5, 6, 7] } else { [11, 12, 1] }
+  claim every day in 0..calendar.day_count() {
+    result.has(day)
+      == (self == :whole_year or any month in winter_months { calendar.month(month).has(day) })
+  }
+
   match self {
     :whole_year => calendar.whole_year()
     :winter => if place.is_southern() { calendar.months(5, 7) } else { calendar.months(11, 1) }
