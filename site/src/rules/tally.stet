@@ -61,11 +61,36 @@ pub fn Ledger.new(almanac: Almanac, routine: Routine) -> Ledger {
 
 pub fn Ledger.sunless_days(self) -> Int { @days.count(day => day.sunny == 0) }
 
+// None of the days in `from..to` has free sun. Those past the year's end are its first days again.
+spec fn Ledger.is_sunless(self, from: Int, to: Int) -> Bool {
+  every day in from..to {
+    0 <= day and @days.size > 0 and @days[day % @days.size].sunny == 0
+  }
+}
+
 // The most days in a row with no free sun. The year is a loop here, so that one winter's two ends
 // make one run.
 pub fn Ledger.longest_sunless_run(self) -> Int {
+  // There's a run that long, and none that's longer.
+  claim 0 <= result <= @days.size
+  claim any end in 0..=2 * @days.size { @is_sunless(end - result, end) }
+  claim every from in 0..@days.size {
+    every to in from..=from + @days.size {
+      if @is_sunless(from, to) { to - from <= result }
+    }
+  }
+
   var longest = 0, run = 0
   for day in 0..2 * @days.size {
+    invariant 0 <= run <= longest <= day and @is_sunless(day - run, day)
+    invariant run == day or @days[(day - run - 1) % @days.size].sunny != 0
+    invariant any end in 0..=day { @is_sunless(end - longest, end) }
+    invariant every to in 0..=day {
+      every from in 0..=to {
+        if @is_sunless(from, to) { to - from <= longest }
+      }
+    }
+
     run = if @days[day % @days.size].sunny == 0 { run + 1 } else { 0 }
     longest = max(longest, run)
   }

@@ -33,6 +33,14 @@ test "a run of sunless days carries on across New Year" {
   expect ledger.sunless_days() == 48 and ledger.longest_sunless_run() == 48
 }
 
+test "a day with one minute of free sun isn't sunless" {
+  // This is awake from 12:00 to 12:01 on each of 52 Mondays. The year ends with four days after a
+  // Monday, and loops round to three more before one.
+  ledger =
+    Ledger(london.almanac(year), Routine { sleep: [routine.Block.at(721, 10_079)], work: [] })
+  expect ledger.sunless_days() == 365 - 52 and ledger.longest_sunless_run() == 7
+}
+
 test "someone who never wakes has one sunless year, and no more" {
   ledger = Ledger(london.almanac(year), Routine { sleep: [routine.Block.at(0, 10_080)], work: [] })
   expect ledger.longest_sunless_run() == 365
