@@ -36,6 +36,11 @@ pub live shift = if advice.verdict(@usual, @plan.limits, @tried_shift) == :possi
 }
 
 pub live routine = @usual.shifted(@shift)
+
+// Whatever is clicked, dragged or changed, a shift that's shown is allowed and clear of sleep.
+tested claim @shift == 0
+  or (-@plan.limits.earlier <= @shift <= @plan.limits.later and not @routine.has_clash())
+
 pub live here = outlook(@plan, :here, @calendar, @usual, @shift)
 pub live there = outlook(@plan, :there, @calendar, @usual, @shift)
 

@@ -7,6 +7,8 @@ fn suggested(tab: BrowserTab) -> List<Text> { tab.texts(css(".suggestion strong"
 
 fn totals(tab: BrowserTab) -> List<Text> { tab.texts(css(".total b")) }
 
+fn bar_label(tab: BrowserTab, which: Str) -> Text { tab.name_of(css("#here .chart button{which}")) }
+
 test "each place is told its best shift, and what that rescues" {
   set_time_limit(120s)
   tab = open_page()
@@ -84,6 +86,37 @@ test "the chart has each shift's gain, and only a possible one can be clicked" {
   expect totals(tab)[0] == "1,981 h"
 }
 
+test "each bar says what its shift would do, and the best and the tried are marked" {
+  set_time_limit(120s)
+  tab = open_page()
+  expect tab.count(css("#here .chart button")) == 33
+  expect bar_label(tab, ":nth-child(10)") == "1 h 45 min earlier: overlaps sleep"
+  expect bar_label(tab, ":nth-child(15)").starts_with("30 min earlier: loses ")
+  expect bar_label(tab, ".best").starts_with("2 h later: gains 181 h")
+  expect bar_label(tab, ":nth-child(26)").ends_with(", past your limits")
+  expect bar_label(tab, "[aria-pressed=true]") == "usual hours"
+  tab.type("Try a shift", "60")
+  expect bar_label(tab, "[aria-pressed=true]").starts_with("1 h later: gains ")
+}
+
+test "no new start is named if the days start at different times" {
+  set_time_limit(120s)
+  tab = open_page()
+  tab.click("Some days are different…")
+  enter(tab, "Friday's work from", "09:30")
+  tab.click("Done")
+  expect suggested(tab)[0] == "Start 2 h later."
+}
+
+test "a shift that's being tried stops when another tab's change rules it out" {
+  set_time_limit(120s)
+  (first, second) = (open_page(), open_page())
+  first.type("Try a shift", "-60")
+  enter(second, "Sleep before a workday to", "08:00")
+  expect first.texts(css("output")) == ["usual hours"]
+  expect totals(first) == totals(second)
+}
+
 test "hours that overlap sleep are moved clear of it, if they can be" {
   set_time_limit(120s)
   tab = open_page()
@@ -103,4 +136,6 @@ test "with no work there's nothing to suggest" {
   tab = open_page()
   enter(tab, "Work to", "09:00")
   expect tab.has_text(css("#here .suggestion"), "There's no workday to move.")
+  tab.type("Try a shift", "60")
+  expect tab.texts(css("output")) == ["usual hours"]
 }
