@@ -57,6 +57,13 @@ pub fn Frame.month_in(self, jar: Int) -> Month { (@first_month - 1 + jar) % 12 +
 
 pub fn Frame.jar_of(self, month: Month) -> Int { (month - @first_month).floor_mod(12) }
 
+// Each day has one row, and each month has one jar.
+pub proof fn each_has_its_place(frame: Frame, index: Int, month: Month) {
+  require 0 <= index < frame.calendar.day_count()
+  claim frame.day_in(frame.row_of(index)) == index and frame.row_of(frame.day_in(index)) == index
+  claim 0 <= frame.jar_of(month) < 12 and frame.month_in(frame.jar_of(month)) == month
+}
+
 pub fn Frame.jar_width(self) -> F64 { @glass_width() / 12.0 * 0.8 }
 
 pub fn Frame.mouth_of(self, jar: Int) -> Point {

@@ -28,6 +28,8 @@ test "pointing at a day reads it off in both places, with no sunrise where there
     == ["Mon 21 Jun · 7 h of free sun Midnight sun: it never sets"]
   point_at(tab, 3, 28)
   expect tab.has_text(css("#here .reading"), "Clocks go forward")
+  point_at(tab, 10, 31)
+  expect tab.has_text(css("#here .reading"), "Clocks go back")
   tab.hover(css("h1"))
   expect tab.count(css(".reading")) == 0
 }
@@ -48,6 +50,11 @@ test "the keys step through the days, which are the same in the other hemisphere
   tab.press_in("A day in Lisbon", "pageup")
   tab.press("down")
   expect tab.texts(css(".reading")).map(text => text[..9]) == ["Fri 3 Dec", "Fri 3 Dec"]
+  tab.press("pagedown")
+  tab.press("up")
+  expect tab.has_text(css("#here .reading"), "Thu 30 Dec")
+  tab.press("escape")
+  expect tab.count(css(".reading")) == 0
 }
 
 test "dragging moves work as far as the limits and sleep allow, and stops when it's let go" {

@@ -1,4 +1,4 @@
-import test_tabs { css, role }
+import test_tabs { css, role, wait }
 import ../visiting { open_page }
 
 with test_tabs
@@ -18,6 +18,19 @@ test "the table accounts for each month's minutes, with the hours that the clock
   expect tab.texts(css("tbody tr"))[11].starts_with("December 251 h 00 min 207 h 00 min 86 h")
   tab.type("Try a shift", "60")
   expect tab.texts(css("tbody tr"))[11].starts_with("December 251 h 00 min 207 h 00 min 109 h")
+}
+
+test "the page follows the calendar into a leap year" {
+  set_time_limit(120s)
+  tab = open_page()
+  wait(24h * 366)
+  tab.reload()
+  expect tab.has_text(css("main > header"), "The sun of 2028,")
+  rows = tab.texts(css("tbody tr"))
+
+  // 2028 has 260 workdays and 106 days off, and ends an hour into a Sunday night's sleep.
+  expect rows[1].ends_with(" 696 h") and rows[12].ends_with(" 8,784 h")
+  expect rows[12].starts_with("Whole year 2,982 h 00 min 2,340 h 00 min")
 }
 
 test "a month's bar is split as its figures are" {

@@ -22,6 +22,16 @@ test "a southern year is an hourglass too, with June at its waist" {
   expect not is_golden(tab, "there", 6, 21, 19.0, top_month: 1)
 }
 
+test "a city that's behind UTC has its sun at the right hours" {
+  set_time_limit(120s)
+  tab = open_page()
+  move_to(tab, "New York")
+
+  // The sun is up from 07:16 to 16:32 at midwinter.
+  expect [7.0, 7.5, 16.3, 16.8].map(hour => is_golden(tab, "there", 12, 21, hour))
+    == [false, true, true, false]
+}
+
 test "a search that finds nothing is dropped when the field is left" {
   set_time_limit(120s)
   tab = open_page()

@@ -71,3 +71,14 @@ test "a day can have its own hours, and be put back" {
   tab.press("escape")
   expect june_in_tromso(tab) == 278
 }
+
+test "a day that's given its own hours and then switched off is a day off" {
+  set_time_limit(120s)
+  tab = open_page()
+  tab.click("Some days are different…")
+  enter(tab, "Friday's work to", "12:00")
+  tab.click("Done")
+  tab.click("Friday")
+  expect june_in_tromso(tab) == 278 + 34
+  expect shutter_at(tab, 9, 17, 10.0) == "open"
+}
