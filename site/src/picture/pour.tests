@@ -14,3 +14,11 @@ test "no grain falls from the polar night" {
     grains(from_july, tromso.almanac(year), office).map(grain => from_july.month_in(grain.jar))
   expect months.has(11) and not months.has(12)
 }
+
+test "no grain falls from behind a shutter" {
+  from_july = Frame { width: 500.0, height: 600.0, calendar: year, first_month: 7 }
+  for grain in grains(from_july, tromso.almanac(year), office) {
+    expect 7 * 60 <= grain.time < 23 * 60
+    expect year.weekday(from_july.day_in(grain.row)) >= 5 or not (9 * 60 <= grain.time < 17 * 60)
+  }
+}

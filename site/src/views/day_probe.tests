@@ -92,3 +92,17 @@ test "a finger's drag that's interrupted is taken back" {
   tab.cancel_touch()
   expect shift_shown(tab) == "usual hours"
 }
+
+test "a finger neither moves the mouse's drag nor ends it" {
+  set_time_limit(120s)
+  tab = open_page()
+  point_at(tab, 9, 15)
+  tab.pointer_down()
+  (x, y) = spot(tab, "here", 9, 15, 18.0)
+  tab.finger_down(left_glass, x, y)
+  tab.finger_move(left_glass, x + 30.0, y)
+  tab.finger_up()
+  expect shift_shown(tab) == "usual hours"
+  point_at(tab, 9, 15, hour: 13.0)
+  expect shift_shown(tab) == "1 h later"
+}

@@ -89,8 +89,8 @@ test "a shift that's tried raises a jar above a mark at its usual level" {
   expect jar_color(tab, "here", 5, 87.0 / 297.0).g < 120 < jar_color(tab, "here", 5, 0.36).g
 }
 
-fn has_rim(tab: BrowserTab, side: Str, hour: F64) -> Bool {
-  (x, y) = spot(tab, side, 12, 21, hour)
+fn has_rim(tab: BrowserTab, side: Str, hour: F64, month: Int = 12, day: Int = 21) -> Bool {
+  (x, y) = spot(tab, side, month, day, hour)
   tab.color_at(css("#{side} .rim"), x, y).a > 0
 }
 
@@ -99,4 +99,12 @@ test "the rim follows midwinter's sunrise and sunset, and doesn't cross the pola
   tab = open_page()
   expect [7.85, 12.0, 17.3].map(hour => has_rim(tab, "here", hour)) == [true, false, true]
   expect not [11.2, 11.4, 11.6, 11.8, 12.0].any(hour => has_rim(tab, "there", hour))
+}
+
+test "the rim doesn't cut across noon when a sunset passes midnight" {
+  set_time_limit(120s)
+  tab = open_page()
+
+  // Tromsø's first sunsets after the midnight sun come just after midnight, and then just before.
+  for day in 24..=31 { expect not has_rim(tab, "there", 12.0, month: 7, day: day) }
 }

@@ -1,5 +1,5 @@
 import test_tabs { css }
-import ../visiting { june_in_tromso, move_to, open_page }
+import ../visiting { enter, june_in_tromso, move_to, open_page }
 
 with test_tabs
 
@@ -36,6 +36,22 @@ test "a link shows its plan, and only replaces one's own when asked to" {
   expect tab.value("Moving to") == kept
   tab.reload()
   expect tab.value("Moving to") == kept
+}
+
+test "a link carries the hours, the limits and the aim, as well as the places" {
+  set_time_limit(120s)
+  tab = open_page()
+  enter(tab, "Living in", "Oslo")
+  tab.click("Friday")
+  tab.type("Later by up to", "1 h")
+  tab.click("Best in winter")
+  tab.click("Copy a link")
+  query = (tab.copied() else "").cut('?').1 else ""
+  tab.click("Start over")
+  tab.visit("/?{query}")
+  expect tab.value("Living in") == "Oslo" and june_in_tromso(tab) == 278 + 34
+  expect tab.value("Later by up to") == "60"
+  expect tab.attribute("Best in winter", "aria-pressed") == "true"
 }
 
 test "a link that's cut short or out of range says so" {

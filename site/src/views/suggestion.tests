@@ -131,6 +131,18 @@ test "hours that overlap sleep are moved clear of it, if they can be" {
   expect tab.has_text(css("#there .suggestion"), "No shift within your limits keeps work clear")
 }
 
+test "getting clear of sleep says what it costs, even if that's nothing" {
+  set_time_limit(120s)
+  tab = open_page()
+  enter(tab, "Sleep before a workday to", "10:30")
+  said = tab.texts(css("#there .verdict p"))[0].cut_text("at a cost of ").1 else ""
+  minutes = said.cut(' ').0.replace(",", "").to_int() else 0
+  expect (minutes - 15_989).abs() <= 10
+  move_to(tab, "Longyearbyen")
+  tab.click("Best in winter")
+  expect tab.has_text(css("#there .suggestion"), "at a cost of 0 sunny minutes from November")
+}
+
 test "with no work there's nothing to suggest" {
   set_time_limit(120s)
   tab = open_page()

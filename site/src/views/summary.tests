@@ -13,3 +13,12 @@ test "the headline, the totals and the facts compare the two places" {
   expect tab.texts(css("#here .facts b")) == ["43%", "0 days", "0"]
   expect tab.texts(css("#there .facts b")) == ["39%", "89 days", "49"]
 }
+
+test "the headline and the facts follow a shift that's being tried" {
+  set_time_limit(120s)
+  tab = open_page()
+  tab.type("Try a shift", "120")
+  expect tab.has_text(css(".headline"), "would cost you 145 hours")
+  expect tab.texts(css("#here .facts b")) == ["47%", "0 days", "0"]
+  expect tab.texts(css("#there .facts b")) == ["42%", "56 days", "49"]
+}
