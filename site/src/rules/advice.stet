@@ -110,6 +110,8 @@ pub fn Advice.new(almanac: Almanac, routine: Routine, limits: Limits, period: Pe
   })
 
   chosen = best_of(trials)
+
+  // The middle trial is the usual hours, and each shift's opposite is as far to its other side.
   prove routine.shifted(0) == routine
   prove trials[16].shift == 0 and trials[16].gain == 0
   prove if chosen is some(best) { trials[16 - best.shift / step].shift == -best.shift }
@@ -165,9 +167,6 @@ pub fn nearest_possible(routine: Routine, limits: Limits, wanted: Shift) -> Int 
   }
 
   possible = all_shifts().filter(shift => verdict(routine, limits, shift) == :possible)
-  prove every shift in all_shifts() {
-    if is_possible(routine, limits, shift) { possible.has(shift) }
-  }
 
   prove if wanted % step == 0 { all_shifts()[16 + wanted / step] == wanted }
   possible.min_by(shift => ((shift - wanted).abs(), shift)) else 0

@@ -84,6 +84,8 @@ pub fn Ledger.longest_sunless_run(self) -> Int {
   for day in 0..2 * @days.size {
     invariant 0 <= run <= longest <= day and @is_sunless(day - run, day)
     invariant run == day or @days[(day - run - 1) % @days.size].sunny != 0
+
+    // So far, there's been a run as long as `longest`, and none that's longer.
     invariant any end in 0..=day { @is_sunless(end - longest, end) }
     invariant every to in 0..=day {
       every from in 0..=to {
