@@ -24,27 +24,37 @@ It's written in Stet, whose pages are experimental, and it has only been tried i
 - The year is the current one. It's drawn from July round to June in the north, and from January in the south, so that winter is always the waist. Winter is November to January, or May to July.
 - A routine follows the clock. The hour that's skipped in spring isn't counted, and the one that repeats in autumn is counted both times. So a night shift across a clock change keeps its length by the clock, and not in real minutes.
 - Your own dates for clock changes take effect at 02:00 standard time. The cities' clocks are those of 2027, and will go stale as laws change.
-- A day's sleep is the one that ends on it, and its work is the one that begins on it. Hours that begin and end at the same time are empty. Travel is busy time, and moves with work.
+- A day's sleep is the one that ends on it, and its work is the one that begins on it. Hours that begin and end at the same time are empty. Travel is busy time, moves with work, and may begin the evening before. A day that's switched off keeps its own hours of work for when it's switched on again.
 - If the hours that you enter overlap, the page warns you and counts those minutes as sleep. It then suggests the best shift that clears sleep, even if that costs sun, or says that there's none.
 - Shifts are tried every 15 minutes, up to 4 hours each way. Of two that gain the same, the smaller move wins, and if they move as far, the earlier. One shift moves every workday. Trying one moves it in both places, and isn't saved.
+- A shift that's both past your limits and into sleep is marked as overlapping sleep. Asking for one that isn't allowed gives the nearest that is, or your usual hours if that's in the other direction.
+- A run of sunless days carries on from the year's end round to its start.
 
 ## Its rules, and how they're checked
 
-The proofs are in site/src/rules. They cover every input, and most say nothing of a call that panics.
+The proofs are in site/src/rules, apart from one in picture/frame.stet. They cover every input, and most say nothing of a call that panics. They start from the hours in a plan, the clock's reading and which minutes are light, and stop at the values that the views are given.
 
-**Each minute is counted once.** It's proved that each figure for a day, a month or the year equals a plain count of its minutes as asleep, busy, free in daylight or free in darkness. It's also proved that the year's four figures add up to all its minutes, whatever the clocks do, and that each day is in one month (meter.stet, tally.stet, calendar.stet).
+**The week is the one that you entered.** It's proved that a minute of the week is sleep, or work and travel, just when your hours say so, even across midnight or the end of Sunday. A day off has no work of its own. The days that are said to overlap sleep are just those that do, and setting one day's hours changes nothing else (schedule.stet).
 
-**No sunrise is invented.** Given which minutes are light, it's proved that a day's sunrises and sunsets are just the minutes at which the light changes. A day is only called a polar day if all its minutes are light, or a polar night if all are dark (sky.stet).
+**Each minute is counted once.** It's proved that each figure for a day, a month or the year equals a plain count of its minutes as asleep, busy, free in daylight or free in darkness. It's also proved that the year's four figures add up to all its minutes, whatever the clocks do, and that the longest run of sunless days is the longest (meter.stet, tally.stet). Each day is in one month and has one row, each month has one jar, winter is its three months, and a clock is always on standard time or an hour ahead (calendar.stet, frame.stet, plan.stet, clocks.stet).
 
-**A suggested shift keeps the workday's length, and never overlaps sleep.** That's proved, and so is that it's within your limits and gains the minutes that it says. If any quarter-hour shift is possible then one is suggested, and no other gains more, or as much with a smaller move (advice.stet, routine.stet).
+**No sunrise is invented.** Given which minutes are light, it's proved that a day's sunrises and sunsets are just the minutes at which the light changes, each once and in the order that they happen. A day is called a polar day just when it has none of those and all its minutes are light, and a polar night just when it has none and all are dark (sky.stet).
+
+**A suggested shift keeps the workday's length, and never overlaps sleep.** It's proved that it keeps each workday's length by the clock, and moves no minute of the work or travel that you entered into the sleep that you entered. It's within your limits, and gains the minutes that it says. If any quarter-hour shift is possible then one is suggested, and no other gains more, or as much with a smaller move, or with an equal move that's earlier. If your hours are clear of sleep, you're only told to move them for a gain (advice.stet, routine.stet).
+
+**Every shift is tried.** It's proved that the chart is given each quarter of an hour from 4 hours earlier to 4 later, once and in order, with its true gain, and rightly marked as allowed, past your limits or overlapping sleep. The search that a drag or the slider uses finds the nearest allowed shift, or the earlier of two (advice.stet).
 
 **These are only tested:**
 
-- Where the sun is, and so which minutes are light. Sample sunrises and sunsets in three cities are within a minute of NOAA's formulas, and Tromsø's polar night has the same dates.
-- The calendar's dates and weekdays, and when the clocks change. Every city's clocks are compared with the tz database. The cities' coordinates aren't checked.
-- Turning the hours that you enter into a week of sleep and work.
-- The counts of sunless days, and the share of the daylight that's yours.
+- Where the sun is, and so which minutes are light. Its height is compared with Meeus's longer formulas in every city, and at generated places and offsets from 2000 to 2100, to what's 0.01° at the horizon. Sample sunrises and sunsets in four cities are within a minute of NOAA's formulas, and Tromsø's polar night has the same dates.
+- The calendar's dates and weekdays, and when the clocks change. Every city's clocks are compared with the tz database from 2027 to 2037.
+- Where the cities are. 66 are within 0.15° of where the tz database puts them. For the other 41, it's only checked that their coordinates suit their clocks.
+- That the fields store what you type, and that the page passes the right hours and places to the rules.
+- That a shift that's being tried is within your limits and clear of sleep. The page asks the proved rule again whenever the plan changes, and a `tested claim` in state.stet checks the result after each event of a page test.
+- The number of sunless days, the share of the daylight that's yours, and whether a suggestion names a new start time.
 - All that's drawn, written, saved or shared. Page tests read back the figures, and sample the canvases' pixels.
+
+**This is checked as the page runs:** that each time, limit, coordinate and offset from a field, a link or storage is in its range.
 
 ## The code
 
