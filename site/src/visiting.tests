@@ -1,6 +1,8 @@
 // What the page tests share. Their clock is in 2027. The figures that they expect were worked out
 // apart from this code, a minute at a time, from NOAA's formulas and the tz database.
+import json
 import test_tabs { BrowserTab, css, open_blank_tab, wait }
+import ./rules/plan { Plan }
 import ./rules/samples { day_of }
 
 // The window is tall, so that each day's row is more than a pixel high.
@@ -11,6 +13,11 @@ pub fn open_page(address: Str = "/", is_still: Bool = true) -> BrowserTab {
   tab.visit(address)
   wait(100ms)
   tab
+}
+
+pub fn link_to(shared: Plan) -> Text {
+  address: Href = "/?plan={json.encode(shared)}"
+  "{address}"
 }
 
 // Where a date and an hour are in an hourglass whose top row is the first of `top_month`.

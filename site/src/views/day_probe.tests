@@ -1,8 +1,7 @@
-import json
 import test_tabs { BrowserTab, css }
 import ../rules/plan { Plan }
 import ../rules/samples { split_day }
-import ../visiting { move_to, open_page, spot }
+import ../visiting { link_to, move_to, open_page, spot }
 
 with test_tabs
 
@@ -36,8 +35,7 @@ test "pointing at a day reads it off in both places, with no sunrise where there
 
 test "a day whose sunset was in the day before, as the clocks went back, still gets a reading" {
   set_time_limit(120s)
-  address: Href = "/?plan={json.encode(Plan { ..Plan.example(), here: split_day })}"
-  tab = open_page(address: "{address}")
+  tab = open_page(address: link_to(Plan { ..Plan.example(), here: split_day }))
   point_at(tab, 10, 31)
   expect tab.texts(css("#here .reading"))
     == ["Sun 31 Oct · no free sun The sun rises or sets in the repeated hour · Clocks go back"]

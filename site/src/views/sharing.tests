@@ -1,5 +1,5 @@
-import test_tabs { css }
-import ../visiting { enter, june_in_tromso, move_to, open_page }
+import test_tabs { BrowserTab, css }
+import ../visiting { enter, june_in_tromso, link_to, move_to, open_page }
 
 with test_tabs
 
@@ -75,10 +75,41 @@ test "starting over can be undone" {
 
 test "an Undo from a linked plan goes when the link is left" {
   set_time_limit(120s)
-  address: Href = "/?plan={json.encode(Plan { ..Plan.example(), goal: :winter })}"
-  tab = open_page(address: "{address}")
+  tab = open_page(address: link_to(Plan { ..Plan.example(), goal: :winter }))
   tab.click("Start over")
   expect tab.is_visible("Undo")
   tab.click("Go to my own plan")
   expect not tab.is_visible("Undo")
+}
+
+// On a phone, the link down to the hours adds to the history. So after this, Back and Forward go
+// between the linked plan and one's own without loading the page.
+fn leave_link_by(tab: BrowserTab, button: Str) {
+  tab.resize(390, 800)
+  tab.click("Set your own hours")
+  tab.click(button)
+}
+
+test "an Undo from a linked plan doesn't replace one's own after Forward" {
+  set_time_limit(120s)
+  tab = open_page()
+  move_to(tab, "Oslo")
+  tab.visit(link_to(Plan { ..Plan.example(), goal: :winter }))
+  leave_link_by(tab, "Go to my own plan")
+  tab.back()
+  tab.click("Start over")
+  tab.forward()
+  if tab.is_visible("Undo") { tab.click("Undo") }
+  tab.reload()
+  expect tab.value("Moving to") == "Oslo"
+}
+
+test "an Undo doesn't erase what another tab has entered since" {
+  set_time_limit(120s)
+  (first, second) = (open_page(), open_page())
+  move_to(first, "Oslo")
+  first.click("Start over")
+  enter(second, "Living in", "Paris")
+  if first.is_visible("Undo") { first.click("Undo") }
+  expect second.value("Living in") == "Paris"
 }
