@@ -27,10 +27,18 @@ action start_over() {
   }
 }
 
-// An Undo that's still on offer would put the linked plan in place of one's own.
-fn go_to_own_plan() {
+// Undo may only replace the example that Start over left. So it's withdrawn once that's been
+// changed, in any tab, or once the page goes between a linked plan and one's own.
+task withdraw_undo_after_change {
+  restart on state.plan
+
+  if state.plan != Plan.example() { start_over.stop() }
+}
+
+task withdraw_undo_from_other_plan {
+  restart on state.is_visiting
+
   start_over.stop()
-  state.leave_link()
 }
 
 pub view PlanButtons() {
@@ -55,7 +63,7 @@ pub view LinkNotice() {
       } else {
         <p>"That link couldn't be read. It may have been cut short."</p>
       }
-      <button class="small" on.click={go_to_own_plan()}>"Go to my own plan"</button>
+      <button class="small" on.click={state.leave_link()}>"Go to my own plan"</button>
     </div>
   }
 }
