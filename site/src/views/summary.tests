@@ -1,5 +1,5 @@
 import test_tabs { css }
-import ../visiting { open_page }
+import ../visiting { move_to, open_page }
 
 with test_tabs
 
@@ -21,4 +21,11 @@ test "the headline and the facts follow a shift that's being tried" {
   expect tab.has_text(css(".headline"), "would cost you 145 hours")
   expect tab.texts(css("#here .facts b")) == ["47%", "0 days", "0"]
   expect tab.texts(css("#there .facts b")) == ["42%", "56 days", "49"]
+}
+
+test "in Oslo every weekend has sun, so no more than five days in a row have none" {
+  set_time_limit(120s)
+  tab = open_page()
+  move_to(tab, "Oslo")
+  expect tab.texts(css("#there .facts b"))[2] == "5"
 }
