@@ -1,5 +1,6 @@
 import ./calendar { Calendar }
 import ./samples { day_of, london, office, place_at, sydney, tromso, year }
+import ./place { Place }
 
 test "2027 has 365 nights and 261 workdays" {
   ledger = Ledger(each(london, tromso, sydney).almanac(year), office)
@@ -56,4 +57,14 @@ test "a leap year is about half daylight, even at a pole or on a clock that's fa
   ledger = Ledger(almanac, Routine { sleep: [], work: [] })
   expect ledger.months[1].total() == 29 * 1440 and ledger.year.sunny == almanac.daylight()
   expect 49 <= 100 * ledger.year.sunny / (366 * 1440) <= 53
+}
+
+fn longest_run(place: Place, calendar: Calendar, week: Routine) -> Int {
+  Ledger(place.almanac(calendar), week).longest_sunless_run()
+}
+
+test "someone who sees the sun once a week goes six days without it, in any year" {
+  (calendar, weekday) = (Calendar { year: each(2027, 2028, 2029) }, each(0..7))
+  up_at_noon = Routine { sleep: [routine.Block.at(weekday * 1440 + 721, 10_079)], work: [] }
+  expect longest_run(london, calendar, up_at_noon) == 6
 }
