@@ -29,7 +29,7 @@ It's written in Stet, whose pages are experimental, and it has only been tried i
 - Shifts are tried every 15 minutes, up to 4 hours each way. Of two that gain the same, the smaller move wins, and if they move as far, the earlier. One shift moves every workday. Trying one moves it in both places, and isn't saved.
 - A shift that's both past your limits and into sleep is marked as overlapping sleep. Asking for one that isn't allowed gives the nearest that is, or your usual hours if that's in the other direction.
 - Start over can be undone for ten seconds, or until the plan changes in any tab, or you go between a link's plan and your own.
-- A run of sunless days carries on from the year's end round to its start.
+- A run of sunless days is counted from a day in this year, and carries on into the next, for up to a year. So it can be longer than this year's count of them.
 
 ## Its rules, and how they're checked
 

@@ -21,6 +21,9 @@ pub helper outlook(plan: Plan, of_side: Side, calendar: Calendar, usual: Routine
     Ledger(@almanac, usual.shifted(shift))
   }
 
+  live sunless_next_year = @place.days_before_free_sun(calendar.next(), usual.shifted(shift))
+  pub live sunless_run = @ledger.longest_sunless_run(@sunless_next_year)
+
   live limits = plan.limits
   live period = plan.goal.period(calendar, @place)
   pub live period_name = words.period(calendar, @period)

@@ -28,6 +28,8 @@ pub fn Period.has(self, day: Int) -> Bool {
 
 pub data Calendar { year: time.Year }
 
+pub fn Calendar.next(self) -> Calendar { Calendar { year: @year + 1 } }
+
 fn Calendar.leap_days(self) -> Int {
   if @year % 4 == 0 and (@year % 100 != 0 or @year % 400 == 0) { 1 } else { 0 }
 }

@@ -1,8 +1,10 @@
 // Somewhere to live.
 import json { Json }
 import ./almanac { Almanac }
-import ./calendar { Calendar }
+import ./calendar { Calendar, minutes_per_day }
 import ./clocks { Clocks }
+import ./meter { spent_at }
+import ./routine { Routine }
 import ./sun { Latitude, Longitude, Track }
 
 pub data Place is Json { latitude: Latitude, longitude: Longitude, clocks: Clocks }
@@ -18,6 +20,37 @@ pub fn Place.almanac(self, calendar: Calendar) -> Almanac {
   }
 
   Almanac(calendar, @clocks.in_year(calendar), @track(calendar))
+}
+
+// The year's first minute of free sun is on this day, or it has none and this is the day after it.
+spec fn is_first_sunny_day(year: Almanac, routine: Routine, day: Int) -> Bool {
+  any first in 0..=year.is_light.size {
+    every minute in 0..first { spent_at(year, routine, minute) != :sunny }
+      and if first == year.is_light.size {
+        day == year.calendar.day_count()
+      } else {
+        spent_at(year, routine, first) == :sunny and day == year.day_at(first)
+      }
+  }
+}
+
+// How many of a year's days go by before its first minute of free sun. This stops there, which is
+// much quicker than making the year's almanac.
+pub fn Place.days_before_free_sun(self, calendar: Calendar, routine: Routine) -> Size {
+  claim if @almanac(calendar) returns year { is_first_sunny_day(year, routine, result) }
+
+  (clock, track, week) = (@clocks.in_year(calendar), @track(calendar), routine.activities())
+  for minute in 0..calendar.minute_count() {
+    invariant if @almanac(calendar) returns year {
+      every earlier in 0..minute { spent_at(year, routine, earlier) != :sunny }
+    }
+
+    (day, time) = (clock.reading(minute) / minutes_per_day, clock.reading(minute) % minutes_per_day)
+    is_free = week[calendar.weekday(day) * minutes_per_day + time] == :free
+    if is_free and track.is_up(minute) { return day }
+  }
+
+  calendar.day_count()
 }
 
 pub fn Place.is_southern(self) -> Bool { @latitude < 0.0 }

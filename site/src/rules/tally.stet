@@ -61,39 +61,29 @@ pub fn Ledger.new(almanac: Almanac, routine: Routine) -> Ledger {
 
 pub fn Ledger.sunless_days(self) -> Int { @days.count(day => day.sunny == 0) }
 
-// None of the days in `from..to` has free sun. Those past the year's end are its first days again.
-spec fn Ledger.is_sunless(self, from: Int, to: Int) -> Bool {
-  every day in from..to {
-    0 <= day and @days.size > 0 and @days[day % @days.size].sunny == 0
-  }
+// None of the days in `from..to` has free sun, given that the next year begins with `days_after`
+// that have none.
+spec fn Ledger.is_sunless(self, from: Int, to: Int, days_after: Int) -> Bool {
+  0 <= from
+    and to <= @days.size + days_after
+    and every day in from..min(to, @days.size) { @days[day].sunny == 0 }
 }
 
-// The most days in a row with no free sun. The year is a loop here, so that one winter's two ends
-// make one run.
-pub fn Ledger.longest_sunless_run(self) -> Int {
+// The most days in a row with no free sun, of those runs that begin in this year. One that reaches
+// New Year carries on for `days_after`, but none is counted for more than a year.
+pub fn Ledger.longest_sunless_run(self, days_after: Size) -> Int {
   // There's a run that long, and none that's longer.
   claim 0 <= result <= @days.size
-  claim any end in 0..=2 * @days.size { @is_sunless(end - result, end) }
+  claim result == 0 or any from in 0..@days.size { @is_sunless(from, from + result, days_after) }
   claim every from in 0..@days.size {
     every to in from..=from + @days.size {
-      if @is_sunless(from, to) { to - from <= result }
+      if @is_sunless(from, to, days_after) { to - from <= result }
     }
   }
 
-  var longest = 0, run = 0
-  for day in 0..2 * @days.size {
-    invariant 0 <= run <= longest <= day and @is_sunless(day - run, day)
-    invariant run == day or @days[(day - run - 1) % @days.size].sunny != 0
-
-    // So far, there's been a run as long as `longest`, and none that's longer.
-    invariant any end in 0..=day { @is_sunless(end - longest, end) }
-    invariant every to in 0..=day {
-      every from in 0..=to {
-        if @is_sunless(from, to) { to - from <= longest }
-      }
-    }
-
-    run = if @days[day % @days.size].sunny == 0 { run + 1 } else { 0 }
+  var longest = 0
+  for first in 0..@days.size {
+    run = @days[first..].find_where(day => day.sunny != 0) else (@days.size - first + days_after)
     longest = max(longest, run)
   }
 

@@ -29,22 +29,27 @@ test "in Tromsø all of June's free time is sunny, and none of December's" {
   expect months[11] == Tally { asleep: 31 * 480, busy: 23 * 480, sunny: 0, dark: 39 * 480 }
 }
 
+fn longest_run(place: Place, calendar: Calendar, week: Routine) -> Int {
+  days_after = place.days_before_free_sun(calendar.next(), week)
+  Ledger(place.almanac(calendar), week).longest_sunless_run(days_after)
+}
+
 test "a run of sunless days carries on across New Year" {
-  ledger = Ledger(tromso.almanac(year), Routine { sleep: [], work: [] })
-  expect ledger.sunless_days() == 48 and ledger.longest_sunless_run() == 48
+  idle = Routine { sleep: [], work: [] }
+  expect Ledger(tromso.almanac(year), idle).sunless_days() == 48
+  expect longest_run(tromso, year, idle) == 48
 }
 
 test "a day with one minute of free sun isn't sunless" {
-  // This is awake from 12:00 to 12:01 on each of 52 Mondays. The year ends with four days after a
-  // Monday, and loops round to three more before one.
-  ledger =
-    Ledger(london.almanac(year), Routine { sleep: [routine.Block.at(721, 10_079)], work: [] })
-  expect ledger.sunless_days() == 365 - 52 and ledger.longest_sunless_run() == 7
+  // This is awake from 12:00 to 12:01 on each of 52 Mondays.
+  week = Routine { sleep: [routine.Block.at(721, 10_079)], work: [] }
+  expect Ledger(london.almanac(year), week).sunless_days() == 365 - 52
+  expect longest_run(london, year, week) == 6
 }
 
 test "someone who never wakes has one sunless year, and no more" {
-  ledger = Ledger(london.almanac(year), Routine { sleep: [routine.Block.at(0, 10_080)], work: [] })
-  expect ledger.longest_sunless_run() == 365
+  week = Routine { sleep: [routine.Block.at(0, 10_080)], work: [] }
+  expect longest_run(london, year, week) == 365
 }
 
 test "a leap year is about half daylight, even at a pole or on a clock that's far from the sun" {
@@ -57,10 +62,6 @@ test "a leap year is about half daylight, even at a pole or on a clock that's fa
   ledger = Ledger(almanac, Routine { sleep: [], work: [] })
   expect ledger.months[1].total() == 29 * 1440 and ledger.year.sunny == almanac.daylight()
   expect 49 <= 100 * ledger.year.sunny / (366 * 1440) <= 53
-}
-
-fn longest_run(place: Place, calendar: Calendar, week: Routine) -> Int {
-  Ledger(place.almanac(calendar), week).longest_sunless_run()
 }
 
 test "someone who sees the sun once a week goes six days without it, in any year" {

@@ -22,7 +22,7 @@ pub view Guide() {
       <p>
         "Sun here means that the sun is above a flat horizon. Twilight counts as dark, and clouds "
         "and mountains aren't counted at all, so take the times as close and not exact. "
-        "Shifts are tried every 15 minutes."
+        "Shifts are tried every 15 minutes. A run of days with no free sun may carry on into next year."
       </p>
     </div>
   </footer>

@@ -56,7 +56,7 @@ pub view Facts(year: outlook) {
       <b>{sunless.with_noun("day", "days")}</b> " with no free sun"
     </li>
     <li class.bleak={sunless > 0}>
-      <b>"{year.ledger.longest_sunless_run()}"</b> " of those in a row"
+      <b>"{year.sunless_run}"</b> " in a row, at worst"
     </li>
   </ul>
 }

@@ -11,7 +11,7 @@ test "the headline, the totals and the facts compare the two places" {
   ]
   expect tab.texts(css(".total b")) == ["1,913 h", "1,806 h"]
   expect tab.texts(css("#here .facts b")) == ["43%", "0 days", "0"]
-  expect tab.texts(css("#there .facts b")) == ["39%", "89 days", "49"]
+  expect tab.texts(css("#there .facts b")) == ["39%", "89 days", "48"]
 }
 
 test "the headline and the facts follow a shift that's being tried" {
@@ -20,7 +20,7 @@ test "the headline and the facts follow a shift that's being tried" {
   tab.type("Try a shift", "120")
   expect tab.has_text(css(".headline"), "would cost you 145 hours")
   expect tab.texts(css("#here .facts b")) == ["47%", "0 days", "0"]
-  expect tab.texts(css("#there .facts b")) == ["42%", "56 days", "49"]
+  expect tab.texts(css("#there .facts b")) == ["42%", "56 days", "48"]
 }
 
 test "in Oslo every weekend has sun, so no more than five days in a row have none" {
@@ -28,4 +28,17 @@ test "in Oslo every weekend has sun, so no more than five days in a row have non
   tab = open_page()
   move_to(tab, "Oslo")
   expect tab.texts(css("#there .facts b"))[2] == "5"
+}
+
+test "a run of sunless days goes by next year's weekdays, and by the shift that's being tried" {
+  set_time_limit(120s)
+  tab = open_page()
+  move_to(tab, "Longyearbyen")
+
+  // This runs from Monday 25 October 2027 to Friday 18 February 2028. With free noons, only the
+  // polar night is left.
+  expect tab.texts(css("#there .facts b"))[2] == "117"
+  tab.type("Later by up to", "4 h")
+  tab.type("Try a shift", "240")
+  expect tab.texts(css("#there .facts b"))[2] == "112"
 }
