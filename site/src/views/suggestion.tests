@@ -115,6 +115,10 @@ test "a shift that's being tried stops when another tab's change rules it out" {
   enter(second, "Sleep before a workday to", "08:00")
   expect first.texts(css("output")) == ["usual hours"]
   expect totals(first) == totals(second)
+
+  // It doesn't come back by itself once it's possible again.
+  enter(second, "Sleep before a workday to", "06:00")
+  expect first.texts(css("output")) == ["usual hours"]
 }
 
 test "hours that overlap sleep are moved clear of it, if they can be" {
