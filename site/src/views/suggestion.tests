@@ -121,6 +121,25 @@ test "a shift that's being tried stops when another tab's change rules it out" {
   expect first.texts(css("output")) == ["usual hours"]
 }
 
+test "a trial outlasts just the changes that keep the week and allow it, whichever tab makes them" {
+  set_time_limit(300s)
+  (trying, other) = (open_page(), open_page())
+  changing = if each(false, true) { other } else { trying }
+  for (field, changed, usual, shown) in [
+    ("Later by up to", "1 h", "2 h", "1 h earlier"),
+    ("Moving to", "Oslo", "Tromsø", "1 h earlier"),
+    ("Work to", "16:00", "17:00", "usual hours"),
+    ("Earlier by up to", "45 min", "2 h", "usual hours"),
+  ] {
+    trying.type("Try a shift", "-60")
+    for text in [changed, usual] {
+      changing.type(field, text)
+      changing.press(if field == "Moving to" { "enter" } else { "tab" })
+      expect trying.texts(css("output")) == [shown]
+    }
+  }
+}
+
 test "hours that overlap sleep are moved clear of it, if they can be" {
   set_time_limit(120s)
   tab = open_page()
