@@ -41,6 +41,20 @@ pub live routine = @usual.shifted(@shift)
 tested claim @shift == 0
   or (-@plan.limits.earlier <= @shift <= @plan.limits.later and not @routine.has_clash())
 
+// A trial ends if the hours that it moved have changed, or if it's no longer allowed. Another tab
+// can do that too, and so can Back or Forward.
+task end_trial_of_old_hours {
+  restart on @usual, @is_visiting
+
+  @tried_shift = 0
+}
+
+task end_refused_trial {
+  restart on @shift
+
+  @tried_shift = @shift
+}
+
 pub live here = outlook(@plan, :here, @calendar, @usual, @shift)
 pub live there = outlook(@plan, :there, @calendar, @usual, @shift)
 
@@ -49,13 +63,9 @@ pub live jar_size =
   max((@here.ledger.months + @there.ledger.months).map(month => month.free()).max() else 0, 1)
 
 pub fn change(make_change: pure fn(edit Plan)) {
-  routine_before = copy @usual
   var changed = copy @plan
   make_change(edit changed)
   if @is_visiting { @edited_link = changed } else { @own_plan.set(changed) }
-
-  // A trial ends if the hours that it moved have changed, or if it's no longer allowed.
-  @tried_shift = if @usual == routine_before { @shift } else { 0 }
 }
 
 pub fn change_place(side: Side, make_change: pure fn(edit Place)) {
@@ -79,6 +89,5 @@ pub fn keep_linked_plan() {
 
 pub fn leave_link() {
   @edited_link = none
-  @tried_shift = 0
   router.replace("?")
 }
