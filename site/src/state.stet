@@ -82,6 +82,10 @@ pub fn try_shift(wanted: Int) {
   @tried_shift = if nearest * wanted > 0 { nearest } else { 0 }
 }
 
+pub fn try_next_shift(is_later: Bool) {
+  try_shift(advice.next_stop(@usual, @plan.limits, @shift, is_later))
+}
+
 pub fn keep_linked_plan() {
   @own_plan.set(copy @plan)
   leave_link()

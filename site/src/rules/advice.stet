@@ -171,3 +171,23 @@ pub fn nearest_possible(routine: Routine, limits: Limits, wanted: Shift) -> Int 
   prove if wanted % step == 0 { all_shifts()[16 + wanted / step] == wanted }
   possible.min_by(shift => ((shift - wanted).abs(), shift)) else 0
 }
+
+// The next shift in one direction that's possible or is the usual hours, or else `from` itself.
+pub fn next_stop(routine: Routine, limits: Limits, from: Int, is_later: Bool) -> Int {
+  claim result == from or result == 0 or is_possible(routine, limits, result)
+  claim if is_later { result >= from } else { result <= from }
+
+  // It never sticks, and never skips one.
+  claim every shift in -furthest..=furthest {
+    if shift == 0 or is_possible(routine, limits, shift) {
+      if is_later { shift <= from or from < result <= shift } else { shift >= from or shift <= result < from }
+    }
+  }
+
+  stops = all_shifts().filter(shift => shift == 0 or verdict(routine, limits, shift) == :possible)
+  if is_later {
+    stops.filter(shift => shift > from).min() else from
+  } else {
+    stops.filter(shift => shift < from).max() else from
+  }
+}

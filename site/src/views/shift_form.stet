@@ -4,6 +4,17 @@ import ../rules/plan { Goal }
 import ../state
 import ../words
 
+// The slider's own step would stick at a shift that overlaps sleep.
+fn press_key(event: KeyEvent) {
+  match event.key {
+    "ArrowLeft" | "ArrowDown" => state.try_next_shift(is_later: false)
+    "ArrowRight" | "ArrowUp" => state.try_next_shift(is_later: true)
+    else => return
+  }
+
+  event.prevent_default()
+}
+
 pub view ShiftForm() {
   limits = state.plan.limits
 
@@ -43,6 +54,7 @@ pub view ShiftForm() {
         step={step}
         value={state.shift}
         on.input={state.try_shift(value)}
+        on.keydown={press_key(event)}
       />
     </div>
     <p class="hint">"Or drag an hourglass's slats sideways. Point at any day to read it."</p>
