@@ -1,4 +1,4 @@
-import test_tabs { BrowserTab, css }
+import test_tabs { BrowserTab, css, role, wait }
 import ../visiting { enter, move_to, open_page, shutter_at }
 
 with test_tabs
@@ -97,6 +97,18 @@ test "each bar says what its shift would do, and the best and the tried are mark
   expect bar_label(tab, "[aria-pressed=true]") == "usual hours"
   tab.type("Try a shift", "60")
   expect bar_label(tab, "[aria-pressed=true]").starts_with("1 h later: gains ")
+}
+
+test "the keys read a bar that's past the limits, and try one that's possible" {
+  set_time_limit(120s)
+  tab = open_page()
+  tab.press_in(css("#here .verdict button"), "tab")
+  for _ in 0..9 { tab.press("right") }
+  wait(1s)
+  expect tab.texts(role(:tooltip)) == [bar_label(tab, ":nth-child(26)")]
+  tab.press("left")
+  tab.press("enter")
+  expect tab.texts(css("output")) == ["2 h later"]
 }
 
 test "no new start is named if the days start at different times" {
