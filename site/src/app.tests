@@ -33,3 +33,25 @@ test "clicking and typing at random breaks nothing" {
   set_time_limit(300s)
   open_page().run_random_steps(40)
 }
+
+test "the keys reach everything that has a tooltip" {
+  set_time_limit(300s)
+
+  // The buttons that pour again are hidden from a page that's kept still.
+  tab = open_page(is_still: false)
+  var reached = 0
+  while not tab.is_focused("Copy a link") {
+    tab.press("tab")
+    if tab.count(css("[data-tip]:focus")) == 0 { continue }
+    var tips = Set<Text>()
+    tab.press("home")
+    while not tips.has(tab.name_of(css(":focus"))) {
+      tips.add(tab.name_of(css(":focus")))
+      tab.press("right")
+    }
+
+    reached += tips.size
+  }
+
+  expect reached == tab.count(css("[data-tip]"))
+}
