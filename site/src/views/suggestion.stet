@@ -1,6 +1,7 @@
 // The best shift for one place, and a chart of all those that were tried.
 import ../outlook { outlook }
 import ../rules/advice { Trial, furthest }
+import ../rules/plan { Side }
 import ../state
 import ../words
 
@@ -21,7 +22,7 @@ pub view Suggestion(year: outlook) {
           </button>
         }
       </div>
-      <Chart trials={year.advice.trials} best={best}/>
+      <Chart side={year.side} trials={year.advice.trials} best={best}/>
     } else {
       <p>
         "No shift within your limits keeps work clear of sleep. Widen them, or change your hours."
@@ -57,23 +58,39 @@ fn in_hours(minutes: Int) -> Text {
   if minutes < 90 { "" } else { ", or about {words.hours(minutes)} hours" }
 }
 
-view Chart(trials: [Trial], best: Trial) {
+view Chart(side: Side, trials: [Trial], best: Trial) {
+  fn move_focus(from: Int, event: KeyEvent) {
+    if event.alt or event.meta { return }  // With an arrow, these go Back or Forward.
+    to = match event.key {
+      "ArrowLeft" => max(from - 1, 0)
+      "ArrowRight" => min(from + 1, trials.size - 1)
+      "Home" => 0
+      "End" => trials.size - 1
+      else => return
+    }
+
+    event.prevent_default()
+    Window.focus("bar-{side.name}-{to}")
+  }
+
   // The scale is never under an hour, so that a gain of a few minutes looks as small as it is.
   highest = max(trials.map(trial => trial.gain).max() else 0, 60)
   lowest = min(trials.map(trial => trial.gain).min() else 0, 0)
   percent = 100.0 / F64(highest - lowest)
 
-  // The bars stay out of the tab order, since the slider does the same from the keyboard.
+  // Tab only stops at the shift that's shown, and the arrow keys go on from there.
   <div class="chart" role="group" aria-label="Sun gained by each shift">
-    for trial in trials key trial.shift {
+    for i, trial in trials key trial.shift {
       <button
         class="plain {trial.verdict.name}"
         class.best={trial == best}
-        tabindex="-1"
+        id="bar-{side.name}-{i}"
+        tabindex={if trial.shift == state.shift { 0 } else { -1 }}
         aria-label={describe(trial)}
         aria-pressed={trial.shift == state.shift}
         data-tip={describe(trial)}
         on.click={if trial.verdict == :possible { state.try_shift(trial.shift) }}
+        on.keydown={move_focus(i, event)}
       >
         <span
           class.loss={trial.gain < 0}
