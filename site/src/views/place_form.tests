@@ -1,5 +1,7 @@
 import test_tabs { css }
-import ../visiting { enter, is_golden, move_to, open_page }
+import ../rules/plan { Plan }
+import ../rules/samples { split_day }
+import ../visiting { enter, is_golden, link_to, move_to, open_page }
 
 with test_tabs
 
@@ -99,4 +101,11 @@ test "the clocks can change on dates of one's own" {
 
   // On its real clocks, Lisbon's sun sets at 18:29 on 1 March, and at 21:05 on 21 June.
   expect is_golden(tab, "here", 3, 1, 19.0) and not is_golden(tab, "here", 6, 21, 20.5)
+}
+
+test "a link's offset is shown even if no country uses it" {
+  set_time_limit(120s)
+  tab = open_page(address: link_to(Plan { ..Plan.example(), here: split_day }))
+  tab.click(css("#here summary"))
+  expect tab.value("Standard time") == "-90"
 }
