@@ -1,5 +1,7 @@
 import test_tabs { css, wait }
-import ./visiting { open_page }
+import ./rules/plan { Plan, Side }
+import ./visiting { link_to, open_page }
+import ./words
 
 with test_tabs
 
@@ -54,4 +56,32 @@ test "the keys reach everything that has a tooltip" {
   }
 
   expect reached == tab.count(css("[data-tip]"))
+}
+
+test "the fields show whatever plan a link has" (sent: Plan) {
+  set_time_limit(300s)
+  tab = open_page(address: link_to(sent))
+  for side in Side.all {
+    place = sent.place(side)
+    tab.click(css("#{side.name} summary"))
+    expect tab.value("Latitude, °N").to_float() == place.latitude
+    expect tab.value("Longitude, °E").to_float() == place.longitude
+    expect tab.value("Standard time") == "{place.clocks.standard_offset}"
+    expect tab.value("Clock changes") == place.clocks.changes.name
+    tab.click(css("#{side.name} summary"))
+  }
+
+  week = sent.schedule
+  for (name, hours) in [
+    ("Work", week.work),
+    ("Sleep before a workday", week.workday_sleep),
+    ("Sleep before a day off", week.day_off_sleep),
+  ] {
+    expect tab.value("{name} from") == words.time_of_day(hours.from)
+    expect tab.value("{name} to") == words.time_of_day(hours.to)
+  }
+
+  expect tab.value("Minutes' travel each way") == "{week.commute}"
+  expect tab.value("Earlier by up to") == "{sent.limits.earlier}"
+  expect tab.value("Later by up to") == "{sent.limits.later}"
 }
