@@ -9,7 +9,7 @@ import ../state
 import ../words
 
 const odd_offsets: List<Int> = [-570, -210, 210, 270, 330, 345, 390, 525, 570, 630, 765]
-const world_offsets: List<Int> = (List.filled_by(27, i => (i - 12) * 60) + odd_offsets).sorted()
+const world_offsets: List<Int> = List.filled_by(27, i => (i - 12) * 60) + odd_offsets
 
 // No real time zone is this far from its sun.
 const doubtful_hours = 3.5
@@ -101,13 +101,17 @@ pub view PlaceDetails(year: outlook) {
 view ClockFields(year: outlook) {
   (side, current) = (year.side, year.place.clocks)
 
+  // A link may have an offset that no country uses.
+  offsets =
+    world_offsets.filter(it => it != current.standard_offset) + [Int(current.standard_offset)]
+
   <label>
     "Standard time"
     <select
       value={current.standard_offset}
       on.change={state.change_place(side, it => it.clocks.standard_offset = value)}
     >
-      for offset in world_offsets {
+      for offset in offsets.sorted() {
         <option value="{offset}">{words.utc_offset(offset)}</option>
       }
     </select>
