@@ -1,4 +1,4 @@
-import test_tabs { css, wait }
+import test_tabs { css, open_blank_tab, wait }
 import ./rules/plan { Plan, Side }
 import ./visiting { link_to, open_page }
 import ./words
@@ -84,4 +84,18 @@ test "the fields show whatever plan a link has" (sent: Plan) {
   expect tab.value("Minutes' travel each way") == "{week.commute}"
   expect tab.value("Earlier by up to") == "{sent.limits.earlier}"
   expect tab.value("Later by up to") == "{sent.limits.later}"
+}
+
+test "the year is the reader's own, on either side of New Year in UTC" {
+  set_time_limit(120s)
+  (zone, hours, year) = each(("Pacific/Auckland", 3, 2028), ("America/Anchorage", 20, 2027))
+  tab = open_blank_tab()
+  tab.set_time_zone(zone)
+  tab.set_reduced_motion(true)
+  tab.visit("/")
+
+  // 305 days on, it's 09:00 UTC on 31 December.
+  wait(24h * 305 + 1h * hours)
+  tab.reload()
+  expect tab.has_text(css("main > header"), "The sun of {year},")
 }
