@@ -1,5 +1,6 @@
 // What the page knows, and the only ways to change it.
 import json
+import locale
 import router
 import storage
 import time
@@ -9,7 +10,10 @@ import ./rules/calendar { Calendar }
 import ./rules/place { Place }
 import ./rules/plan { Plan, Side }
 
-pub var calendar = Calendar { year: time.date(Clock.now()).year }
+// A device that doesn't know its zone goes by UTC.
+fn today() -> time.Date { locale.local_date(Clock.now()) else time.date(Clock.now()) }
+
+pub var calendar = Calendar { year: today().year }
 var tried_shift = 0
 
 // A plan from a link is kept apart, so that playing with a friend's doesn't overwrite one's own.
