@@ -186,3 +186,18 @@ test "with no work there's nothing to suggest" {
   tab.type("Try a shift", "60")
   expect tab.texts(css("output")) == ["usual hours"]
 }
+
+test "the advice doesn't rule out a shift between the quarter hours, which isn't tried" {
+  set_time_limit(120s)
+  tab = open_page()
+
+  // Ten minutes earlier would be clear of sleep, and would rescue 36 hours in Lisbon.
+  enter(tab, "Work from", "07:00")
+  enter(tab, "Work to", "15:00")
+  enter(tab, "Sleep before a workday to", "06:20")
+  expect tab.has_text(css("#here .verdict"), "No quarter-hour shift within your limits rescues")
+
+  // Now only five to ten minutes earlier would be clear of it.
+  enter(tab, "Sleep before a workday from", "15:25")
+  expect tab.has_text(css("#here .suggestion"), "No quarter-hour shift within your limits keeps")
+}
