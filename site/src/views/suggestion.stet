@@ -25,7 +25,8 @@ pub view Suggestion(year: outlook) {
       <Chart side={year.side} trials={year.advice.trials} best={best}/>
     } else {
       <p>
-        "No shift within your limits keeps work clear of sleep. Widen them, or change your hours."
+        "No quarter-hour shift within your limits keeps work clear of sleep. "
+        "Widen them, or change your hours."
       </p>
     }
   </div>
@@ -37,7 +38,7 @@ view Verdict(best: Trial, period: Str) {
   <p>
     if best.shift == 0 {
       <strong>"Keep your hours."</strong>
-      " No shift within your limits rescues any sun {period}."
+      " No quarter-hour shift within your limits rescues any sun {period}."
     } else {
       <strong>"Start {words.shift(best.shift)}{new_start(best.shift)}."</strong>
       if best.gain > 0 {

@@ -163,7 +163,10 @@ test "hours that overlap sleep are moved clear of it, if they can be" {
   tab.press("home")
   expect tab.value("Try a shift") == "0"
   enter(tab, "Sleep before a workday to", "10:31")
-  expect tab.has_text(css("#there .suggestion"), "No shift within your limits keeps work clear")
+  expect tab.has_text(
+    css("#there .suggestion"),
+    "No quarter-hour shift within your limits keeps work clear",
+  )
 }
 
 test "getting clear of sleep says what it costs, even if that's nothing" {
