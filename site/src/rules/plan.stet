@@ -15,7 +15,7 @@ pub table Side | label: Str {
 pub type Goal = whole_year | winter
 
 pub fn Goal.period(self, calendar: Calendar, place: Place) -> Period {
-  spec winter_months = if place.is_southern() { [5, 6, 7] } else { [11, 12, 1] }
+  spec winter_months = if place.latitude < 0.0 { [5, 6, 7] } else { [11, 12, 1] }
   claim every day in 0..calendar.day_count() {
     result.has(day)
       == (self == :whole_year or any month in winter_months { calendar.month(month).has(day) })
