@@ -6,7 +6,7 @@ Each year is an hourglass of light, with the clock running across it and the day
 
 - Pick two cities, or open the line under one to set its coordinates and clock changes.
 - Set your sleep, work and travel. Any day can have hours of its own.
-- Say how far the workday may move. Each place is told the shift that rescues the most sun, all year or in winter. Press **Try it**, or drag the blind.
+- Say how far the workday may move. Each place is told the shift that rescues the most sun, all year or in winter. Press **Try it**, or drag the blind. Point at the chart's bars, or use the left and right keys there, to read what each shift would gain.
 - Point at a day, or use the up and down keys, to read its sunrise, sunset and free sun.
 
 Your plan is saved in the browser, and **Copy a link** puts it in a link for a friend.
@@ -18,16 +18,24 @@ It's written in Stet, whose pages are experimental, and it has only been tried i
     stet prove          # proves the claims
     stet release        # writes the site to site/dist
 
+## Questions for the owner
+
+- **Is a workday's length by the clock, or in real minutes?** It's by the clock. So someone in Lisbon who works 16:00 to midnight, Saturdays too, may be told to start 2 hours later, though that makes one October shift an hour longer, and one in March an hour shorter. The alternative is to refuse a shift that moves work into or out of a clock change.
+- **Should shifts between the quarter hours be tried?** They aren't. Someone in Lisbon who wakes at 06:20 and leaves at 06:30 for 07:00 to 15:00 is told to keep their hours, though ten minutes earlier would rescue 36 hours a year.
+- **Is 08:00 to 08:00 no work, or a 24-hour shift?** It's no work, and the longest that can be entered is a minute less than a day.
+- **Should Save it in place of mine ask first, or have an Undo?** One press replaces your plan for good.
+- **Should a northern hourglass run on into next year?** It goes from 31 December to 1 January of the same year, so the week at its waist isn't a real one. The alternative is July to June, but then two hemispheres would count different days.
+
 ## Choices where the brief is silent
 
 - Daylight means that the sun's top edge is above a flat horizon, halfway through a minute. Twilight counts as dark, and there's no weather.
-- The year is the current one. It's drawn from July round to June in the north, and from January in the south, so that winter is always the waist. Winter is November to January, or May to July.
+- The year is the current one on your device. It's drawn from July round to June in the north, and from January in the south, so that winter is always the waist. Winter is November to January, or May to July.
 - A routine follows the clock. The hour that's skipped in spring isn't counted, and the one that repeats in autumn is counted both times. So a night shift across a clock change keeps its length by the clock, and not in real minutes.
 - Your own dates for clock changes take effect at 02:00 standard time. The cities' clocks are those of 2027, and will go stale as laws change.
 - A day's sleep is the one that ends on it, and its work is the one that begins on it. Hours that begin and end at the same time are empty. Travel is busy time, moves with work, and may begin the evening before. A day that's switched off keeps its own hours of work for when it's switched on again.
 - If the hours that you enter overlap, the page warns you and counts those minutes as sleep. It then suggests the best shift that clears sleep, even if that costs sun, or says that there's none.
 - Shifts are tried every 15 minutes, up to 4 hours each way. Of two that gain the same, the smaller move wins, and if they move as far, the earlier. One shift moves every workday. Trying one moves it in both places, and isn't saved. It ends when your hours change or your limits rule it out, in any tab.
-- A shift that's both past your limits and into sleep is marked as overlapping sleep. Asking for one that isn't allowed gives the nearest that is, or your usual hours if that's in the other direction.
+- A shift that's both past your limits and into sleep is marked as overlapping sleep. Asking for one that isn't allowed gives the nearest that is, or your usual hours if that's in the other direction. The slider's arrow keys go to the next allowed shift, or to your usual hours if those come first.
 - Start over can be undone for ten seconds, or until the plan changes in any tab, or you go between a link's plan and your own.
 - A run of sunless days is counted from a day in this year, and carries on into the next, for up to a year. So it can be longer than this year's count of them.
 
@@ -37,21 +45,22 @@ The proofs are in site/src/rules, apart from one in picture/frame.stet. They cov
 
 **The week is the one that you entered.** It's proved that a minute of the week is sleep, or work and travel, just when your hours say so, even across midnight or the end of Sunday. A day off has no work of its own. The days that are said to overlap sleep are just those that do, and setting one day's hours changes nothing else (schedule.stet).
 
-**Each minute is counted once.** It's proved that each figure for a day, a month or the year equals a plain count of its minutes as asleep, busy, free in daylight or free in darkness. It's also proved that the year's four figures add up to all its minutes, whatever the clocks do, and that the longest run of sunless days is the longest (meter.stet, tally.stet). Each day is in one month and has one row, each month has one jar, winter is its three months, and a clock is always on standard time or an hour ahead (calendar.stet, frame.stet, plan.stet, clocks.stet).
+**Each minute is counted once.** It's proved that each figure for a day, a month or the year equals a plain count of its minutes as asleep, busy, free in daylight or free in darkness. It's also proved that the year's four figures add up to all its minutes, whatever the clocks do, that next year's first day of free sun is rightly found, and that given this day, the longest run of sunless days is the longest (meter.stet, place.stet, tally.stet). Each day is in one month and has one row, each month has one jar, winter is its three months, and a clock is always on standard time or an hour ahead (calendar.stet, frame.stet, plan.stet, clocks.stet).
 
-**No sunrise is invented.** Given which minutes are light, it's proved that a day's sunrises and sunsets are just the minutes at which the light changes, each once and in the order that they happen. A day is called a polar day just when it has none of those and all its minutes are light, and a polar night just when it has none and all are dark (sky.stet).
+**No sunrise is invented.** Given which minutes are light, it's proved that a day's sunrises and sunsets are just the minutes at which the light changes, each once and in the order that they happen. One in the year's very first minute is left out, since there's no minute before it to compare. A day is called a polar day just when it has none of those and all its minutes are light, and a polar night just when it has none and all are dark (sky.stet).
 
 **A suggested shift keeps the workday's length, and never overlaps sleep.** It's proved that it keeps each workday's length by the clock, and moves no minute of the work or travel that you entered into the sleep that you entered. It's within your limits, and gains the minutes that it says. If any quarter-hour shift is possible then one is suggested, and no other gains more, or as much with a smaller move, or with an equal move that's earlier. If your hours are clear of sleep, you're only told to move them for a gain (advice.stet, routine.stet).
 
-**Every shift is tried.** It's proved that the chart is given each quarter of an hour from 4 hours earlier to 4 later, once and in order, with its true gain, and rightly marked as allowed, past your limits or overlapping sleep. The search that a drag or the slider uses finds the nearest allowed shift, or the earlier of two (advice.stet).
+**Every shift is tried.** It's proved that the chart is given each quarter of an hour from 4 hours earlier to 4 later, once and in order, with its true gain, and rightly marked as allowed, past your limits or overlapping sleep. The search that a drag or the slider uses finds the nearest allowed shift, or the earlier of two, and the one that the arrow keys use never sticks or skips one (advice.stet).
 
 **These are only tested:**
 
 - Where the sun is, and so which minutes are light. Its height is compared with Meeus's longer formulas in every city, and at generated places and offsets from 2000 to 2100, to what's 0.01° at the horizon. Sample sunrises and sunsets in four cities are within a minute of NOAA's formulas, and Tromsø's polar night has the same dates.
 - The calendar's dates and weekdays, and when the clocks change. Every city's clocks are compared with the tz database from 2027 to 2037.
 - Where the cities are. 66 are within 0.15° of where the tz database puts them. For the other 41, it's only checked that their coordinates suit their clocks.
-- That the fields store what you type, and that the page passes the right hours and places to the rules.
+- That the fields store what you type and show what a link has, and that the page passes the right hours and places to the rules.
 - That a shift that's being tried is within your limits and clear of sleep. The page asks the proved rule again whenever the plan changes, and a `tested claim` in state.stet checks the result after each event of a page test.
+- That neither a link nor an Undo replaces your plan unasked, even with two tabs, or Back and Forward.
 - The number of sunless days, the share of the daylight that's yours, and whether a suggestion names a new start time.
 - All that's drawn, written, saved or shared. Page tests read back the figures, and sample the canvases' pixels.
 
