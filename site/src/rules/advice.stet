@@ -180,7 +180,11 @@ pub fn next_stop(routine: Routine, limits: Limits, from: Int, is_later: Bool) ->
   // It never sticks, and never skips one.
   claim every shift in -furthest..=furthest {
     if shift == 0 or is_possible(routine, limits, shift) {
-      if is_later { shift <= from or from < result <= shift } else { shift >= from or shift <= result < from }
+      if is_later {
+        shift <= from or from < result <= shift
+      } else {
+        shift >= from or shift <= result < from
+      }
     }
   }
 
