@@ -1,4 +1,5 @@
 import test_tabs { BrowserTab, css }
+import ../rules/cities
 import ../visiting { enter, june_in_tromso, link_to, move_to, open_page }
 
 with test_tabs
@@ -36,6 +37,47 @@ test "a link shows its plan, and only replaces one's own when asked to" {
   expect tab.value("Moving to") == kept
   tab.reload()
   expect tab.value("Moving to") == kept
+}
+
+const question = css("dialog")
+
+fn link_to_oslo() -> Text {
+  link_to(Plan { ..Plan.example(), there: cities.named("Oslo").place })
+}
+
+test "saving a link's plan asks first, and names the plan that would be lost" {
+  set_time_limit(120s)
+  (tab, other) = (open_page(), open_page())
+  move_to(tab, "Bergen")
+  tab.visit(link_to_oslo())
+  move_to(tab, "Kiruna")
+  for is_escaped in [false, true] {
+    tab.click("Save it in place of mine")
+    expect other.value("Moving to") == "Bergen"
+    expect tab.has_text(question, "from Lisbon to Bergen")
+    if is_escaped { tab.press("escape") } else { tab.click("Keep mine") }
+    expect tab.count(question) == 0
+    expect tab.value("Moving to") == "Kiruna" and other.value("Moving to") == "Bergen"
+  }
+
+  tab.click("Save it in place of mine")
+  tab.click("Replace my plan")
+  for each_tab in [tab, other] {
+    expect each_tab.value("Moving to") == "Kiruna"
+    each_tab.reload()
+    expect each_tab.value("Moving to") == "Kiruna"
+  }
+}
+
+test "saving a link's plan doesn't ask if one's own is the example, or is the same" {
+  set_time_limit(120s)
+  (tab, other) = (open_page(), open_page())
+  for _ in 0..2 {
+    tab.visit(link_to_oslo())
+    tab.click("Save it in place of mine")
+    expect tab.count(question) == 0 and not tab.is_visible("Save it in place of mine")
+    expect other.value("Moving to") == "Oslo"
+  }
 }
 
 test "a link carries the hours, the limits and the aim, as well as the places" {
