@@ -1,5 +1,6 @@
 import test_tabs { BrowserTab, css }
 import ../rules/cities
+import ../rules/schedule { Hours }
 import ../visiting { enter, june_in_tromso, link_to, move_to, open_page }
 
 with test_tabs
@@ -154,6 +155,61 @@ test "an Undo doesn't erase what another tab has entered since" {
   enter(second, "Living in", "Paris")
   if first.is_visible("Undo") { first.click("Undo") }
   expect second.value("Living in") == "Paris"
+}
+
+// Plans that each differ from the example in one part.
+fn near_examples() -> List<Plan> {
+  var plans = List.filled(5, Plan.example())
+  plans[0].here.longitude = -9.0
+  plans[1].there.clocks.changes = :unchanging
+  plans[2].schedule.days[6].own_work = Hours { from: 600, to: 660 }
+  plans[3].limits.later = 60
+  plans[4].goal = :winter
+  plans
+}
+
+fn saved_plan(tab: BrowserTab) -> Plan? {
+  json.try_decode<Plan>(tab.stored(:local, "plan") else "")
+}
+
+test "any plan that would be lost is asked about, even if this tab missed its being saved" {
+  set_time_limit(300s)
+  (own, is_heard) = (each(near_examples()), each(true, false))
+  tab = open_page(address: link_to_oslo())
+  tab.store(:local, "plan", json.encode(own), is_heard: is_heard)
+  tab.click("Save it in place of mine")
+  expect saved_plan(tab) == own and tab.count(question) == 1
+}
+
+test "the question is about one's own plan as it is now, and only an answer replaces that" {
+  set_time_limit(300s)
+  (tab, other) = (open_page(), open_page())
+  move_to(tab, "Bergen")
+  tab.visit(link_to_oslo())
+  tab.click("Save it in place of mine")
+  for city in ["Kiruna", "Tromsø", "Oslo", "Paris"] {
+    move_to(other, city)
+    expect tab.has_text(question, "from Lisbon to {city}") and other.value("Moving to") == city
+  }
+
+  tab.click("Replace my plan")
+  expect tab.count(question) == 0 and other.value("Moving to") == "Oslo"
+}
+
+test "going to one's own plan closes the question, and going back doesn't bring it up again" {
+  set_time_limit(120s)
+  tab = open_page()
+  move_to(tab, "Bergen")
+  tab.visit(link_to_oslo())
+  leave_link_by(tab, "Go to my own plan")
+  tab.back()
+  tab.click("Save it in place of mine")
+  expect tab.count(question) == 1
+  tab.forward()
+  expect tab.count(question) == 0 and tab.value("Moving to") == "Bergen"
+  tab.back()
+  expect tab.count(question) == 0 and tab.value("Moving to") == "Oslo"
+  expect saved_plan(tab)?.there == cities.named("Bergen").place
 }
 
 type Step = type_in | type_in_other_tab | start_over | undo | use_history | leave_link | save_link
