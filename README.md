@@ -23,7 +23,6 @@ It's written in Stet, whose pages are experimental, and it has only been tried i
 - **Is a workday's length by the clock, or in real minutes?** It's by the clock. So someone in Lisbon who works 16:00 to midnight, Saturdays too, may be told to start 2 hours later, though that makes one October shift an hour longer, and one in March an hour shorter. The alternative is to refuse a shift that moves work into or out of a clock change.
 - **Should shifts between the quarter hours be tried?** They aren't. Someone in Lisbon who wakes at 06:20 and leaves at 06:30 for 07:00 to 15:00 is told to keep their hours, though ten minutes earlier would rescue 36 hours a year.
 - **Is 08:00 to 08:00 no work, or a 24-hour shift?** It's no work, and the longest that can be entered is a minute less than a day.
-- **Should Save it in place of mine ask first, or have an Undo?** One press replaces your plan for good.
 - **Should a northern hourglass run on into next year?** It goes from 31 December to 1 January of the same year, so the week at its waist isn't a real one. The alternative is July to June, but then two hemispheres would count different days.
 
 ## Choices where the brief is silent
@@ -36,12 +35,13 @@ It's written in Stet, whose pages are experimental, and it has only been tried i
 - If the hours that you enter overlap, the page warns you and counts those minutes as sleep. It then suggests the best shift that clears sleep, even if that costs sun, or says that there's none.
 - Shifts are tried every 15 minutes, up to 4 hours each way. Of two that gain the same, the smaller move wins, and if they move as far, the earlier. One shift moves every workday. Trying one moves it in both places, and isn't saved. It ends when your hours change or your limits rule it out, in any tab.
 - A shift that's both past your limits and into sleep is marked as overlapping sleep. Asking for one that isn't allowed gives the nearest that is, or your usual hours if that's in the other direction. The slider's arrow keys go to the next allowed shift, or to your usual hours if those come first.
+- **Save it in place of mine** asks first, and names your own plan's places, even if another tab changes them meanwhile. It doesn't ask if your plan is the example, or is the one that's shown. Back or Forward closes the question, and saves nothing.
 - Start over can be undone for ten seconds, or until the plan changes in any tab, or you go between a link's plan and your own.
 - A run of sunless days is counted from a day in this year, and carries on into the next, for up to a year. So it can be longer than this year's count of them.
 
 ## Its rules, and how they're checked
 
-The proofs are in site/src/rules, apart from one in picture/frame.stet. They cover every input, and most say nothing of a call that panics. They start from the hours in a plan, the clock's reading and which minutes are light, and stop at the values that the views are given.
+The proofs are in site/src/rules, apart from one in picture/frame.stet and one in app.stet. They cover every input, and most say nothing of a call that panics. They start from the hours in a plan, the clock's reading and which minutes are light, and stop at the values that the views are given.
 
 **The week is the one that you entered.** It's proved that a minute of the week is sleep, or work and travel, just when your hours say so, even across midnight or the end of Sunday. A day off has no work of its own. The days that are said to overlap sleep are just those that do, and setting one day's hours changes nothing else (schedule.stet).
 
@@ -52,6 +52,8 @@ The proofs are in site/src/rules, apart from one in picture/frame.stet. They cov
 **A suggested shift keeps the workday's length, and never overlaps sleep.** It's proved that it keeps each workday's length by the clock, and moves no minute of the work or travel that you entered into the sleep that you entered. It's within your limits, and gains the minutes that it says. If any quarter-hour shift is possible then one is suggested, and no other gains more, or as much with a smaller move, or with an equal move that's earlier. If your hours are clear of sleep, you're only told to move them for a gain (advice.stet, routine.stet).
 
 **Every shift is tried.** It's proved that the chart is given each quarter of an hour from 4 hours earlier to 4 later, once and in order, with its true gain, and rightly marked as allowed, past your limits or overlapping sleep. The search that a drag or the slider uses finds the nearest allowed shift, or the earlier of two, and the one that the arrow keys use never sticks or skips one (advice.stet).
+
+**A link's plan doesn't replace yours without your say.** It's proved that the page only calls the function that saves a link's plan after a yes to a question, or after its check has found that nothing would be lost (app.stet). That check, what the question says, and that nothing else saves a link's plan are only tested.
 
 **These are only tested:**
 

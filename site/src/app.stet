@@ -1,4 +1,5 @@
 import site
+import widgets/dialog { ConfirmDialog }
 import widgets/toasts { ToastList }
 import widgets/tooltips { Tooltips }
 import ./outlook { outlook }
@@ -15,6 +16,11 @@ import ./views/week_form { WeekForm }
 
 // This lets the page be served from any folder.
 const config = site.Config { base: "./" }
+
+// A link's plan is only saved after a yes, or after finding that nothing would be lost.
+claim before state.keep_linked_plan() {
+  dialog.confirm returned true or state.would_lose_own_plan returned false
+}
 
 view Page() {
   <main class="page dark">
@@ -42,6 +48,7 @@ view Page() {
       <MinuteTable/>
       <Guide/>
     </div>
+    <ConfirmDialog/>
     <Tooltips/>
     <ToastList/>
   </main>

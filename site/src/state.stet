@@ -21,13 +21,14 @@ var edited_link: Plan? = none
 live linked_plan = json.try_decode<Plan>(router.query("plan") else "")
 live own_plan = storage.slot("plan", Plan.example())
 
+pub live saved_plan = @own_plan.value
 pub live has_link = router.query("plan") is not none
 pub live is_visiting = @linked_plan is not none
 
 pub live plan: Plan = if @linked_plan is some(linked) {
   @edited_link else linked
 } else {
-  @own_plan.value
+  @saved_plan
 }
 
 live usual = @plan.schedule.routine()
@@ -88,6 +89,12 @@ pub fn try_shift(wanted: Int) {
 
 pub fn try_next_shift(is_later: Bool) {
   try_shift(advice.next_stop(@usual, @plan.limits, @shift, is_later))
+}
+
+pub fn would_lose_own_plan() -> Bool {
+  // A tab that was frozen may have missed another's save.
+  @own_plan.read_again()
+  @saved_plan != Plan.example() and @saved_plan != @plan
 }
 
 pub fn keep_linked_plan() {

@@ -2,9 +2,11 @@
 import browser
 import icons { Icon }
 import json
+import widgets/dialog
 import widgets/toasts
 import ../rules/plan { Plan }
 import ../state
+import ../words
 
 action copy_link() {
   skip if running
@@ -57,13 +59,40 @@ pub view LinkNotice() {
     <div class="panel link-notice">
       if state.is_visiting {
         <p>"This plan came from a link. Changes to it aren't saved."</p>
-        <button class="small" on.click={state.keep_linked_plan()}>
-          "Save it in place of mine"
-        </button>
+        <SaveButton/>
       } else {
         <p>"That link couldn't be read. It may have been cut short."</p>
       }
       <button class="small" on.click={state.leave_link()}>"Go to my own plan"</button>
     </div>
   }
+}
+
+// This is only drawn with a link's plan, so its question goes when that does.
+view SaveButton() {
+  var is_asking = false
+
+  fn save_or_ask() {
+    if state.would_lose_own_plan() { @is_asking = true } else { state.keep_linked_plan() }
+  }
+
+  task ask {
+    run while @is_asking
+    restart on state.saved_plan  // Another tab may change the plan that the question names.
+
+    (here, there) =
+      (words.place_name(state.saved_plan.here), words.place_name(state.saved_plan.there))
+    is_agreed = await dialog.confirm(
+      "Replace your own plan?",
+      detail: "Yours goes from {here} to {there}. Its places and hours would be lost for good.",
+      accept: "Replace my plan",
+      decline: "Keep mine",
+      is_destructive: true,
+    )
+
+    @is_asking = false
+    if is_agreed { state.keep_linked_plan() }
+  }
+
+  <button class="small" on.click={save_or_ask()}>"Save it in place of mine"</button>
 }

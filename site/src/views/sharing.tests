@@ -35,6 +35,7 @@ test "a link shows its plan, and only replaces one's own when asked to" {
   move_to(tab, "Kiruna")
   (button, kept) = each(("Go to my own plan", "Bergen"), ("Save it in place of mine", "Kiruna"))
   tab.click(button)
+  if kept == "Kiruna" { tab.click("Replace my plan") }
   expect tab.value("Moving to") == kept
   tab.reload()
   expect tab.value("Moving to") == kept
@@ -258,7 +259,10 @@ test "whatever comes between Start over and Undo, each plan has just what was do
       :undo => if tab.is_visible("Undo") { tab.click("Undo") }
       :use_history => if model.is_visiting { tab.forward() } else { tab.back() }
       :leave_link => leave_link_by(tab, "Go to my own plan")
-      :save_link => leave_link_by(tab, "Save it in place of mine")
+      :save_link => {
+        leave_link_by(tab, "Save it in place of mine")
+        tab.click("Replace my plan")
+      }
     }
 
     model.follow(step, 10 + i)
