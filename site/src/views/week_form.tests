@@ -58,6 +58,34 @@ test "work that overlaps sleep gets a warning, and is only counted once" {
   expect june_in_tromso(tab) == 278 - 33
 }
 
+const warnings = css("#controls .alert")
+
+test "work that ends when it begins gets a warning, which says how to enter 24 hours" {
+  set_time_limit(120s)
+  tab = open_page()
+  enter(tab, "Work from", "08:00")
+  enter(tab, "Work to", "08:00")
+  expect tab.texts(warnings) == [
+    "Work on Mon, Tue, Wed, Thu and Fri begins and ends at the same time, so it counts as no work. To enter a 24-hour shift, end it a minute earlier.",
+  ]
+  expect tab.texts(css("#here .total b")) == ["4,255 h"]
+  enter(tab, "Work to", "07:59")
+  expect tab.count(warnings) == 1 and tab.has_text(warnings, "overlaps sleep")
+}
+
+test "one day's empty work is named in the dialog and after it, until the day is switched off" {
+  set_time_limit(120s)
+  tab = open_page()
+  tab.click("Some days are different…")
+  enter(tab, "Wednesday's work to", "09:00")
+  expect tab.count(warnings) == 1 and tab.has_text(css("dialog .alert"), "Work on Wed begins")
+  tab.click("Done")
+  expect tab.count(warnings) == 1 and tab.has_text(warnings, "Work on Wed begins")
+  expect tab.texts(css("#here .total b")) == ["2,380 h"]
+  tab.click("Wednesday")
+  expect tab.count(warnings) == 0
+}
+
 test "a day can have its own hours, and be put back" {
   set_time_limit(120s)
   tab = open_page()
