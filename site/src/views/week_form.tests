@@ -1,5 +1,7 @@
 import test_tabs { css }
-import ../visiting { enter, june_in_tromso, open_page, shutter_at }
+import ../rules/plan { Plan }
+import ../rules/schedule { Day, Hours }
+import ../visiting { enter, june_in_tromso, link_to, open_page, shutter_at }
 
 with test_tabs
 
@@ -84,6 +86,36 @@ test "one day's empty work is named in the dialog and after it, until the day is
   expect tab.texts(css("#here .total b")) == ["2,380 h"]
   tab.click("Wednesday")
   expect tab.count(warnings) == 0
+}
+
+test "a warning names just the workdays that get no work, whatever else the week has" {
+  set_time_limit(300s)
+  (empty, early) = (Hours { from: 0, to: 0 }, Hours { from: 300, to: 600 })
+  cases: List<(Hours, Text)> = [
+    (empty, "Mon, Tue and Sun"),
+    (Hours { from: 540, to: 541 }, "Tue and Sun"),
+  ]
+
+  (usual, named) = each(cases)
+  var sent = Plan.example()
+  sent.schedule.work = usual
+  sent.schedule.days = [
+    Day { is_workday: true },
+    Day { is_workday: true, own_work: empty },
+    Day { is_workday: true, own_work: early },
+    Day { is_workday: true, own_work: early, own_sleep: empty },
+    Day { is_workday: false },
+    Day { is_workday: false, own_work: empty, own_sleep: empty },
+    Day { is_workday: true, own_work: Hours { from: 1439, to: 1439 } },
+  ]
+
+  tab = open_page(address: link_to(sent))
+  shown = tab.texts(warnings)
+  expect shown.size == 2
+  expect shown[0].starts_with("Work on {named} begins")
+  expect shown[1].starts_with("Work or travel on Wed overlaps")
+  tab.click("Different on Tue, Wed, Thu, Sat and Sun…")
+  expect tab.texts(css("dialog .alert")) == shown
 }
 
 test "a day can have its own hours, and be put back" {
