@@ -22,7 +22,6 @@ It's written in Stet, whose pages are experimental, and it has only been tried i
 
 - **Is a workday's length by the clock, or in real minutes?** It's by the clock. So someone in Lisbon who works 16:00 to midnight, Saturdays too, may be told to start 2 hours later, though that makes one October shift an hour longer, and one in March an hour shorter. The alternative is to refuse a shift that moves work into or out of a clock change.
 - **Should shifts between the quarter hours be tried?** They aren't. Someone in Lisbon who wakes at 06:20 and leaves at 06:30 for 07:00 to 15:00 is told to keep their hours, though ten minutes earlier would rescue 36 hours a year.
-- **Is 08:00 to 08:00 no work, or a 24-hour shift?** It's no work, and the longest that can be entered is a minute less than a day.
 - **Should a northern hourglass run on into next year?** It goes from 31 December to 1 January of the same year, so the week at its waist isn't a real one. The alternative is July to June, but then two hemispheres would count different days.
 
 ## Choices where the brief is silent
@@ -31,7 +30,8 @@ It's written in Stet, whose pages are experimental, and it has only been tried i
 - The year is the current one on your device. It's drawn from July round to June in the north, and from January in the south, so that winter is always the waist. Winter is November to January, or May to July.
 - A routine follows the clock. The hour that's skipped in spring isn't counted, and the one that repeats in autumn is counted both times. So a night shift across a clock change keeps its length by the clock, and not in real minutes.
 - Your own dates for clock changes take effect at 02:00 standard time. The cities' clocks are those of 2027, and will go stale as laws change.
-- A day's sleep is the one that ends on it, and its work is the one that begins on it. Hours that begin and end at the same time are empty. Travel is busy time, moves with work, and may begin the evening before. A day that's switched off keeps its own hours of work for when it's switched on again.
+- A day's sleep is the one that ends on it, and its work is the one that begins on it. Travel is busy time, moves with work, and may begin the evening before. A day that's switched off keeps its own hours of work for when it's switched on again.
+- Hours that begin and end at the same time are empty, so 08:00 to 08:00 is no work. The page warns you of each workday like that, and says to enter a 24-hour shift by ending it a minute earlier. Days off and empty sleep get no warning.
 - If the hours that you enter overlap, the page warns you and counts those minutes as sleep. It then suggests the best shift that clears sleep, even if that costs sun, or says that there's none.
 - Shifts are tried every 15 minutes, up to 4 hours each way. Of two that gain the same, the smaller move wins, and if they move as far, the earlier. One shift moves every workday. Trying one moves it in both places, and isn't saved. It ends when your hours change or your limits rule it out, in any tab.
 - A shift that's both past your limits and into sleep is marked as overlapping sleep. Asking for one that isn't allowed gives the nearest that is, or your usual hours if that's in the other direction. The slider's arrow keys go to the next allowed shift, or to your usual hours if those come first.
@@ -43,7 +43,7 @@ It's written in Stet, whose pages are experimental, and it has only been tried i
 
 The proofs are in site/src/rules, apart from one in picture/frame.stet and one in app.stet. They cover every input, and most say nothing of a call that panics. They start from the hours in a plan, the clock's reading and which minutes are light, and stop at the values that the views are given.
 
-**The week is the one that you entered.** It's proved that a minute of the week is sleep, or work and travel, just when your hours say so, even across midnight or the end of Sunday. A day off has no work of its own. The days that are said to overlap sleep are just those that do, and setting one day's hours changes nothing else (schedule.stet).
+**The week is the one that you entered.** It's proved that a minute of the week is sleep, or work and travel, just when your hours say so, even across midnight or the end of Sunday. A day off has no work of its own. The days that are said to overlap sleep are just those that do, the days that are said to count as no work are just the workdays that get none, and setting one day's hours changes nothing else (schedule.stet).
 
 **Each minute is counted once.** It's proved that each figure for a day, a month or the year equals a plain count of its minutes as asleep, busy, free in daylight or free in darkness. It's also proved that the year's four figures add up to all its minutes, whatever the clocks do, that next year's first day of free sun is rightly found, and that given this day, the longest run of sunless days is the longest (meter.stet, place.stet, tally.stet). Each day is in one month and has one row, each month has one jar, winter is its three months, and a clock is always on standard time or an hour ahead (calendar.stet, frame.stet, plan.stet, clocks.stet).
 

@@ -132,6 +132,8 @@ fn Schedule.work_block(self, day: Weekday) -> Block? {
     (result is some(block) and block.covers(minute)) == @is_in_work_of(day, minute)
   }
 
+  claim if result is some(block) { @is_in_work_of(day, block.start) }
+
   hours = try @work_on(day)
   if hours.length() == 0 { return none }
   Block.at(day * minutes_per_day + hours.from - @commute, hours.length() + 2 * @commute)
@@ -158,6 +160,18 @@ pub fn Schedule.clashing_days(self) -> List<Weekday> {
 
   week = @routine()
   weekdays.filter(day => @work_block(day) is some(block) and week.cuts_into_sleep(block))
+}
+
+// The workdays whose work begins and ends at the same time.
+pub fn Schedule.empty_workdays(self) -> List<Weekday> {
+  // Every workday is either worked or named here, so none vanishes.
+  claim every day in 0..7 {
+    result.has(day)
+      == (@days[day].is_workday
+        and not any minute in 0..minutes_per_week { @is_in_work_of(day, minute) })
+  }
+
+  weekdays.filter(day => @days[day].is_workday and @work_block(day) is none)
 }
 
 // When work would start after a shift, if that's the same on every workday.

@@ -53,7 +53,7 @@ pub view WeekForm() {
         "Different on {words.weekday_list(@unusual_days)}…"
       }
     </button>
-    if @is_editing_days { <DayByDay on.close={@is_editing_days = false}/> } else { <ClashWarning/> }
+    if @is_editing_days { <DayByDay on.close={@is_editing_days = false}/> } else { <Warnings/> }
   </section>
 }
 
@@ -75,12 +75,18 @@ view Workdays() {
   </div>
 }
 
-view ClashWarning() {
-  days = @week.clashing_days()
+view Warnings() {
+  (empty, clashing) = (@week.empty_workdays(), @week.clashing_days())
 
-  if not days.is_empty() {
+  if not empty.is_empty() {
     <p class="alert warning" role="status">
-      "Work or travel on {words.weekday_list(days)} overlaps sleep. Those minutes count as sleep."
+      "Work on {words.weekday_list(empty)} begins and ends at the same time, so it counts as no work. "
+      "To enter a 24-hour shift, end it a minute earlier."
+    </p>
+  }
+  if not clashing.is_empty() {
+    <p class="alert warning" role="status">
+      "Work or travel on {words.weekday_list(clashing)} overlaps sleep. Those minutes count as sleep."
     </p>
   }
 }
@@ -92,7 +98,7 @@ view DayByDay(on.close) {
     <div class="days">
       for day in weekdays { <DayRow day={day}/> }
     </div>
-    <ClashWarning/>
+    <Warnings/>
     <footer>
       <button
         disabled={@unusual_days.is_empty()}
