@@ -23,6 +23,24 @@ test "the page still works when nothing can be saved" {
   expect june_in_tromso(tab) == 278 + 2 * 34
 }
 
+const unread_notice = "Your saved plan couldn't be read, so this is the example."
+
+test "a saved plan that can't be read says so, until a plan is saved" {
+  set_time_limit(120s)
+  tab = open_page()
+  expect not tab.is_visible(unread_notice)
+  move_to(tab, "Oslo")
+  cut = (tab.stored(:local, "plan") else "").first_bytes(60)
+  tab.store(:local, "plan", cut, is_heard: false)
+  tab.reload()
+  expect tab.is_visible(unread_notice)
+  expect tab.value("Living in") == "Lisbon" and tab.value("Moving to") == "Tromsø"
+  tab.click("Friday")
+  expect not tab.is_visible(unread_notice)
+  tab.reload()
+  expect not tab.is_visible(unread_notice) and tab.stored(:local, "plan.unread") == cut
+}
+
 test "a link shows its plan, and only replaces one's own when asked to" {
   set_time_limit(120s)
   tab = open_page()
