@@ -231,6 +231,39 @@ test "going to one's own plan closes the question, and going back doesn't bring 
   expect saved_plan(tab)?.there == cities.named("Bergen").place
 }
 
+test "the notice shows just while the example stands in for a plan that can't be read" {
+  set_time_limit(300s)
+  good = json.encode(Plan.example())
+  damaged: Text = each("", "null", "\{}", good.replace("69.65", "169.65"))
+  tab = open_page()
+  for (text, is_unread) in [(copy damaged, true), (copy good, false), (copy damaged, true)] {
+    tab.store(:local, "plan", text)
+    expect tab.is_visible(unread_notice) == is_unread
+  }
+
+  tab.visit("/?plan=cut")
+  expect tab.is_visible(unread_notice) and tab.has_text(css("main"), "That link couldn't be read.")
+  tab.visit(link_to_oslo())
+  tab.click("Friday")
+  expect not tab.is_visible(unread_notice)
+  leave_link_by(tab, "Go to my own plan")
+  expect tab.is_visible(unread_notice) and tab.stored(:local, "plan") == damaged
+  tab.back()
+  tab.click("Save it in place of mine")
+  expect not tab.is_visible(unread_notice) and tab.value("Moving to") == "Oslo"
+  expect tab.stored(:local, "plan.unread") == damaged
+}
+
+test "a plan that's been changed isn't called the example, even if it couldn't be saved" {
+  set_time_limit(120s)
+  tab = open_page()
+  tab.store(:local, "plan", "cut")
+  tab.set_storage_full(true)
+  expect tab.is_visible(unread_notice)
+  tab.click("Friday")
+  expect june_in_tromso(tab) == 278 + 34 and not tab.is_visible(unread_notice)
+}
+
 type Step = type_in | type_in_other_tab | start_over | undo | use_history | leave_link | save_link
 
 // Each plan is known by its minutes of travel. The example has 30, and the link has 5.
