@@ -36,6 +36,7 @@ It's written in Stet, whose pages are experimental, and it has only been tried i
 - Shifts are tried every 15 minutes, up to 4 hours each way. Of two that gain the same, the smaller move wins, and if they move as far, the earlier. One shift moves every workday. Trying one moves it in both places, and isn't saved. It ends when your hours change or your limits rule it out, in any tab.
 - A shift that's both past your limits and into sleep is marked as overlapping sleep. Asking for one that isn't allowed gives the nearest that is, or your usual hours if that's in the other direction. The slider's arrow keys go to the next allowed shift, or to your usual hours if those come first.
 - **Save it in place of mine** asks first, and names your own plan's places, even if another tab changes them meanwhile. It doesn't ask if your plan is the example, or is the one that's shown. Back or Forward closes the question, and saves nothing.
+- If your saved plan can't be read, the example stands in for it, and the page says so until a plan is saved. The unread text is then kept in the browser's storage, as "plan.unread", so a link's plan replaces it without a question.
 - Start over can be undone for ten seconds, or until the plan changes in any tab, or you go between a link's plan and your own.
 - A run of sunless days is counted from a day in this year, and carries on into the next, for up to a year. So it can be longer than this year's count of them.
 

@@ -8,7 +8,7 @@ import ./views/guide { Guide }
 import ./views/hourglass { Hourglass }
 import ./views/minute_table { MinuteTable }
 import ./views/place_form { CityPicker, PlaceDetails }
-import ./views/sharing { LinkNotice, PlanButtons }
+import ./views/sharing { PlanButtons, PlanNotices }
 import ./views/shift_form { ShiftForm }
 import ./views/suggestion { Suggestion }
 import ./views/summary { Facts, Headline, Total }
@@ -32,7 +32,7 @@ view Page() {
       </p>
     </header>
     <div class="comparison">
-      <LinkNotice/>
+      <PlanNotices/>
       <Headline/>
       <div class="places">
         <Column year={state.here}/>

@@ -14,3 +14,7 @@
 p {
   flex: 1 1 16rem;
 }
+
+.alert {
+  margin: 0 0 1rem;
+}

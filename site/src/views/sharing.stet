@@ -54,7 +54,7 @@ pub view PlanButtons() {
   </div>
 }
 
-pub view LinkNotice() {
+pub view PlanNotices() {
   if state.has_link {
     <div class="panel link-notice">
       if state.is_visiting {
@@ -65,6 +65,11 @@ pub view LinkNotice() {
       }
       <button class="small" on.click={state.leave_link()}>"Go to my own plan"</button>
     </div>
+  }
+  if state.shows_stand_in {
+    <p class="alert warning" role="status">
+      "Your saved plan couldn't be read, so this is the example."
+    </p>
   }
 }
 
