@@ -1,4 +1,4 @@
-import test_tabs { css }
+import test_tabs { css, role }
 import ../rules/plan { Plan }
 import ../rules/samples { split_day }
 import ../visiting { enter, is_golden, link_to, move_to, open_page }
@@ -77,6 +77,17 @@ test "coordinates can reach the pole, and no further" {
   expect tab.texts(css("#there .jar-labels b"))[3..8] == ["0", "0", "0", "0", "0"]
   tab.type("Slide south or north", "-10.5")
   expect tab.value("Moving to") == "10.5°S 19.0°E"
+}
+
+test "a latitude that's refused is told its range, until a good one is entered" {
+  set_time_limit(120s)
+  tab = open_page()
+  tab.click(css("#there summary"))
+  enter(tab, "Latitude, °N", "95")
+  expect tab.texts(css("#there [role=alert]")) == ["Enter a latitude from −90 to 90."]
+  expect tab.texts(css("#there .total b")) == ["1,806 h"]
+  enter(tab, "Latitude, °N", "60")
+  expect tab.count(role(:alert)) == 0 and tab.value("Moving to") == "60.0°N 19.0°E"
 }
 
 test "a longitude that doesn't suit the time zone is queried" {

@@ -1,4 +1,4 @@
-import test_tabs { css }
+import test_tabs { css, role }
 import ../rules/plan { Plan }
 import ../rules/schedule { Day, Hours }
 import ../visiting { enter, june_in_tromso, link_to, open_page, shutter_at }
@@ -50,6 +50,19 @@ test "a commute that's out of range is refused" {
     enter(tab, "Minutes' travel each way", wrong)
     expect june_in_tromso(tab) == 278
   }
+}
+
+test "a refused commute's message doesn't cover Day by day, and goes when the plan changes" {
+  set_time_limit(120s)
+  tab = open_page()
+  tab.resize(390, 800)
+  tab.type("Minutes' travel each way", "300")
+  tab.click("Some days are different…")
+  expect tab.count(css("dialog")) == 1 and tab.count(css("#notices *")) == 0
+  tab.click("Done")
+  expect tab.texts(role(:alert)) == ["Enter from 0 to 240 whole minutes."]
+  tab.click("Friday")
+  expect tab.value("Minutes' travel each way") == "30" and tab.count(role(:alert)) == 0
 }
 
 test "work that overlaps sleep gets a warning, and is only counted once" {
