@@ -26,7 +26,8 @@ pub live has_link = router.query("plan") is not none
 pub live is_visiting = @linked_plan is not none
 
 // A change that couldn't be saved leaves the unread text there, though the example has gone.
-pub live shows_stand_in = @own_plan.is_unreadable and not @is_visiting and @saved_plan == Plan.example()
+pub live shows_stand_in =
+  @own_plan.is_unreadable and not @is_visiting and @saved_plan == Plan.example()
 
 pub live plan: Plan = if @linked_plan is some(linked) {
   @edited_link else linked

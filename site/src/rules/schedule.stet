@@ -6,7 +6,7 @@ import ./routine { Block, Routine }
 // Minutes after midnight.
 pub type Time = Int where 0 <= it < minutes_per_day
 
-pub type Commute = Int where 0 <= it <= 240, "Enter from 0 to 240 minutes."
+pub type Commute = Int where 0 <= it <= 240
 
 // These run past midnight if `to` is before `from`, and are empty if the two are the same.
 pub data Hours is Json { from: Time, to: Time }

@@ -3,8 +3,8 @@
 import ./calendar { Calendar, minutes_per_day }
 
 // These are in degrees, with north and east positive.
-pub type Latitude = F64 where -90.0 <= it <= 90.0, "Enter a latitude from -90 to 90."
-pub type Longitude = F64 where -180.0 <= it <= 180.0, "Enter a longitude from -180 to 180."
+pub type Latitude = F64 where -90.0 <= it <= 90.0
+pub type Longitude = F64 where -180.0 <= it <= 180.0
 
 // The air bends light, so the sun's top edge shows while its middle is still 0.833° down.
 pub const horizon = (-0.833).to_radians().sin()

@@ -5,6 +5,11 @@
   gap: 0.4rem;
 }
 
+small {
+  grid-column: 1 / -1;
+  margin: 0;
+}
+
 span {
   color: var(--muted-foreground);
 }

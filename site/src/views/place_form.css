@@ -56,7 +56,7 @@ summary:hover {
   background: var(--card);
 }
 
-.fields :is(input, select) {
+.fields :global(:is(input, select)) {
   width: 100%;
 }
 

@@ -5,8 +5,10 @@ import widgets/combobox { Combobox }
 import ../outlook { outlook }
 import ../rules/cities
 import ../rules/clocks { Anniversary, Changes }
+import ../rules/sun { Latitude, Longitude }
 import ../state
 import ../words
+import ./number_field { NumberField }
 
 const odd_offsets: List<Int> = [-570, -210, 210, 270, 330, 345, 390, 525, 570, 630, 765]
 const world_offsets: List<Int> = List.filled_by(27, i => (i - 12) * 60) + odd_offsets
@@ -70,24 +72,22 @@ pub view PlaceDetails(year: outlook) {
           on.input={state.change_place(side, it => it.latitude = value)}
         />
       </label>
-      <label>
-        "Latitude, °N"
-        <input
-          type="number"
-          step="any"
-          value={place.latitude}
-          on.change={state.change_place(side, it => it.latitude = value)}
-        />
-      </label>
-      <label>
-        "Longitude, °E"
-        <input
-          type="number"
-          step="any"
-          value={place.longitude}
-          on.change={state.change_place(side, it => it.longitude = value)}
-        />
-      </label>
+      <NumberField
+        label="Latitude, °N"
+        shown="{place.latitude}"
+        rule="Enter a latitude from −90 to 90."
+        read={text => Latitude.of(try text.to_float())}
+        step="any"
+        on.pick={state.change_place(side, it => it.latitude = value)}
+      />
+      <NumberField
+        label="Longitude, °E"
+        shown="{place.longitude}"
+        rule="Enter a longitude from −180 to 180."
+        read={text => Longitude.of(try text.to_float())}
+        step="any"
+        on.pick={state.change_place(side, it => it.longitude = value)}
+      />
       <ClockFields year={year}/>
       if place.hours_off_sun() > doubtful_hours {
         <p class="alert warning whole-row">

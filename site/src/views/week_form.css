@@ -17,7 +17,7 @@
   color: #fff;
 }
 
-.commute {
+.commute :global(label) {
   display: flex;
   justify-content: space-between;
   align-items: center;
@@ -26,7 +26,7 @@
   font-weight: 400;
 }
 
-.commute input {
+.commute :global(input) {
   width: 4.5rem;
 }
 
@@ -61,5 +61,5 @@
   display: grid;
   flex: 1 1 15rem;
   grid-template-columns: 3.9rem 1fr;
-  align-items: center;
+  align-items: baseline;
 }

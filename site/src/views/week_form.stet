@@ -1,10 +1,11 @@
 // The weekly routine of sleep and work.
 import widgets/dialog { Dialog }
 import ../rules/calendar { Weekday }
-import ../rules/schedule { weekdays }
+import ../rules/schedule { Commute, weekdays }
 import ../state
 import ../words
 import ./hours_fields { HoursFields }
+import ./number_field { NumberField }
 
 live week = state.plan.schedule
 live unusual_days = weekdays.filter(day => @week.days[day].has_own_hours())
@@ -20,16 +21,17 @@ pub view WeekForm() {
       hours={@week.work}
       on.pick={state.change(it => it.schedule.work = value)}
     />
-    <label class="commute">
-      "Minutes' travel each way"
-      <input
-        type="number"
+    <div class="commute">
+      <NumberField
+        label="Minutes' travel each way"
+        shown="{@week.commute}"
+        rule="Enter from 0 to 240 whole minutes."
+        read={text => Commute.of(try text.to_int())}
         min="0"
         max="240"
-        value={@week.commute}
-        on.change={state.change(it => it.schedule.commute = value)}
+        on.pick={state.change(it => it.schedule.commute = value)}
       />
-    </label>
+    </div>
     <div>
       <h3 class="key asleep">"Sleep before a workday"</h3>
       <HoursFields
