@@ -42,3 +42,11 @@ test "a month's bar is split as its figures are" {
     expect tab.bounding_box(css("{june} .spent-{part}")).width.is_near(whole * hours / 720.0, 0.5)
   }
 }
+
+test "a phone shows a month's free daylight without scrolling sideways" {
+  set_time_limit(120s)
+  tab = open_page()
+  tab.resize(390, 800)
+  box = tab.bounding_box(css("td", text: "19 h 28 min"))
+  expect box.x + box.width <= 390.0
+}
