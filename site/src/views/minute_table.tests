@@ -1,4 +1,4 @@
-import test_tabs { css, role, wait }
+import test_tabs { BrowserTab, css, role, wait }
 import ../visiting { open_page }
 
 with test_tabs
@@ -43,10 +43,45 @@ test "a month's bar is split as its figures are" {
   }
 }
 
+fn is_in_sight(tab: BrowserTab, cell: Str, width: Int) -> Bool {
+  box = tab.bounding_box(css("td", text: cell))
+  0.0 <= box.x and box.x + box.width <= F64(width)
+}
+
 test "a phone shows a month's free daylight without scrolling sideways" {
   set_time_limit(120s)
   tab = open_page()
   tab.resize(390, 800)
-  box = tab.bounding_box(css("td", text: "19 h 28 min"))
-  expect box.x + box.width <= 390.0
+  expect is_in_sight(tab, "19 h 28 min", 390)
+}
+
+test "at any width, free daylight is in sight, and each figure can be reached under its heading" {
+  set_time_limit(300s)
+  tab = open_page()
+  january = [
+    ("Month", "January"),
+    ("Asleep", "253 h 00 min"),
+    ("Busy", "189 h 00 min"),
+    ("Free in daylight", "19 h 28 min"),
+    ("Free in darkness", "282 h 32 min"),
+    ("In all", "744 h"),
+  ]
+
+  for width in [320, 390, 480, 600, 703, 704, 1055, 1056, 1400] {
+    tab.resize(width, 800)
+    (headings, cells) = (tab.texts(css("thead th")), tab.texts(css("tbody tr:first-child > *")))
+    for (heading, figure) in january {
+      expect headings.find(heading) is some(column) and cells[column] == figure
+    }
+
+    for text in ["January", "19 h 28 min", "1,806 h 03 min"] {
+      expect is_in_sight(tab, text, width)
+    }
+
+    expect not tab.overflows_horizontally(css("html"))
+  }
+
+  tab.resize(390, 800)
+  tab.scroll_by(css("td", text: "January"), 1000.0, 0.0)
+  expect is_in_sight(tab, "January", 390) and is_in_sight(tab, "8,760 h", 390)
 }
