@@ -38,6 +38,7 @@ It's written in Stet, whose pages are experimental, and it has only been tried i
 - **Save it in place of mine** asks first, and names your own plan's places, even if another tab changes them meanwhile. It doesn't ask if your plan is the example, or is the one that's shown. Back or Forward closes the question, and saves nothing.
 - If your saved plan can't be read, the example stands in for it, and the page says so until a plan is saved. The unread text is then kept in the browser's storage, as "plan.unread", so a link's plan replaces it without a question.
 - A latitude, a longitude or a travel time that isn't in its range stays in its field, with the range under it, and the plan keeps its last good value. A time that's left half empty is put back, and says so. Either message goes when the plan next changes, if not before.
+- On a narrow screen, the table has Free in daylight beside the month, and scrolls sideways for the rest.
 - Start over can be undone for ten seconds, or until the plan changes in any tab, or you go between a link's plan and your own.
 - A run of sunless days is counted from a day in this year, and carries on into the next, for up to a year. So it can be longer than this year's count of them.
 

@@ -50,14 +50,16 @@ pub view MinuteTable() {
   </section>
 }
 
-fn columns() -> List<data_table.Column> {
+fn columns(is_narrow: Bool) -> List<data_table.Column> {
   var all: List<data_table.Column> = [
     data_table.column("name", "Month"),
     data_table.column("shares", "Shares", has_data: false),
   ]
 
   for spent in Spent.all {
-    all.push(data_table.column("tally.{spent.name}", heading(spent)))
+    // A phone has to scroll for most of the figures, so the main one goes beside the month.
+    position = if is_narrow and spent == :sunny { 1 } else { all.size }
+    all.insert(position, data_table.column("tally.{spent.name}", heading(spent)))
   }
 
   all.push(data_table.column("total", "In all"))
@@ -67,15 +69,30 @@ fn columns() -> List<data_table.Column> {
   all
 }
 
+// This is where style.css puts one place below the other.
+const narrow_screen = "(width < 44rem)"
+
 view Months(year: outlook) {
+  var is_narrow = Window.matches_media(narrow_screen)
+
+  task follow_width {
+    loop {
+      await Window.wait_for(["resize"])
+      @is_narrow = Window.matches_media(narrow_screen)
+    }
+  }
+
   live lines = List.filled_by(13, i => {
     counted = year.ledger.months.get(i) else year.ledger.year
     name: Text = if i < 12 { words.month_name(i + 1) } else { whole_year }
     Line { name, tally: counted, total: counted.total() }
   })
 
-  live table = data_table.table(@lines, line => line.name, columns())
+  live table = data_table.table(@lines, line => line.name, columns(@is_narrow))
 
+  if @is_narrow {
+    <small class="muted">"Scroll sideways for the other figures."</small>
+  }
   <data_table.Table
     table={@table}
     label="Time spent in {year.name}"
