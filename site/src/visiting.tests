@@ -15,6 +15,16 @@ pub fn open_page(address: Str = "/", is_still: Bool = true) -> BrowserTab {
   tab
 }
 
+pub fn open_on_touch_screen() -> BrowserTab {
+  tab = open_blank_tab()
+  tab.add_touch_screen()
+  tab.resize(390, 800)
+  tab.set_reduced_motion(true)
+  tab.visit("/")
+  wait(100ms)
+  tab
+}
+
 pub fn link_to(shared: Plan) -> Text {
   address: Href = "/?plan={json.encode(shared)}"
   "{address}"

@@ -1,7 +1,7 @@
 import test_tabs { BrowserTab, css }
 import ../rules/plan { Plan }
 import ../rules/samples { split_day }
-import ../visiting { link_to, move_to, open_page, spot }
+import ../visiting { link_to, move_to, open_on_touch_screen, open_page, spot }
 
 with test_tabs
 
@@ -103,4 +103,13 @@ test "a finger neither moves the mouse's drag nor ends it" {
   expect shift_shown(tab) == "usual hours"
   point_at(tab, 9, 15, hour: 13.0)
   expect shift_shown(tab) == "1 h later"
+}
+
+test "a tap on an hourglass gives both a reading, and a tap on the title clears them" {
+  set_time_limit(120s)
+  tab = open_on_touch_screen()
+  tab.tap("A day in Lisbon")
+  expect tab.count(css(".reading")) == 2
+  tab.tap(css("h1"))
+  expect tab.count(css(".reading")) == 0
 }
