@@ -113,3 +113,34 @@ test "a tap on an hourglass gives both a reading, and a tap on the title clears 
   tab.tap(css("h1"))
   expect tab.count(css(".reading")) == 0
 }
+
+test "a tap on anything but an hourglass clears the reading" {
+  set_time_limit(300s)
+  tab = open_on_touch_screen()
+  outside: List<Text> = [
+    css(".headline"), css("#here .jar-labels"), css("#here summary"), "Friday", "Start over",
+    "Work from", css("td", text: "March"), css("footer h3", text: "The jars"),
+  ]
+
+  for target in outside {
+    tab.tap("A day in Lisbon")
+    tab.tap("A day in Tromsø")
+    expect tab.count(css(".reading")) == 2
+    tab.tap(target)
+    expect tab.count(css(".reading")) == 0
+  }
+}
+
+test "a reading outlasts a scroll to the other hourglass, and a drag that ends off its own" {
+  set_time_limit(120s)
+  tab = open_on_touch_screen()
+  tab.finger_down("A day in Lisbon", 20.0, 100.0)
+  tab.finger_move("A day in Lisbon", -30.0, 100.0)
+  tab.finger_up()
+  expect tab.count(css(".reading")) == 2
+
+  // A browser cancels the touch that it takes for a scroll.
+  tab.finger_down(css("#here .jar-labels"), 20.0, 10.0)
+  tab.cancel_touch()
+  expect tab.count(css(".reading")) == 2
+}
