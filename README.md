@@ -7,7 +7,7 @@ Each year is an hourglass of light, with the clock running across it and the day
 - Pick two cities, or open the line under one to set its coordinates and clock changes.
 - Set your sleep, work and travel. Any day can have hours of its own.
 - Say how far the workday may move. Each place is told the shift that rescues the most sun, all year or in winter. Press **Try it**, or drag the blind. Point at the chart's bars, or use the left and right keys there, to read what each shift would gain.
-- Point at a day, or use the up and down keys, to read its sunrise, sunset and free sun.
+- Point at a day, or use the up and down keys, to read its sunrise, sunset and free sun. On a touch screen, tap a day, and tap outside the hourglasses to clear the reading.
 
 Your plan is saved in the browser, and **Copy a link** puts it in a link for a friend.
 

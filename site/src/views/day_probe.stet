@@ -1,4 +1,5 @@
 // The clear sheet over an hourglass. Pointing at it reads off a day, and dragging it moves work.
+import browser
 import ../outlook { outlook }
 import ../picture/frame { Frame }
 import ../rules/almanac { Almanac }
@@ -12,6 +13,14 @@ data Drag { pointer: Int, start_x: F64, start_shift: Int }
 
 // Both hourglasses read off the same day.
 var chosen_day: Int? = none
+
+// A finger's reading stays when it's lifted, until a tap elsewhere. A scroll ends with no
+// pointerup, so the reading lasts on the way to the other hourglass.
+task clear_at_tap_outside {
+  document.on_pointerup(event => if event.target?.as<Element>()?.closest(".probe") is none {
+    @chosen_day = none
+  })
+}
 
 pub view DayProbe(year: outlook, frame: Frame) {
   var drag: Drag? = none
