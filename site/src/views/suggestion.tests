@@ -204,3 +204,15 @@ test "the advice doesn't rule out a shift between the quarter hours, which isn't
   enter(tab, "Sleep before a workday from", "15:25")
   expect tab.has_text(css("#here .suggestion"), "No quarter-hour shift within your limits keeps")
 }
+
+test "being told to keep one's hours reads as English" {
+  set_time_limit(120s)
+  tab = open_page()
+  enter(tab, "Work from", "07:00")
+  enter(tab, "Work to", "15:00")
+  enter(tab, "Sleep before a workday to", "06:20")
+  start = "Keep your hours. No quarter-hour shift within your limits rescues any sun"
+  expect tab.texts(css("#here .verdict p")) == ["{start} over the year."]
+  tab.click("Best in winter")
+  expect tab.texts(css("#here .verdict p")) == ["{start} from November to January."]
+}
