@@ -216,3 +216,25 @@ test "being told to keep one's hours reads as English" {
   tab.click("Best in winter")
   expect tab.texts(css("#here .verdict p")) == ["{start} from November to January."]
 }
+
+test "each kind of advice ends with its period, for the year and for winter" {
+  set_time_limit(300s)
+  (field, text, for_year, for_winter) = each(
+    (
+      "Work to",
+      "17:00",
+      "minutes a year, or about 144 hours.",
+      "minutes from November to January, or about 26 hours.",
+    ),
+    ("Later by up to", "Not at all", "any sun over the year.", "any sun from November to January."),
+    ("Sleep before a workday to", "10:30", "minutes a year.", "minutes from November to January."),
+  )
+
+  tab = open_page()
+  tab.type(field, text)
+  tab.press("tab")
+  for (goal, ending) in [("Best in winter", for_winter), ("Best all year", for_year)] {
+    tab.click(goal)
+    expect tab.texts(css("#there .verdict p"))[0].ends_with(ending)
+  }
+}
