@@ -38,7 +38,8 @@ view Verdict(best: Trial, period: Str) {
   <p>
     if best.shift == 0 {
       <strong>"Keep your hours."</strong>
-      " No quarter-hour shift within your limits rescues any sun {period}."
+      " No quarter-hour shift within your limits rescues any sun "
+      if state.plan.goal == :whole_year { "over the year." } else { "{period}." }
     } else {
       <strong>"Start {words.shift(best.shift)}{new_start(best.shift)}."</strong>
       if best.gain > 0 {
