@@ -18,22 +18,17 @@ It's written in Stet, whose pages are experimental, and it has only been tried i
     stet prove          # proves the claims
     stet release        # writes the site to site/dist
 
-## Questions for the owner
-
-- **Is a workday's length by the clock, or in real minutes?** It's by the clock. So someone in Lisbon who works 16:00 to midnight, Saturdays too, may be told to start 2 hours later, though that makes one October shift an hour longer, and one in March an hour shorter. The alternative is to refuse a shift that moves work into or out of a clock change.
-- **Should shifts between the quarter hours be tried?** They aren't. Someone in Lisbon who wakes at 06:20 and leaves at 06:30 for 07:00 to 15:00 is told to keep their hours, though ten minutes earlier would rescue 36 hours a year.
-- **Should a northern hourglass run on into next year?** It goes from 31 December to 1 January of the same year, so the week at its waist isn't a real one. The alternative is July to June, but then two hemispheres would count different days.
-
 ## Choices where the brief is silent
 
 - Daylight means that the sun's top edge is above a flat horizon, halfway through a minute. Twilight counts as dark, and there's no weather.
-- The year is the current one on your device. It's drawn from July round to June in the north, and from January in the south, so that winter is always the waist. Winter is November to January, or May to July.
-- A routine follows the clock. The hour that's skipped in spring isn't counted, and the one that repeats in autumn is counted both times. So a night shift across a clock change keeps its length by the clock, and not in real minutes.
+- The year is the current one on your device. It's drawn from July round to June in the north, and from January in the south, so that winter is always the waist. Both hourglasses show that one calendar year, so a northern one joins its December to its January, and the week at the waist isn't a real one. Winter is November to January, or May to July.
+- A routine follows the clock. The hour that's skipped in spring isn't counted, and the one that repeats in autumn is counted both times.
+- A workday's length is by the clock, as a roster's is, even across a clock change. So someone in Lisbon who works 16:00 to midnight, Saturdays too, may be told to start 2 hours later, though that makes one October shift a real hour longer, and one in March an hour shorter.
 - Your own dates for clock changes take effect at 02:00 standard time. The cities' clocks are those of 2027, and will go stale as laws change.
 - A day's sleep is the one that ends on it, and its work is the one that begins on it. Travel is busy time, moves with work, and may begin the evening before. A day that's switched off keeps its own hours of work for when it's switched on again.
 - Hours that begin and end at the same time are empty, so 08:00 to 08:00 is no work. The page warns you of each workday like that, and says to enter a 24-hour shift by ending it a minute earlier. Days off and empty sleep get no warning.
 - If the hours that you enter overlap, the page warns you and counts those minutes as sleep. It then suggests the best shift that clears sleep, even if that costs sun, or says that there's none.
-- Shifts are tried every 15 minutes, up to 4 hours each way. Of two that gain the same, the smaller move wins, and if they move as far, the earlier. One shift moves every workday. Trying one moves it in both places, and isn't saved. It ends when your hours change or your limits rule it out, in any tab.
+- Only quarter-hour shifts are tried, up to 4 hours each way, so you may be told to keep your hours when ten minutes earlier would rescue some sun. Of two that gain the same, the smaller move wins, and if they move as far, the earlier. One shift moves every workday. Trying one moves it in both places, and isn't saved. It ends when your hours change or your limits rule it out, in any tab.
 - A shift that's both past your limits and into sleep is marked as overlapping sleep. Asking for one that isn't allowed gives the nearest that is, or your usual hours if that's in the other direction. The slider's arrow keys go to the next allowed shift, or to your usual hours if those come first.
 - **Save it in place of mine** asks first, and names your own plan's places, even if another tab changes them meanwhile. It doesn't ask if your plan is the example, or is the one that's shown. Back or Forward closes the question, and saves nothing.
 - If your saved plan can't be read, the example stands in for it, and the page says so until a plan is saved. The unread text is then kept in the browser's storage, as "plan.unread", so a link's plan replaces it without a question.
@@ -65,7 +60,7 @@ The proofs are in site/src/rules, apart from one in picture/frame.stet and one i
 - Where the cities are. 66 are within 0.15° of where the tz database puts them. For the other 41, it's only checked that their coordinates suit their clocks.
 - That the fields store what you type, explain what they refuse and show what a link has, and that the page passes the right hours and places to the rules.
 - That a shift that's being tried is within your limits and clear of sleep. The page asks the proved rule again whenever the plan changes, and a `tested claim` in state.stet checks the result after each event of a page test.
-- That neither a link nor an Undo replaces your plan unasked, even with two tabs, or Back and Forward.
+- That neither a link nor an Undo replaces your plan unasked, even with two tabs, or Back and Forward, and that you're told of a saved plan that can't be read.
 - The number of sunless days, the share of the daylight that's yours, and whether a suggestion names a new start time.
 - All that's drawn, written, saved or shared. Page tests read back the figures, and sample the canvases' pixels.
 

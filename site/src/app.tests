@@ -11,6 +11,13 @@ test "the page opens on an example" {
   expect tab.name_of(css("#there .hourglass [role=img]")) == "A year of daylight in Tromsø"
 }
 
+test "the small print says how a workday is measured, and which days an hourglass shows" {
+  set_time_limit(120s)
+  tab = open_page()
+  expect tab.has_text(css("main footer"), "A workday's length is by the clock")
+  expect tab.has_text(css("main footer"), "joins that year's December to its January")
+}
+
 test "the page fits a phone, where a link leads down to the hours" {
   set_time_limit(120s)
   tab = open_page()

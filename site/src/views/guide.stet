@@ -22,7 +22,10 @@ pub view Guide() {
       <p>
         "Sun here means that the sun is above a flat horizon. Twilight counts as dark, and clouds "
         "and mountains aren't counted at all, so take the times as close and not exact. "
-        "Shifts are tried every 15 minutes. A run of days with no free sun may carry on into next year."
+        "Shifts are tried every 15 minutes. "
+        "A workday's length is by the clock, as a roster's is, even across a clock change. "
+        "Both hourglasses show one calendar year, so a northern one joins that year's December to its January. "
+        "A run of days with no free sun may carry on into next year."
       </p>
     </div>
   </footer>
