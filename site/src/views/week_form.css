@@ -45,7 +45,7 @@
 .day {
   display: flex;
   flex-wrap: wrap;
-  align-items: center;
+  align-items: baseline;
   gap: 0.4rem 1.5rem;
   padding-block: 0.5rem;
   border-top: 1px solid var(--border);
