@@ -231,6 +231,17 @@ test "going to one's own plan closes the question, and going back doesn't bring 
   expect saved_plan(tab)?.there == cities.named("Bergen").place
 }
 
+test "one's own plan is asked about even if it couldn't be saved" {
+  set_time_limit(120s)
+  tab = open_page(address: link_to_oslo())
+  tab.set_storage_full(true)
+  leave_link_by(tab, "Go to my own plan")
+  move_to(tab, "Bergen")
+  tab.back()
+  tab.click("Save it in place of mine")
+  expect tab.has_text(question, "from Lisbon to Bergen")
+}
+
 test "the notice shows just while the example stands in for a plan that can't be read" {
   set_time_limit(300s)
   good = json.encode(Plan.example())
