@@ -132,6 +132,7 @@ fn Schedule.work_block(self, day: Weekday) -> Block? {
     (result is some(block) and block.covers(minute)) == @is_in_work_of(day, minute)
   }
 
+  // A block is never empty.
   claim if result is some(block) { @is_in_work_of(day, block.start) }
 
   hours = try @work_on(day)
