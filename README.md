@@ -5,7 +5,8 @@ A page for someone who's thinking of moving north. It wraps this year's sunlight
 Each year is an hourglass of light, with the clock running across it and the days running down. Sleep is a curtain over it, and work is a blind. What gets through pours into a jar for each month.
 
 - Pick two cities, or open the line under one to set its coordinates and clock changes.
-- Set your sleep, work and travel. Any day can have hours of its own.
+- Set your sleep, work and travel, and a break if you have one. Any day can have hours of its own, and its own break or none.
+- Turn on **My week would be different there** to give the new place its own week, limits and tried shift. The headline then says how much of the difference is the place's, and how much is the new week's.
 - Say how far the workday may move. Each place is told the shift that rescues the most sun, all year or in winter. Press **Try it**, or drag the blind. Point at the chart's bars, or use the left and right keys there, to read what each shift would gain.
 - Point at a day, or use the up and down keys, to read its sunrise, sunset and free sun. On a touch screen, tap a day, and tap outside the hourglasses to clear the reading.
 
@@ -18,6 +19,15 @@ It's written in Stet, whose pages are experimental, and it has only been tried i
     stet prove          # proves the claims
     stet release        # writes the site to site/dist
 
+## Breaks, and a week for each place
+
+- A break applies to a workday if it begins after that day's work begins and ends before it ends, even past midnight. Otherwise that day gets none, and a warning names it. Equal times mean no break, and no warning.
+- A break is free time, with no extra travel, unless sleep or another day's work or travel covers it. Sleeping in one isn't an overlap. A shift moves it with the work.
+- The first time that the switch is turned on, it copies your week and your limits to the new place. While it's off, both places use the first week, and the second is kept. It's still saved, goes in links, and counts as part of your plan. The aim is always shared.
+- With two weeks, nothing that you enter or try for one place changes the other's minutes, suggestion or tried shift. Try it, the chart and a drag move their own place, and the slider moves the week that you're editing. Turning the switch either way ends all trials.
+- The place's part of the headline is what it would say if you took your present week there, with any shift that's being tried on it. The new week's part is the rest.
+- The headline gives both places' longest runs of days with no free sun if the new place's is 7 or more, and is the longer.
+
 ## Choices where the brief is silent
 
 - Daylight means that the sun's top edge is above a flat horizon, halfway through a minute. Twilight counts as dark, and there's no weather.
@@ -28,7 +38,7 @@ It's written in Stet, whose pages are experimental, and it has only been tried i
 - A day's sleep is the one that ends on it, and its work is the one that begins on it. Travel is busy time, moves with work, and may begin the evening before. A day that's switched off keeps its own hours of work for when it's switched on again.
 - Hours that begin and end at the same time are empty, so 08:00 to 08:00 is no work. The page warns you of each workday like that, and says to enter a 24-hour shift by ending it a minute earlier. Days off and empty sleep get no warning.
 - If the hours that you enter overlap, the page warns you and counts those minutes as sleep. It then suggests the best shift that clears sleep, even if that costs sun, or says that there's none.
-- Only quarter-hour shifts are tried, up to 4 hours each way, so you may be told to keep your hours when ten minutes earlier would rescue some sun. Of two that gain the same, the smaller move wins, and if they move as far, the earlier. One shift moves every workday. Trying one moves it in both places, and isn't saved. It ends when your hours change or your limits rule it out, in any tab.
+- Only quarter-hour shifts are tried, up to 4 hours each way, so you may be told to keep your hours when ten minutes earlier would rescue some sun. Of two that gain the same, the smaller move wins, and if they move as far, the earlier. One shift moves every workday. With one week, trying one moves it in both places. A trial isn't saved, and ends when its own week's hours change or its limits rule it out, in any tab.
 - A shift that's both past your limits and into sleep is marked as overlapping sleep. Asking for one that isn't allowed gives the nearest that is, or your usual hours if that's in the other direction. The slider's arrow keys go to the next allowed shift, or to your usual hours if those come first.
 - **Save it in place of mine** asks first, and names your own plan's places, even if another tab changes them meanwhile. It doesn't ask if your plan is the example, or is the one that's shown. Back or Forward closes the question, and saves nothing.
 - If your saved plan can't be read, the example stands in for it, and the page says so until a plan is saved. The unread text is then kept in the browser's storage, as "plan.unread", so a link's plan replaces it without a question.
