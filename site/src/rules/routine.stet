@@ -28,7 +28,8 @@ fn Block.overlaps(self, other: Block) -> Bool {
   [@start, other.start].any(minute => @covers(minute) and other.covers(minute))
 }
 
-// A block of work includes the journeys there and back.
+// Work includes the journeys there and back. A workday with a break is two blocks, and the break is
+// the gap between them.
 pub data Routine { sleep: List<Block>, work: List<Block> }
 
 pub spec fn Routine.is_asleep(self, minute: Int) -> Bool {

@@ -13,16 +13,26 @@ pub data Hours is Json { from: Time, to: Time }
 
 pub fn Hours.length(self) -> Time { (@to - @from).floor_mod(minutes_per_day) }
 
-pub data Day is Json { is_workday: Bool, own_work: Hours? = none, own_sleep: Hours? = none }
+// A break of one day's own, which may be to have none.
+pub type OwnBreak = skipped | taken(Hours)
+pub OwnBreak is Json
+
+pub data Day is Json {
+  is_workday: Bool,
+  own_work: Hours? = none,
+  own_sleep: Hours? = none,
+  own_break: OwnBreak? = none,
+}
 
 pub fn Day.has_own_hours(self) -> Bool {
-  @own_sleep is not none or (@is_workday and @own_work is not none)
+  @own_sleep is not none or (@is_workday and (@own_work is not none or @own_break is not none))
 }
 
 // A day's work is the work that begins on it, and its sleep is the sleep that ends on it. So Sunday
 // night belongs to Monday, and gets a workday's bedtime.
 pub data Schedule is Json {
   work: Hours,
+  usual_break: Hours? = none,
   commute: Commute,
   workday_sleep: Hours,
   day_off_sleep: Hours,
@@ -40,10 +50,43 @@ spec fn Schedule.is_in_sleep_of(self, day: Weekday, minute: Int) -> Bool {
 
 spec fn Schedule.is_in_work_of(self, day: Weekday, minute: Int) -> Bool {
   hours = @days[day].own_work else @work
-  end = if hours.from <= hours.to { hours.to } else { hours.to + minutes_per_day }
   @days[day].is_workday
     and hours.from != hours.to
-    and is_between(minute, day, hours.from - @commute, end + @commute)
+    and is_between(minute, day, hours.from - @commute, next(hours.to, hours.from) + @commute)
+    and not @is_in_break_of(day, minute)
+}
+
+// The break that's entered for a workday, unless its times are equal.
+spec fn Schedule.wanted_break(self, day: Weekday) -> Hours? {
+  entered: Hours? = match @days[day].own_break {
+    none => @usual_break
+    some(:skipped) => none
+    some(:taken(hours)) => hours
+  }
+
+  if @days[day].is_workday and entered is some(hours) and hours.from != hours.to {
+    hours
+  } else {
+    none
+  }
+}
+
+// It begins after the day's work begins, and ends before that ends.
+spec fn Schedule.has_room_for(self, day: Weekday, rest: Hours) -> Bool {
+  hours = @days[day].own_work else @work
+  hours.from < next(rest.from, hours.from) < next(rest.to, hours.from) < next(hours.to, hours.from)
+}
+
+spec fn Schedule.is_in_break_of(self, day: Weekday, minute: Int) -> Bool {
+  start = (@days[day].own_work else @work).from
+  @wanted_break(day) is some(rest)
+    and @has_room_for(day, rest)
+    and is_between(minute, day, next(rest.from, start), next(rest.to, start))
+}
+
+// When the clock first shows `time`, from `start` on. That may be past midnight.
+spec fn next(time: Time, start: Time) -> Int {
+  if start <= time { time } else { time + minutes_per_day }
 }
 
 // `from` and `to` count from the midnight that begins the day, and may reach into the week before
@@ -87,6 +130,15 @@ pub fn Schedule.work_on(self, day: Weekday) -> Hours? {
   if @days[day].is_workday { @days[day].own_work else @work } else { none }
 }
 
+// The break that a day is given, whether or not its work has room for it.
+pub fn Schedule.break_on(self, day: Weekday) -> Hours? {
+  match @days[day].own_break {
+    none => @usual_break
+    some(:skipped) => none
+    some(:taken(hours)) => hours
+  }
+}
+
 spec fn Schedule.differs_only_on(self, day: Weekday, before: Schedule) -> Bool {
   self == Schedule { ..before, days: @days }
     and every other in 0..7 { other == day or @days[other] == before.days[other] }
@@ -111,6 +163,16 @@ pub fn Schedule.set_work_on(edit self, day: Weekday, hours: Hours) {
   @days[day].own_work = if hours == @work { none } else { hours }
 }
 
+pub fn Schedule.set_break_on(edit self, day: Weekday, hours: Hours?) {
+  claim @break_on(day) == hours
+  claim (@days[day].own_break is none) == (hours == @usual_break)
+  claim @days[day] == Day { ..old @days[day], own_break: @days[day].own_break }
+  claim @differs_only_on(day, old self)
+
+  own: OwnBreak = if hours is some(taken) { :taken(taken) } else { :skipped }
+  @days[day].own_break = if hours == @usual_break { none } else { own }
+}
+
 pub fn Schedule.forget_own_hours(edit self) {
   claim every day in 0..7 { @days[day] == Day { is_workday: old @days[day].is_workday } }
   claim self == Schedule { ..old self, days: @days }
@@ -127,17 +189,31 @@ fn Schedule.sleep_block(self, day: Weekday) -> Block {
   Block.at(day * minutes_per_day + hours.to - hours.length(), hours.length())
 }
 
-fn Schedule.work_block(self, day: Weekday) -> Block? {
+// How many minutes into this work a break begins, if it has a length and there's work on both
+// sides of it.
+fn Hours.time_until(self, rest: Hours) -> Time? {
+  wait = Hours { from: @from, to: rest.from }.length()
+  if 0 < wait < wait + rest.length() < @length() { wait } else { none }
+}
+
+// A day's work and travel, which a break cuts in two.
+fn Schedule.work_blocks(self, day: Weekday) -> List<Block> {
   claim every minute in 0..minutes_per_week {
-    (result is some(block) and block.covers(minute)) == @is_in_work_of(day, minute)
+    (any block in result { block.covers(minute) }) == @is_in_work_of(day, minute)
   }
 
   // A block is never empty.
-  claim if result is some(block) { @is_in_work_of(day, block.start) }
+  claim every block in result { @is_in_work_of(day, block.start) }
 
-  hours = try @work_on(day)
-  if hours.length() == 0 { return none }
-  Block.at(day * minutes_per_day + hours.from - @commute, hours.length() + 2 * @commute)
+  hours = @work_on(day) else return []
+  if hours.length() == 0 { return [] }
+  (start, length) = (day * minutes_per_day + hours.from - @commute, hours.length() + 2 * @commute)
+  if @break_on(day) is some(rest) and hours.time_until(rest) is some(wait) {
+    (stop, resume) = (@commute + wait, @commute + wait + rest.length())
+    return [Block.at(start, stop), Block.at(start + resume, length - resume)]
+  }
+
+  [Block.at(start, length)]
 }
 
 pub const weekdays: [Weekday; 7] = [0, 1, 2, 3, 4, 5, 6]
@@ -148,7 +224,7 @@ pub fn Schedule.routine(self) -> Routine {
 
   Routine {
     sleep: weekdays.map(day => @sleep_block(day)),
-    work: weekdays.filter_map(day => @work_block(day)),
+    work: weekdays.flat_map(day => @work_blocks(day)),
   }
 }
 
@@ -160,7 +236,7 @@ pub fn Schedule.clashing_days(self) -> List<Weekday> {
   }
 
   week = @routine()
-  weekdays.filter(day => @work_block(day) is some(block) and week.cuts_into_sleep(block))
+  weekdays.filter(day => @work_blocks(day).any(block => week.cuts_into_sleep(block)))
 }
 
 // The workdays whose work begins and ends at the same time.
@@ -172,7 +248,21 @@ pub fn Schedule.empty_workdays(self) -> List<Weekday> {
         and not any minute in 0..minutes_per_week { @is_in_work_of(day, minute) })
   }
 
-  weekdays.filter(day => @days[day].is_workday and @work_block(day) is none)
+  weekdays.filter(day => @days[day].is_workday and @work_blocks(day).is_empty())
+}
+
+// The workdays that get no break, because theirs isn't inside their work.
+pub fn Schedule.days_missing_break(self) -> List<Weekday> {
+  claim every day in 0..7 {
+    result.has(day) == (@wanted_break(day) is some(rest) and not @has_room_for(day, rest))
+  }
+
+  weekdays.filter(day => {
+    @work_on(day) is some(hours)
+      and @break_on(day) is some(rest)
+      and rest.length() > 0
+      and hours.time_until(rest) is none
+  })
 }
 
 // When work would start after a shift, if that's the same on every workday.
