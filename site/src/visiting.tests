@@ -75,3 +75,12 @@ pub fn move_to(tab: BrowserTab, city: Str) { enter(tab, "Moving to", city) }
 pub fn june_in_tromso(tab: BrowserTab) -> Int? {
   tab.texts(css("#there .jar-labels b"))[11].to_int()
 }
+
+pub fn totals(tab: BrowserTab) -> List<Text> { tab.texts(css(".total b")) }
+
+pub fn suggested(tab: BrowserTab) -> List<Text> { tab.texts(css(".suggestion strong")) }
+
+pub fn enter_hours(tab: BrowserTab, name: Str, from: Str, to: Str) {
+  enter(tab, "{name} from", from)
+  enter(tab, "{name} to", to)
+}

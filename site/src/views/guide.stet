@@ -6,7 +6,8 @@ pub view Guide() {
       <p>
         "Each thin row is a day, from midnight to midnight, and the year runs down from summer to summer. "
         "Gold is daylight, and the steps in its edge are the clock changes. "
-        "Work is a blind, and the light between its slats is your days off."
+        "Work is a blind, and the light between its slats is your days off. "
+        "A break is a gap down the blind."
       </p>
     </div>
     <div>

@@ -1,11 +1,7 @@
 import test_tabs { BrowserTab, css, role, wait }
-import ../visiting { enter, move_to, open_page, shutter_at }
+import ../visiting { enter, move_to, open_page, shutter_at, suggested, totals }
 
 with test_tabs
-
-fn suggested(tab: BrowserTab) -> List<Text> { tab.texts(css(".suggestion strong")) }
-
-fn totals(tab: BrowserTab) -> List<Text> { tab.texts(css(".total b")) }
 
 fn bar_label(tab: BrowserTab, which: Str) -> Text { tab.name_of(css("#here .chart button{which}")) }
 

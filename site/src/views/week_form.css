@@ -37,14 +37,28 @@
   white-space: normal;
 }
 
+.break {
+  display: grid;
+  gap: 0.35rem;
+}
+
+.break label {
+  justify-self: start;
+  gap: 0.35rem;
+  color: var(--muted-foreground);
+  font-size: 0.8rem;
+  font-weight: 400;
+  white-space: nowrap;
+}
+
 .day-by-day {
-  width: min(46rem, 100vw - 1.5rem);
+  width: min(66rem, 100vw - 1.5rem);
   max-width: none;
 }
 
 .day {
-  display: flex;
-  flex-wrap: wrap;
+  display: grid;
+  grid-template-columns: 5.5rem repeat(3, minmax(0, 1fr));
   align-items: baseline;
   gap: 0.4rem 1.5rem;
   padding-block: 0.5rem;
@@ -52,14 +66,40 @@
 }
 
 .day h3 {
-  flex: 0 0 5.5rem;
   margin: 0;
   font: 600 0.9rem var(--font-sans);
 }
 
-.part {
+.part,
+.day .break {
   display: grid;
-  flex: 1 1 15rem;
   grid-template-columns: 3.9rem 1fr;
   align-items: baseline;
+  gap: 0;
+}
+
+.day .break label {
+  align-self: start;
+  align-items: center;
+  min-height: 2rem;
+}
+
+@media (width < 66rem) {
+  .day-by-day {
+    width: min(46rem, 100vw - 1.5rem);
+  }
+
+  .day {
+    grid-template-columns: 5.5rem repeat(2, minmax(0, 1fr));
+  }
+
+  .day .break {
+    grid-column: -2;
+  }
+}
+
+@media (width < 44rem) {
+  .day {
+    grid-template-columns: minmax(0, 1fr);
+  }
 }

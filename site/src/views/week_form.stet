@@ -1,11 +1,13 @@
 // The weekly routine of sleep and work.
 import widgets/dialog { Dialog }
 import ../rules/calendar { Weekday }
-import ../rules/schedule { Commute, weekdays }
+import ../rules/schedule { Commute, Hours, weekdays }
 import ../state
 import ../words
 import ./hours_fields { HoursFields }
 import ./number_field { NumberField }
+
+const lunch = Hours { from: 12 * 60, to: 13 * 60 }
 
 live week = state.plan.schedule
 live unusual_days = weekdays.filter(day => @week.days[day].has_own_hours())
@@ -20,6 +22,12 @@ pub view WeekForm() {
       name="Work"
       hours={@week.work}
       on.pick={state.change(it => it.schedule.work = value)}
+    />
+    <BreakFields
+      name="Break"
+      hours={@week.usual_break}
+      offered={lunch}
+      on.pick={state.change(it => it.schedule.usual_break = value)}
     />
     <div class="commute">
       <NumberField
@@ -77,8 +85,28 @@ view Workdays() {
   </div>
 }
 
+// Ticking the box gives the break that's offered. Equal times leave it ticked, since they may be on
+// the way to others.
+view BreakFields(name: Str, hours: Hours?, offered: Hours, on.pick: Hours?) {
+  <div class="break">
+    <label>
+      <input
+        type="checkbox"
+        aria-label={name}
+        checked={hours is not none}
+        on.change={on.pick(if checked { offered } else { none })}
+      />
+      "Break"
+    </label>
+    if hours is some(shown) {
+      <HoursFields name={name} hours={shown} on.pick={on.pick(value)}/>
+    }
+  </div>
+}
+
 view Warnings() {
   (empty, clashing) = (@week.empty_workdays(), @week.clashing_days())
+  unbroken = @week.days_missing_break()
 
   if not empty.is_empty() {
     <p class="alert warning" role="status">
@@ -89,6 +117,12 @@ view Warnings() {
   if not clashing.is_empty() {
     <p class="alert warning" role="status">
       "Work or travel on {words.weekday_list(clashing)} overlaps sleep. Those minutes count as sleep."
+    </p>
+  }
+  if not unbroken.is_empty() {
+    <p class="alert warning" role="status">
+      "Work on {words.weekday_list(unbroken)} gets no break. "
+      "A break has to begin after work begins, and end before it ends."
     </p>
   }
 }
@@ -138,5 +172,13 @@ view DayRow(day: Weekday) {
         <span class="muted">"Day off"</span>
       }
     </div>
+    if @week.days[day].is_workday {
+      <BreakFields
+        name="{name}'s break"
+        hours={@week.break_on(day)}
+        offered={@week.usual_break else lunch}
+        on.pick={state.change(it => it.schedule.set_break_on(day, value))}
+      />
+    }
   </div>
 }
