@@ -1,6 +1,6 @@
 .headline {
-  /* Two lines are kept for it, so that the hourglasses stay put as its words change. */
-  min-height: 2lh;
+  /* Room is kept for each line, so that the hourglasses stay put as its words change. */
+  min-height: 2.6lh;
   margin: 0 0 0.9rem;
   font-family: var(--font-heading);
   font-size: clamp(1.2rem, 1.85vw, 1.65rem);
@@ -15,6 +15,11 @@
 .headline .muted {
   display: block;
   font-size: 0.8em;
+}
+
+.headline small.muted {
+  font-size: max(0.65em, 0.9rem);
+  line-height: inherit;
 }
 
 .total {

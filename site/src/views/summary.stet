@@ -3,11 +3,15 @@ import ../outlook { outlook }
 import ../state
 import ../words
 
+// A shorter run of days with no free sun isn't headline news.
+const long_run = 7
+
 // This subtracts rounded hours, so that it agrees with the totals that are shown.
 fn hours_gained(here: Int, there: Int) -> Int { words.whole_hours(there) - words.whole_hours(here) }
 
 pub view Headline() {
   gain = hours_gained(state.here.ledger.year.sunny, state.there.ledger.year.sunny)
+  (present_run, new_run) = (state.here.sunless_run, state.there.sunless_run)
 
   <p class="headline" role="status">
     "Moving from {state.here.name} to {state.there.name} would "
@@ -20,6 +24,12 @@ pub view Headline() {
     }
     " "
     <span class="muted">{afterthought(gain)}</span>
+    if new_run >= long_run and new_run > present_run {
+      " "
+      <small class="muted">
+        "Your longest run with no free sun would be {new_run} days there, and is {present_run} now."
+      </small>
+    }
   </p>
 }
 

@@ -1,13 +1,16 @@
 import test_tabs { css }
-import ../visiting { move_to, open_page }
+import ../rules/plan { Plan }
+import ../visiting { enter, enter_hours, link_to, move_to, open_page }
 
 with test_tabs
+
+const runs = css(".headline small")
 
 test "the headline, the totals and the facts compare the two places" {
   set_time_limit(120s)
   tab = open_page()
   expect tab.texts(css(".headline")) == [
-    "Moving from Lisbon to Tromsø would cost you 107 hours of free sun a year. The sun is up for 142 hours longer there, but not when you're free.",
+    "Moving from Lisbon to Tromsø would cost you 107 hours of free sun a year. The sun is up for 142 hours longer there, but not when you're free. Your longest run with no free sun would be 48 days there, and is 0 now.",
   ]
   expect tab.texts(css(".total b")) == ["1,913 h", "1,806 h"]
   expect tab.texts(css("#here .facts b")) == ["43%", "0 days", "0"]
@@ -27,7 +30,7 @@ test "in Oslo every weekend has sun, so no more than five days in a row have non
   set_time_limit(120s)
   tab = open_page()
   move_to(tab, "Oslo")
-  expect tab.texts(css("#there .facts b"))[2] == "5"
+  expect tab.texts(css("#there .facts b"))[2] == "5" and tab.count(runs) == 0
 }
 
 test "a run of sunless days goes by next year's weekdays, and by the shift that's being tried" {
@@ -41,4 +44,40 @@ test "a run of sunless days goes by next year's weekdays, and by the shift that'
   tab.type("Later by up to", "4 h")
   tab.type("Try a shift", "240")
   expect tab.texts(css("#there .facts b"))[2] == "112"
+}
+
+test "a move that gains sun over the year still gives its long run without any" {
+  set_time_limit(120s)
+  tab = open_page()
+  enter_hours(tab, "Work", "22:00", "06:00")
+  enter_hours(tab, "Sleep before a workday", "08:00", "15:00")
+  enter_hours(tab, "Sleep before a day off", "08:00", "15:00")
+  enter(tab, "Living in", "Sydney")
+  move_to(tab, "Longyearbyen")
+  expect tab.has_text(css(".headline"), "give you an extra 156 hours")
+  expect tab.has_text(runs, "would be 126 days there, and is 0 now.")
+}
+
+test "the runs are only given if the new one is the longer" {
+  set_time_limit(120s)
+  tab = open_page()
+  enter(tab, "Living in", "Oslo")
+  expect tab.has_text(runs, "would be 48 days there, and is 5 now.")
+  for city in ["Tromsø", "Longyearbyen"] {
+    enter(tab, "Living in", city)
+    expect tab.count(runs) == 0
+  }
+}
+
+test "a run of seven days is given, and one of six isn't" {
+  set_time_limit(120s)
+  (latitude, run) = each((67.44, 6), (67.45, 7))
+
+  // With no work, the run is the polar night, which is only days long this far south.
+  var sent = Plan.example()
+  sent.there.latitude = latitude
+  sent.schedule.work.to = sent.schedule.work.from
+  tab = open_page(address: link_to(sent))
+  expect tab.texts(css("#there .facts b"))[2] == "{run}"
+  expect tab.count(runs) == if run == 7 { 1 } else { 0 }
 }
