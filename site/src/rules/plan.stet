@@ -27,7 +27,21 @@ pub fn Goal.period(self, calendar: Calendar, place: Place) -> Period {
   }
 }
 
-pub data Plan is Json { here: Place, there: Place, schedule: Schedule, limits: Limits, goal: Goal }
+// All that may differ between two jobs.
+pub data Week is Json { schedule: Schedule, limits: Limits }
+
+// The new place's own week, which is kept while it's switched off.
+pub data SecondWeek is Json { week: Week, is_on: Bool }
+
+// `schedule` and `limits` are the first week. They aren't a Week, so that older links still open.
+pub data Plan is Json {
+  here: Place,
+  there: Place,
+  schedule: Schedule,
+  limits: Limits,
+  goal: Goal,
+  second: SecondWeek? = none,
+}
 
 pub fn Plan.example() -> Plan {
   Plan {
@@ -41,4 +55,48 @@ pub fn Plan.example() -> Plan {
 
 pub fn Plan.place(self, side: Side) -> edit Place {
   if side == :here { @here } else { @there }
+}
+
+pub fn Plan.has_two_weeks(self) -> Bool { @second?.is_on else false }
+
+// The week that a place goes by.
+pub fn Plan.week(self, side: Side) -> Week {
+  claim if side == :there and @has_two_weeks() {
+    result == @second?.week
+  } else {
+    result.schedule == @schedule and result.limits == @limits
+  }
+
+  if side == :there and @second is some(second) and second.is_on { return second.week }
+  Week { schedule: @schedule, limits: @limits }
+}
+
+pub fn Plan.set_week(edit self, side: Side, week: Week) {
+  claim @week(side) == week and @has_two_weeks() == old @has_two_weeks()
+  claim @here == old @here and @there == old @there and @goal == old @goal
+
+  // What's entered for one place never reaches the other's own week, even while that's off.
+  claim every other: Side {
+    if @has_two_weeks() and other != side { @week(other) == old @week(other) }
+  }
+
+  claim if not @has_two_weeks() { @second == old @second }
+
+  if side == :there and @has_two_weeks() {
+    @second = SecondWeek { week, is_on: true }
+  } else {
+    @schedule = week.schedule
+    @limits = week.limits
+  }
+}
+
+pub fn Plan.switch_second_week(edit self, is_on: Bool) {
+  claim @has_two_weeks() == is_on and self == Plan { ..old self, second: @second }
+
+  // The first week is only copied once, and the switch never loses or changes the second.
+  claim if is_on and old @second is none { @week(:there) == @week(:here) }
+  claim if old @second is some(kept) { @second?.week == kept.week }
+
+  if @second is none and not is_on { return }
+  @second = SecondWeek { week: @second?.week else @week(:here), is_on }
 }

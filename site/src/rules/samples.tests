@@ -30,3 +30,6 @@ pub const office = Routine {
   sleep: List.filled_by(7, day => Block.at(day * 1440 - 60, 480)),
   work: List.filled_by(5, day => Block.at(day * 1440 + 540, 480)),
 }
+
+// The example, as it was saved and linked to before there were breaks or a second week.
+pub const old_example = `{"here":{"latitude":38.72,"longitude":-9.14,"clocks":{"standard_offset":0,"changes":"europe","forward_on":{"month":3,"day":28},"back_on":{"month":10,"day":31}}},"there":{"latitude":69.65,"longitude":18.96,"clocks":{"standard_offset":60,"changes":"europe","forward_on":{"month":3,"day":28},"back_on":{"month":10,"day":31}}},"schedule":{"work":{"from":540,"to":1020},"commute":30,"workday_sleep":{"from":1380,"to":420},"day_off_sleep":{"from":0,"to":510},"days":[{"is_workday":true},{"is_workday":true},{"is_workday":true},{"is_workday":true},{"is_workday":true},{"is_workday":false},{"is_workday":false}]},"limits":{"earlier":120,"later":120},"goal":"whole_year"}`
