@@ -5,16 +5,16 @@ import router
 import storage
 import time
 import ./outlook { outlook }
-import ./rules/advice { furthest, step }
+import ./rules/advice
 import ./rules/calendar { Calendar }
 import ./rules/place { Place }
 import ./rules/plan { Plan, Side }
+import ./trial { trial }
 
 // A device that doesn't know its zone goes by UTC.
 fn today() -> time.Date { locale.local_date(Clock.now()) else time.date(Clock.now()) }
 
 pub var calendar = Calendar { year: today().year }
-var tried_shift = 0
 
 // A plan from a link is kept apart, so that playing with a friend's doesn't overwrite one's own.
 var edited_link: Plan? = none
@@ -35,37 +35,28 @@ pub live plan: Plan = if @linked_plan is some(linked) {
   @saved_plan
 }
 
-live usual = @plan.schedule.routine()
+pub live has_two_weeks = @plan.has_two_weeks()
 
-// The shift that's being tried, in both places. It leaves the plan's own hours as they are.
-pub live shift = if advice.verdict(@usual, @plan.limits, @tried_shift) == :possible {
-  @tried_shift
-} else {
-  0
+live first_trial = trial(@plan.week(:here), @is_visiting, @has_two_weeks)
+live second_trial = trial(@plan.week(:there), @is_visiting, @has_two_weeks)
+
+// With one week, both places share the first trial.
+fn has_second_trial(side: Side) -> Bool { side == :there and @has_two_weeks }
+
+pub fn shift_in(side: Side) -> Int {
+  if has_second_trial(side) { @second_trial.shift } else { @first_trial.shift }
 }
 
-pub live routine = @usual.shifted(@shift)
+pub live here = outlook(@plan, :here, @calendar, @first_trial.usual, shift_in(:here))
+pub live there = outlook(@plan, :there, @calendar, @second_trial.usual, shift_in(:there))
 
 // Whatever is clicked, dragged or changed, a shift that's shown is allowed and clear of sleep.
-tested claim @shift == 0
-  or (-@plan.limits.earlier <= @shift <= @plan.limits.later and not @routine.has_clash())
-
-// A trial ends if the hours that it moved have changed, or if it's no longer allowed. Another tab
-// can do that too, and so can Back or Forward.
-task end_trial_of_old_hours {
-  restart on @usual, @is_visiting
-
-  @tried_shift = 0
-}
-
-task end_refused_trial {
-  restart on @shift
-
-  @tried_shift = @shift
-}
-
-pub live here = outlook(@plan, :here, @calendar, @usual, @shift)
-pub live there = outlook(@plan, :there, @calendar, @usual, @shift)
+tested claim Side.all.all(side => {
+  (week, shift) = (@plan.week(side), shift_in(side))
+  shift == 0
+    or (-week.limits.earlier <= shift <= week.limits.later
+      and not week.schedule.routine().shifted(shift).has_clash())
+})
 
 // A jar could just hold all the free minutes of the freest month in either place.
 pub live jar_size =
@@ -81,18 +72,13 @@ pub fn change_place(side: Side, make_change: pure fn(edit Place)) {
   change(it => make_change(edit it.place(side)))
 }
 
-pub fn try_shift(wanted: Int) {
-  if @usual.work.is_empty() { return }
-
-  nearest = advice.nearest_possible(@usual, @plan.limits, wanted.clamp(-furthest, furthest))
-
-  // If the usual hours overlap sleep, every possible shift may be to one side of them. Asking for
-  // the other side then goes back to the usual hours.
-  @tried_shift = if nearest * wanted > 0 { nearest } else { 0 }
+pub fn try_shift(side: Side, wanted: Int) {
+  if has_second_trial(side) { @second_trial.move_to(wanted) } else { @first_trial.move_to(wanted) }
 }
 
-pub fn try_next_shift(is_later: Bool) {
-  try_shift(advice.next_stop(@usual, @plan.limits, @shift, is_later))
+pub fn try_next_shift(side: Side, is_later: Bool) {
+  week = @plan.week(side)
+  try_shift(side, advice.next_stop(week.schedule.routine(), week.limits, shift_in(side), is_later))
 }
 
 pub fn would_lose_own_plan() -> Bool {

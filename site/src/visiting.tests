@@ -4,6 +4,7 @@ import json
 import test_tabs { BrowserTab, css, open_blank_tab, wait }
 import ./rules/plan { Plan }
 import ./rules/samples { day_of }
+import ./rules/schedule { Hours }
 
 // The window is tall, so that each day's row is more than a pixel high.
 pub fn open_page(address: Str = "/", is_still: Bool = true) -> BrowserTab {
@@ -57,9 +58,9 @@ pub fn is_golden(
 }
 
 // Sleep's curtain is blue, and work's slats are brown.
-pub fn shutter_at(tab: BrowserTab, month: Int, day: Int, hour: F64) -> Text {
-  (x, y) = spot(tab, "here", month, day, hour)
-  color = tab.color_at(css("#here .shutters"), x, y)
+pub fn shutter_at(tab: BrowserTab, month: Int, day: Int, hour: F64, side: Str = "here") -> Text {
+  (x, y) = spot(tab, side, month, day, hour)
+  color = tab.color_at(css("#{side} .shutters"), x, y)
   if color.a < 100 { "open" } else if color.b > color.r { "sleep" } else { "work" }
 }
 
@@ -83,4 +84,15 @@ pub fn suggested(tab: BrowserTab) -> List<Text> { tab.texts(css(".suggestion str
 pub fn enter_hours(tab: BrowserTab, name: Str, from: Str, to: Str) {
   enter(tab, "{name} from", from)
   enter(tab, "{name} to", to)
+}
+
+// The example, with a shorter workday in Tromsø, a shorter journey and a break.
+pub fn offer() -> Plan {
+  var offered = Plan.example(), week = Plan.example().week(:there)
+  week.schedule.work = Hours { from: 8 * 60, to: 15 * 60 + 30 }
+  week.schedule.commute = 15
+  week.schedule.usual_break = Hours { from: 11 * 60 + 30, to: 12 * 60 }
+  offered.switch_second_week(true)
+  offered.set_week(:there, week)
+  offered
 }

@@ -43,18 +43,21 @@ pub view DayProbe(year: outlook, frame: Frame) {
   fn press(event: PointerEvent) {
     if event.button != 0 or @drag is not none { return }
     point(event)
-    @drag = Drag { pointer: event.id, start_x: event.x, start_shift: state.shift }
+    @drag = Drag { pointer: event.id, start_x: event.x, start_shift: year.shift }
   }
 
   fn move(event: PointerEvent) {
     held = @drag else return point(event)
     if held.pointer != event.id { return }
     minutes = (event.x - held.start_x) / event.width * F64(minutes_per_day)
-    state.try_shift(held.start_shift + minutes.to_int_clamped(-minutes_per_day, minutes_per_day))
+    state.try_shift(
+      year.side,
+      held.start_shift + minutes.to_int_clamped(-minutes_per_day, minutes_per_day),
+    )
   }
 
   fn cancel_drag() {
-    if @drag.take() is some(held) { state.try_shift(held.start_shift) }
+    if @drag.take() is some(held) { state.try_shift(year.side, held.start_shift) }
   }
 
   fn press_key(event: KeyEvent) {

@@ -75,11 +75,11 @@ pub view Hourglass(year: outlook) {
   }
 
   task paint_shutters {
-    restart on @frame, state.routine
+    restart on @frame, year.routine
 
     await next_draw()
     pen = fresh_pen("shutters") else return
-    shutters.paint(pen, @frame, state.routine)
+    shutters.paint(pen, @frame, year.routine)
   }
 
   // Smaller changes, such as a slider's, only raise or lower the jars' levels.
@@ -101,7 +101,7 @@ pub view Hourglass(year: outlook) {
     await next_draw()
     pen = fresh_pen("jars") else return
     if Window.matches_media("(prefers-reduced-motion: reduce)") { @flow = Pour.finished(@levels) }
-    grains = pour.grains(@frame, year.almanac, state.routine)
+    grains = pour.grains(@frame, year.almanac, year.routine)
     paint_jars(pen, grains)
     var last_frame = await Window.next_frame()
     while @flow != Pour.finished(@levels) {

@@ -7,8 +7,8 @@ import ../words
 // The slider's own step would stick at a shift that overlaps sleep.
 fn press_key(event: KeyEvent) {
   match event.key {
-    "ArrowLeft" | "ArrowDown" => state.try_next_shift(is_later: false)
-    "ArrowRight" | "ArrowUp" => state.try_next_shift(is_later: true)
+    "ArrowLeft" | "ArrowDown" => state.try_next_shift(:here, is_later: false)
+    "ArrowRight" | "ArrowUp" => state.try_next_shift(:here, is_later: true)
     else => return
   }
 
@@ -44,16 +44,16 @@ pub view ShiftForm() {
     </div>
     <div class="trial">
       <span>"Try a shift"</span>
-      <output>{words.shift(state.shift)}</output>
+      <output>{words.shift(state.shift_in(:here))}</output>
       <input
         type="range"
         aria-label="Try a shift"
-        aria-valuetext={words.shift(state.shift)}
+        aria-valuetext={words.shift(state.shift_in(:here))}
         min={-furthest}
         max={furthest}
         step={step}
-        value={state.shift}
-        on.input={state.try_shift(value)}
+        value={state.shift_in(:here)}
+        on.input={state.try_shift(:here, value)}
         on.keydown={press_key(event)}
       />
     </div>

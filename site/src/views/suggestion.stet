@@ -7,22 +7,22 @@ import ../words
 
 pub view Suggestion(year: outlook) {
   <div class="panel suggestion">
-    if state.routine.work.is_empty() {
+    if year.routine.work.is_empty() {
       <p>"There's no workday to move. All the sun that you're awake for is already yours."</p>
     } else if year.advice.best is some(best) {
       <div class="verdict">
-        <Verdict best={best} period={year.period_name}/>
+        <Verdict year={year} best={best}/>
         if best.shift != 0 {
-          is_tried = state.shift == best.shift
+          is_tried = year.shift == best.shift
           <button
             class.primary={not is_tried}
-            on.click={state.try_shift(if is_tried { 0 } else { best.shift })}
+            on.click={state.try_shift(year.side, if is_tried { 0 } else { best.shift })}
           >
             if is_tried { "Put it back" } else { "Try it" }
           </button>
         }
       </div>
-      <Chart side={year.side} trials={year.advice.trials} best={best}/>
+      <Chart side={year.side} trials={year.advice.trials} best={best} tried={year.shift}/>
     } else {
       <p>
         "No quarter-hour shift within your limits keeps work clear of sleep. "
@@ -32,7 +32,8 @@ pub view Suggestion(year: outlook) {
   </div>
 }
 
-view Verdict(best: Trial, period: Str) {
+view Verdict(year: outlook, best: Trial) {
+  period = year.period_name
   minutes = best.gain.abs().with_noun("sunny minute", "sunny minutes")
 
   <p>
@@ -41,7 +42,7 @@ view Verdict(best: Trial, period: Str) {
       " No quarter-hour shift within your limits rescues any sun "
       if state.plan.goal == :whole_year { "over the year." } else { "{period}." }
     } else {
-      <strong>"Start {words.shift(best.shift)}{new_start(best.shift)}."</strong>
+      <strong>"Start {words.shift(best.shift)}{new_start(year, best.shift)}."</strong>
       if best.gain > 0 {
         " That rescues " <em>{minutes}</em> " {period}{in_hours(best.gain)}."
       } else {
@@ -51,8 +52,8 @@ view Verdict(best: Trial, period: Str) {
   </p>
 }
 
-fn new_start(shift: Int) -> Text {
-  start = state.plan.schedule.common_start(shift) else return ""
+fn new_start(year: outlook, shift: Int) -> Text {
+  start = year.week.schedule.common_start(shift) else return ""
   ", at {words.time_of_day(start)}"
 }
 
@@ -60,7 +61,7 @@ fn in_hours(minutes: Int) -> Text {
   if minutes < 90 { "" } else { ", or about {words.hours(minutes)} hours" }
 }
 
-view Chart(side: Side, trials: [Trial], best: Trial) {
+view Chart(side: Side, trials: [Trial], best: Trial, tried: Int) {
   fn move_focus(from: Int, event: KeyEvent) {
     if event.alt or event.meta { return }  // With an arrow, these go Back or Forward.
     to = match event.key {
@@ -87,11 +88,11 @@ view Chart(side: Side, trials: [Trial], best: Trial) {
         class="plain {trial.verdict.name}"
         class.best={trial == best}
         id="bar-{side.name}-{i}"
-        tabindex={if trial.shift == state.shift { 0 } else { -1 }}
+        tabindex={if trial.shift == tried { 0 } else { -1 }}
         aria-label={describe(trial)}
-        aria-pressed={trial.shift == state.shift}
+        aria-pressed={trial.shift == tried}
         data-tip={describe(trial)}
-        on.click={if trial.verdict == :possible { state.try_shift(trial.shift) }}
+        on.click={if trial.verdict == :possible { state.try_shift(side, trial.shift) }}
         on.keydown={move_focus(i, event)}
       >
         <span

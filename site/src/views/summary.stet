@@ -34,8 +34,8 @@ pub view Headline() {
 }
 
 fn afterthought(gain: Int) -> Text {
-  if state.shift != 0 {
-    return "That's with work {words.shift(state.shift)} in both places."
+  if state.here.shift != 0 {
+    return "That's with work {words.shift(state.here.shift)} in both places."
   }
 
   longer = hours_gained(state.here.daylight, state.there.daylight)
