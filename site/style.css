@@ -102,6 +102,25 @@ h1 + p {
   margin: 0;
 }
 
+/* A form's heading says whose week it is, so it stays in sight for as long as its fields do. */
+#controls .panel {
+  display: flex;
+  flex-direction: column;
+}
+
+#controls .panel > h2 {
+  position: sticky;
+  top: 0;
+  z-index: 1;
+  margin-block: -0.4rem;
+  padding-block: 0.4rem;
+  background: var(--card);
+}
+
+#controls :is(input, select, button) {
+  scroll-margin-top: 4rem;
+}
+
 h2 {
   font: 600 1.2rem / 1.25 var(--font-heading);
 }
@@ -141,6 +160,7 @@ h3.key {
   #controls {
     position: static;
     max-height: none;
+    overflow: visible;
     grid-template-columns: repeat(auto-fit, minmax(16rem, 1fr));
   }
 }

@@ -8,13 +8,14 @@ import ./outlook { outlook }
 import ./rules/advice
 import ./rules/calendar { Calendar }
 import ./rules/place { Place }
-import ./rules/plan { Plan, Side }
+import ./rules/plan { Plan, Side, Week }
 import ./trial { trial }
 
 // A device that doesn't know its zone goes by UTC.
 fn today() -> time.Date { locale.local_date(Clock.now()) else time.date(Clock.now()) }
 
 pub var calendar = Calendar { year: today().year }
+var chosen_side = Side.here
 
 // A plan from a link is kept apart, so that playing with a friend's doesn't overwrite one's own.
 var edited_link: Plan? = none
@@ -36,6 +37,9 @@ pub live plan: Plan = if @linked_plan is some(linked) {
 }
 
 pub live has_two_weeks = @plan.has_two_weeks()
+
+// Whose week the forms show.
+pub live edited_side: Side = if @has_two_weeks { @chosen_side } else { :here }
 
 live first_trial = trial(@plan.week(:here), @is_visiting, @has_two_weeks)
 live second_trial = trial(@plan.week(:there), @is_visiting, @has_two_weeks)
@@ -70,6 +74,20 @@ pub fn change(make_change: pure fn(edit Plan)) {
 
 pub fn change_place(side: Side, make_change: pure fn(edit Place)) {
   change(it => make_change(edit it.place(side)))
+}
+
+pub fn change_week(side: Side, make_change: pure fn(edit Week)) {
+  var week = @plan.week(side)
+  make_change(edit week)
+  change(it => it.set_week(side, week))
+}
+
+pub fn choose_side(side: Side) { @chosen_side = side }
+
+// Someone who says that their week would be different there goes on to say how.
+pub fn switch_second_week(is_on: Bool) {
+  change(it => it.switch_second_week(is_on))
+  @chosen_side = if is_on { :there } else { :here }
 }
 
 pub fn try_shift(side: Side, wanted: Int) {

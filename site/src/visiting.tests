@@ -86,6 +86,12 @@ pub fn enter_hours(tab: BrowserTab, name: Str, from: Str, to: Str) {
   enter(tab, "{name} to", to)
 }
 
+pub const week_switch = "My week would be different there"
+
+pub fn edit_week_in(tab: BrowserTab, place: Str) {
+  tab.click(css("#controls [role=tab]", text: place))
+}
+
 // The example, with a shorter workday in Tromsø, a shorter journey and a break.
 pub fn offer() -> Plan {
   var offered = Plan.example(), week = Plan.example().week(:there)

@@ -3,6 +3,7 @@ import time
 import ./rules/calendar { Calendar, Month, Period, Weekday }
 import ./rules/cities
 import ./rules/place { Place }
+import ./rules/plan { Plan, Side }
 
 pub const weekday_names = [
   "Monday", "Tuesday", "Wednesday", "Thursday", "Friday", "Saturday", "Sunday",
@@ -50,6 +51,18 @@ pub fn coordinates(place: Place) -> Text {
 }
 
 pub fn place_name(place: Place) -> Text { cities.at(place)?.name else coordinates(place) }
+
+// Two jobs may be in one city, and their weeks still have to be told apart.
+pub fn side_name(plan: Plan, side: Side) -> Text {
+  name = place_name(plan.place(side))
+  if place_name(plan.here) != place_name(plan.there) { return name }
+  "{name} ({if side == :here { "now" } else { "new" }})"
+}
+
+// As in " in Tromsø". With one week there's no need to say, so it's empty.
+pub fn in_place(plan: Plan, side: Side) -> Text {
+  if plan.has_two_weeks() { " in {side_name(plan, side)}" } else { "" }
+}
 
 pub fn whole_hours(minutes: Int) -> Int { (minutes + 30) / 60 }
 

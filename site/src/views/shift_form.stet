@@ -7,8 +7,8 @@ import ../words
 // The slider's own step would stick at a shift that overlaps sleep.
 fn press_key(event: KeyEvent) {
   match event.key {
-    "ArrowLeft" | "ArrowDown" => state.try_next_shift(:here, is_later: false)
-    "ArrowRight" | "ArrowUp" => state.try_next_shift(:here, is_later: true)
+    "ArrowLeft" | "ArrowDown" => state.try_next_shift(state.edited_side, is_later: false)
+    "ArrowRight" | "ArrowUp" => state.try_next_shift(state.edited_side, is_later: true)
     else => return
   }
 
@@ -16,20 +16,22 @@ fn press_key(event: KeyEvent) {
 }
 
 pub view ShiftForm() {
-  limits = state.plan.limits
+  side = state.edited_side
+  (limits, shift) = (state.plan.week(side).limits, state.shift_in(side))
+  title = "Move the workday{words.in_place(state.plan, side)}"
 
-  <section class="panel" aria-label="Move the workday">
-    <h2>"Move the workday"</h2>
+  <section class="panel" aria-label={title}>
+    <h2>{title}</h2>
     <div class="limits">
       <Limit
         label="Earlier by up to"
         minutes={limits.earlier}
-        on.pick={state.change(it => it.limits.earlier = value)}
+        on.pick={state.change_week(side, it => it.limits.earlier = value)}
       />
       <Limit
         label="Later by up to"
         minutes={limits.later}
-        on.pick={state.change(it => it.limits.later = value)}
+        on.pick={state.change_week(side, it => it.limits.later = value)}
       />
     </div>
     <div class="segmented" role="group" aria-label="Aim">
@@ -42,18 +44,19 @@ pub view ShiftForm() {
         </button>
       }
     </div>
+    if state.has_two_weeks { <p class="hint">"That aim is for both places."</p> }
     <div class="trial">
       <span>"Try a shift"</span>
-      <output>{words.shift(state.shift_in(:here))}</output>
+      <output>{words.shift(shift)}</output>
       <input
         type="range"
         aria-label="Try a shift"
-        aria-valuetext={words.shift(state.shift_in(:here))}
+        aria-valuetext={words.shift(shift)}
         min={-furthest}
         max={furthest}
         step={step}
-        value={state.shift_in(:here)}
-        on.input={state.try_shift(:here, value)}
+        value={shift}
+        on.input={state.try_shift(side, value)}
         on.keydown={press_key(event)}
       />
     </div>

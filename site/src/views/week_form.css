@@ -1,3 +1,20 @@
+.switch {
+  font-size: 0.8rem;
+  font-weight: 400;
+}
+
+.week-tabs :global([role="tab"]) {
+  flex: 1;
+  min-width: 0;
+  white-space: normal;
+}
+
+.usual-hours {
+  display: grid;
+  grid-template-columns: minmax(0, 1fr);
+  gap: 0.55rem;
+}
+
 .workdays {
   display: grid;
   grid-template-columns: repeat(7, minmax(0, 1fr));
@@ -31,7 +48,7 @@
 }
 
 .link {
-  justify-self: start;
+  align-self: start;
   font-size: 0.8rem;
   text-align: left;
   white-space: normal;
@@ -54,6 +71,16 @@
 .day-by-day {
   width: min(66rem, 100vw - 1.5rem);
   max-width: none;
+  scroll-padding-top: 3rem;
+}
+
+.day-by-day h2 {
+  position: sticky;
+  top: -1.5rem;
+  z-index: 1;
+  margin-block: -0.5rem 0;
+  padding-block: 0.5rem;
+  background: var(--popover);
 }
 
 .day {
@@ -80,7 +107,7 @@
 
 .day .break label {
   align-self: start;
-  align-items: center;
+  align-content: center;
   min-height: 2rem;
 }
 

@@ -1,7 +1,9 @@
 // The weekly routine of sleep and work.
 import widgets/dialog { Dialog }
+import widgets/tabs
 import ../rules/calendar { Weekday }
-import ../rules/schedule { Commute, Hours, weekdays }
+import ../rules/plan { Side }
+import ../rules/schedule { Commute, Hours, Schedule, weekdays }
 import ../state
 import ../words
 import ./hours_fields { HoursFields }
@@ -9,53 +11,52 @@ import ./number_field { NumberField }
 
 const lunch = Hours { from: 12 * 60, to: 13 * 60 }
 
-live week = state.plan.schedule
+live week = state.plan.week(state.edited_side).schedule
+live whose = words.in_place(state.plan, state.edited_side)
 live unusual_days = weekdays.filter(day => @week.days[day].has_own_hours())
+
+fn change(make_change: pure fn(edit Schedule)) {
+  state.change_week(state.edited_side, it => make_change(edit it.schedule))
+}
 
 pub view WeekForm() {
   var is_editing_days = false
 
-  <section class="panel" aria-label="Your week">
-    <h2>"Your week"</h2>
-    <Workdays/>
-    <HoursFields
-      name="Work"
-      hours={@week.work}
-      on.pick={state.change(it => it.schedule.work = value)}
-    />
-    <BreakFields
-      name="Break"
-      hours={@week.usual_break}
-      offered={lunch}
-      on.pick={state.change(it => it.schedule.usual_break = value)}
-    />
-    <div class="commute">
-      <NumberField
-        label="Minutes' travel each way"
-        shown="{@week.commute}"
-        rule="Enter from 0 to 240 whole minutes."
-        read={text => Commute.of(try text.to_int())}
-        min="0"
-        max="240"
-        on.pick={state.change(it => it.schedule.commute = value)}
+  // Another tab may turn the switch, and Day by day mustn't go on with the other week.
+  task close_days {
+    restart on state.edited_side
+
+    @is_editing_days = false
+  }
+
+  <section class="panel" aria-label="Your week{@whose}">
+    <h2>"Your week{@whose}"</h2>
+    <label class="switch">
+      <input
+        type="checkbox"
+        role="switch"
+        checked={state.has_two_weeks}
+        on.change={state.switch_second_week(checked)}
       />
-    </div>
-    <div>
-      <h3 class="key asleep">"Sleep before a workday"</h3>
-      <HoursFields
-        name="Sleep before a workday"
-        hours={@week.workday_sleep}
-        on.pick={state.change(it => it.schedule.workday_sleep = value)}
-      />
-    </div>
-    <div>
-      <h3 class="key asleep">"Sleep before a day off"</h3>
-      <HoursFields
-        name="Sleep before a day off"
-        hours={@week.day_off_sleep}
-        on.pick={state.change(it => it.schedule.day_off_sleep = value)}
-      />
-    </div>
+      "My week would be different there"
+    </label>
+    if state.has_two_weeks {
+      <tabs.Tabs
+        id="weeks"
+        class="week-tabs"
+        aria-label="Week to edit"
+        items={Side.all}
+        selected={state.edited_side}
+        on.select={state.choose_side(value)}
+      >
+        view label(side) { {words.side_name(state.plan, side)} }
+      </tabs.Tabs>
+
+      // The key keeps what's half typed for one place out of the other's fields.
+      <tabs.Panel id="weeks"><UsualHours key={state.edited_side}/></tabs.Panel>
+    } else {
+      <UsualHours/>
+    }
     <button class="link" on.click={@is_editing_days = true}>
       if @unusual_days.is_empty() {
         "Some days are different…"
@@ -67,6 +68,46 @@ pub view WeekForm() {
   </section>
 }
 
+view UsualHours() {
+  <div class="usual-hours">
+    <Workdays/>
+    <HoursFields name="Work" hours={@week.work} on.pick={change(it => it.work = value)}/>
+    <BreakFields
+      name="Break"
+      hours={@week.usual_break}
+      offered={lunch}
+      on.pick={change(it => it.usual_break = value)}
+    />
+    <div class="commute">
+      <NumberField
+        label="Minutes' travel each way"
+        shown="{@week.commute}"
+        rule="Enter from 0 to 240 whole minutes."
+        read={text => Commute.of(try text.to_int())}
+        min="0"
+        max="240"
+        on.pick={change(it => it.commute = value)}
+      />
+    </div>
+    <div>
+      <h3 class="key asleep">"Sleep before a workday"</h3>
+      <HoursFields
+        name="Sleep before a workday"
+        hours={@week.workday_sleep}
+        on.pick={change(it => it.workday_sleep = value)}
+      />
+    </div>
+    <div>
+      <h3 class="key asleep">"Sleep before a day off"</h3>
+      <HoursFields
+        name="Sleep before a day off"
+        hours={@week.day_off_sleep}
+        on.pick={change(it => it.day_off_sleep = value)}
+      />
+    </div>
+  </div>
+}
+
 view Workdays() {
   <div role="group" aria-label="Workdays">
     <h3 class="key busy">"Work"</h3>
@@ -76,7 +117,7 @@ view Workdays() {
         <button
           aria-label={words.weekday_names[day]}
           aria-pressed={is_workday}
-          on.click={state.change(it => it.schedule.days[day].is_workday = not is_workday)}
+          on.click={change(it => it.days[day].is_workday = not is_workday)}
         >
           {words.weekday_names[day].first_bytes(2)}
         </button>
@@ -105,41 +146,44 @@ view BreakFields(name: Str, hours: Hours?, offered: Hours, on.pick: Hours?) {
 }
 
 view Warnings() {
-  (empty, clashing) = (@week.empty_workdays(), @week.clashing_days())
-  unbroken = @week.days_missing_break()
+  <WeekWarnings side={:here}/>
+  if state.has_two_weeks { <WeekWarnings side={:there}/> }
+}
+
+view WeekWarnings(side: Side) {
+  (hours, place) = (state.plan.week(side).schedule, words.in_place(state.plan, side))
+  (empty, clashing) = (hours.empty_workdays(), hours.clashing_days())
+  unbroken = hours.days_missing_break()
 
   if not empty.is_empty() {
     <p class="alert warning" role="status">
-      "Work on {words.weekday_list(empty)} begins and ends at the same time, so it counts as no work. "
+      "Work{place} on {words.weekday_list(empty)} begins and ends at the same time, so it counts as no work. "
       "To enter a 24-hour shift, end it a minute earlier."
     </p>
   }
   if not clashing.is_empty() {
     <p class="alert warning" role="status">
-      "Work or travel on {words.weekday_list(clashing)} overlaps sleep. Those minutes count as sleep."
+      "Work or travel{place} on {words.weekday_list(clashing)} overlaps sleep. Those minutes count as sleep."
     </p>
   }
   if not unbroken.is_empty() {
     <p class="alert warning" role="status">
-      "Work on {words.weekday_list(unbroken)} gets no break. "
+      "Work{place} on {words.weekday_list(unbroken)} gets no break. "
       "A break has to begin after work begins, and end before it ends."
     </p>
   }
 }
 
 view DayByDay(on.close) {
-  <Dialog class="day-by-day" aria-label="Day by day" on.close={on.close()}>
-    <h2>"Day by day"</h2>
+  <Dialog class="day-by-day" aria-label="Day by day{@whose}" on.close={on.close()}>
+    <h2>"Day by day{@whose}"</h2>
     <p class="muted">"A day's sleep is the one that you wake from on that day."</p>
     <div class="days">
       for day in weekdays { <DayRow day={day}/> }
     </div>
     <Warnings/>
     <footer>
-      <button
-        disabled={@unusual_days.is_empty()}
-        on.click={state.change(it => it.schedule.forget_own_hours())}
-      >
+      <button disabled={@unusual_days.is_empty()} on.click={change(it => it.forget_own_hours())}>
         "Use the usual hours"
       </button>
       <button class="primary" on.click={on.close()}>"Done"</button>
@@ -157,7 +201,7 @@ view DayRow(day: Weekday) {
       <HoursFields
         name="{name}'s sleep"
         hours={@week.sleep_on(day)}
-        on.pick={state.change(it => it.schedule.set_sleep_on(day, value))}
+        on.pick={change(it => it.set_sleep_on(day, value))}
       />
     </div>
     <div class="part">
@@ -166,7 +210,7 @@ view DayRow(day: Weekday) {
         <HoursFields
           name="{name}'s work"
           hours={hours}
-          on.pick={state.change(it => it.schedule.set_work_on(day, value))}
+          on.pick={change(it => it.set_work_on(day, value))}
         />
       } else {
         <span class="muted">"Day off"</span>
@@ -177,7 +221,7 @@ view DayRow(day: Weekday) {
         name="{name}'s break"
         hours={@week.break_on(day)}
         offered={@week.usual_break else lunch}
-        on.pick={state.change(it => it.schedule.set_break_on(day, value))}
+        on.pick={change(it => it.set_break_on(day, value))}
       />
     }
   </div>
