@@ -2,6 +2,7 @@
 import time
 import ./rules/calendar { Calendar, Month, Period, Weekday }
 import ./rules/cities
+import ./rules/difference { whole_hours }
 import ./rules/place { Place }
 import ./rules/plan { Plan, Side }
 
@@ -63,8 +64,6 @@ pub fn side_name(plan: Plan, side: Side) -> Text {
 pub fn in_place(plan: Plan, side: Side) -> Text {
   if plan.has_two_weeks() { " in {side_name(plan, side)}" } else { "" }
 }
-
-pub fn whole_hours(minutes: Int) -> Int { (minutes + 30) / 60 }
 
 // A few minutes of sun aren't rounded down to none.
 pub fn hours(minutes: Int) -> Text {

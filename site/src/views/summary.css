@@ -7,6 +7,11 @@
   line-height: 1.25;
 }
 
+/* Naming the tried shifts may take another line. */
+.headline.two-weeks {
+  min-height: 3.4lh;
+}
+
 .headline strong {
   color: var(--primary-text);
   white-space: nowrap;

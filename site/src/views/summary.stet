@@ -1,19 +1,18 @@
 // The figures that someone would quote to a friend.
 import ../outlook { outlook }
+import ../rules/difference { Split, hours_gained }
+import ../rules/plan { Side }
 import ../state
 import ../words
 
 // A shorter run of days with no free sun isn't headline news.
 const long_run = 7
 
-// This subtracts rounded hours, so that it agrees with the totals that are shown.
-fn hours_gained(here: Int, there: Int) -> Int { words.whole_hours(there) - words.whole_hours(here) }
-
 pub view Headline() {
   gain = hours_gained(state.here.ledger.year.sunny, state.there.ledger.year.sunny)
   (present_run, new_run) = (state.here.sunless_run, state.there.sunless_run)
 
-  <p class="headline" role="status">
+  <p class="headline" class.two-weeks={state.has_two_weeks} role="status">
     "Moving from {state.here.name} to {state.there.name} would "
     if gain == 0 {
       "leave you " <strong>"as much free sun"</strong> " in a year as you have now."
@@ -33,7 +32,22 @@ pub view Headline() {
   </p>
 }
 
+fn describe_split() -> Text {
+  split = Split(state.here.almanac, state.here.routine, state.there.almanac, state.there.routine)
+  parts = "The place {effect(split.place)}, and the new week {effect(split.week)}."
+  trials = Side.all
+    .filter(side => state.shift_in(side) != 0)
+    .map(side => "{words.shift(state.shift_in(side))}{words.in_place(state.plan, side)}")
+  if trials.is_empty() { parts } else { "{parts} That's with work {trials.join(" and ")}." }
+}
+
+fn effect(gain: Int) -> Text {
+  if gain == 0 { return "makes no change" }
+  "{if gain > 0 { "gives" } else { "costs" }} you {gain.abs().with_noun("hour", "hours")}"
+}
+
 fn afterthought(gain: Int) -> Text {
+  if state.has_two_weeks { return describe_split() }
   if state.here.shift != 0 {
     return "That's with work {words.shift(state.here.shift)} in both places."
   }

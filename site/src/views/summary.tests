@@ -1,9 +1,10 @@
 import test_tabs { css }
 import ../rules/plan { Plan }
-import ../visiting { enter, enter_hours, link_to, move_to, open_page }
+import ../visiting { enter, enter_hours, link_to, move_to, offer, open_page, week_switch }
 
 with test_tabs
 
+const second_line = css(".headline span.muted")
 const runs = css(".headline small")
 
 test "the headline, the totals and the facts compare the two places" {
@@ -80,4 +81,61 @@ test "a run of seven days is given, and one of six isn't" {
   tab = open_page(address: link_to(sent))
   expect tab.texts(css("#there .facts b"))[2] == "{run}"
   expect tab.count(runs) == if run == 7 { 1 } else { 0 }
+}
+
+test "with the same week twice, the whole difference is the place's" {
+  set_time_limit(120s)
+  tab = open_page()
+  tab.click(week_switch)
+  expect tab.texts(second_line)
+    == ["The place costs you 107 hours, and the new week makes no change."]
+  expect tab.has_text(runs, "would be 48 days there, and is 0 now.")
+
+  // The sun is up at lunchtime on all of Lisbon's 261 workdays.
+  move_to(tab, "Lisbon")
+  tab.click("Break")
+  expect tab.texts(second_line)
+    == ["The place makes no change, and the new week gives you 261 hours."]
+}
+
+test "the place's part goes by the present week and its trial, and each trial is named" {
+  set_time_limit(120s)
+  tab = open_page(address: link_to(offer()))
+  expect tab.has_text(css(".headline"), "give you an extra 168 hours")
+  expect tab.texts(second_line)
+    == ["The place costs you 107 hours, and the new week gives you 275 hours."]
+  tab.click(css("#there .verdict button"))
+  expect tab.texts(second_line) == [
+    "The place costs you 107 hours, and the new week gives you 316 hours. That's with work 2 h later in Tromsø.",
+  ]
+  tab.click(css("#here .verdict button"))
+  expect tab.has_text(css(".headline"), "give you an extra 27 hours")
+  expect tab.texts(second_line) == [
+    "The place costs you 145 hours, and the new week gives you 172 hours. That's with work 2 h later in Lisbon and 2 h later in Tromsø.",
+  ]
+  tab.click(css("#there .verdict button"))
+  expect tab.texts(second_line) == [
+    "The place costs you 145 hours, and the new week gives you 131 hours. That's with work 2 h later in Lisbon.",
+  ]
+}
+
+test "moving back again, the place gives and the new week costs" {
+  set_time_limit(120s)
+  var back = Plan { ..offer(), here: offer().there, there: offer().here }
+  back.set_week(:here, offer().week(:there))
+  back.set_week(:there, offer().week(:here))
+  tab = open_page(address: link_to(back))
+  expect tab.has_text(css(".headline"), "would cost you 168 hours")
+  expect tab.texts(second_line)
+    == ["The place gives you 222 hours, and the new week costs you 390 hours."]
+}
+
+test "with two weeks, the hourglasses stay put while both shifts are named" {
+  set_time_limit(120s)
+  tab = open_page(address: link_to(offer()))
+  tab.resize(each(1400, 1100, 800), 1400)
+  before = tab.bounding_box(css(".headline")).height
+  for side in ["here", "there"] { tab.click(css("#{side} .chart button:nth-child(24)")) }
+  expect tab.has_text(second_line, "1 h 45 min later in Lisbon and 1 h 45 min later in Tromsø")
+  expect tab.bounding_box(css(".headline")).height == before
 }
