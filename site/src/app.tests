@@ -1,6 +1,8 @@
-import test_tabs { css, open_blank_tab, wait }
+import test_tabs { BrowserTab, css, open_blank_tab, wait }
+import ./rules/advice { Limits }
 import ./rules/plan { Plan, Side }
-import ./visiting { link_to, open_page }
+import ./rules/schedule { Hours, Schedule }
+import ./visiting { link_to, offer, open_page, week_switch }
 import ./words
 
 with test_tabs
@@ -40,7 +42,7 @@ test "the hourglasses stay put while a shift is tried" {
 
 test "clicking and typing at random breaks nothing" {
   set_time_limit(300s)
-  open_page().run_random_steps(40)
+  open_page(address: each("/", link_to(offer()))).run_random_steps(40)
 }
 
 test "the keys reach everything that has a tooltip" {
@@ -65,6 +67,25 @@ test "the keys reach everything that has a tooltip" {
   expect reached == tab.count(css("[data-tip]"))
 }
 
+fn expect_fields(tab: BrowserTab, week: Schedule, limits: Limits) {
+  var spans: List<(Text, Hours)> = [
+    ("Work", week.work),
+    ("Sleep before a workday", week.workday_sleep),
+    ("Sleep before a day off", week.day_off_sleep),
+  ]
+
+  expect tab.is_checked("Break") == (week.usual_break is not none)
+  if week.usual_break is some(hours) { spans.push(("Break", hours)) }
+  for (name, hours) in spans {
+    expect tab.value("{name} from") == words.time_of_day(hours.from)
+    expect tab.value("{name} to") == words.time_of_day(hours.to)
+  }
+
+  expect tab.value("Minutes' travel each way") == "{week.commute}"
+  expect tab.value("Earlier by up to") == "{limits.earlier}"
+  expect tab.value("Later by up to") == "{limits.later}"
+}
+
 test "the fields show whatever plan a link has" (sent: Plan) {
   set_time_limit(300s)
   tab = open_page(address: link_to(sent))
@@ -78,19 +99,12 @@ test "the fields show whatever plan a link has" (sent: Plan) {
     tab.click(css("#{side.name} summary"))
   }
 
-  week = sent.schedule
-  for (name, hours) in [
-    ("Work", week.work),
-    ("Sleep before a workday", week.workday_sleep),
-    ("Sleep before a day off", week.day_off_sleep),
-  ] {
-    expect tab.value("{name} from") == words.time_of_day(hours.from)
-    expect tab.value("{name} to") == words.time_of_day(hours.to)
+  expect tab.is_checked(week_switch) == sent.has_two_weeks()
+  expect_fields(tab, sent.schedule, sent.limits)
+  if sent.second is some(second) and second.is_on {
+    tab.click(css("#controls [role=tab]:last-child"))
+    expect_fields(tab, second.week.schedule, second.week.limits)
   }
-
-  expect tab.value("Minutes' travel each way") == "{week.commute}"
-  expect tab.value("Earlier by up to") == "{sent.limits.earlier}"
-  expect tab.value("Later by up to") == "{sent.limits.later}"
 }
 
 test "the year is the reader's own, on either side of New Year in UTC" {

@@ -87,9 +87,12 @@ view SaveButton() {
 
     (here, there) =
       (words.place_name(state.saved_plan.here), words.place_name(state.saved_plan.there))
+
+    // A second week that's switched off is easy to forget.
+    also = if state.saved_plan.second is none { "" } else { ", and so would its second week" }
     is_agreed = await dialog.confirm(
       "Replace your own plan?",
-      detail: "Yours goes from {here} to {there}. Its places and hours would be lost for good.",
+      detail: "Yours goes from {here} to {there}. Its places and hours would be lost for good{also}.",
       accept: "Replace my plan",
       decline: "Keep mine",
       is_destructive: true,

@@ -1,7 +1,10 @@
-import test_tabs { BrowserTab, css }
+import test_tabs { BrowserTab, css, open_tab }
 import ../rules/cities
+import ../rules/samples { old_example }
 import ../rules/schedule { Hours }
-import ../visiting { enter, june_in_tromso, link_to, move_to, open_page }
+import ../visiting {
+  enter, june_in_tromso, link_to, move_to, offer, open_page, totals, week_switch,
+}
 
 with test_tabs
 
@@ -178,12 +181,15 @@ test "an Undo doesn't erase what another tab has entered since" {
 
 // Plans that each differ from the example in one part.
 fn near_examples() -> List<Plan> {
-  var plans = List.filled(5, Plan.example())
+  var plans = List.filled(8, Plan.example())
   plans[0].here.longitude = -9.0
   plans[1].there.clocks.changes = :unchanging
   plans[2].schedule.days[6].own_work = Hours { from: 600, to: 660 }
   plans[3].limits.later = 60
   plans[4].goal = :winter
+  plans[5].schedule.usual_break = Hours { from: 720, to: 780 }
+  plans[6].schedule.days[0].own_break = :skipped
+  plans[7].switch_second_week(true)
   plans
 }
 
@@ -273,6 +279,68 @@ test "a plan that's been changed isn't called the example, even if it couldn't b
   expect tab.is_visible(unread_notice)
   tab.click("Friday")
   expect june_in_tromso(tab) == 278 + 34 and not tab.is_visible(unread_notice)
+}
+
+fn open_with_offer_switched_off() -> BrowserTab {
+  tab = open_page(address: link_to(offer()))
+  tab.click("Save it in place of mine")
+  tab.click(week_switch)
+  tab
+}
+
+test "a second week that's switched off is saved, goes in a link, and comes back with Undo" {
+  set_time_limit(120s)
+  tab = open_with_offer_switched_off()
+  expect totals(tab) == ["1,913 h", "1,806 h"]
+  tab.click("Copy a link")
+  query = (tab.copied() else "").cut('?').1 else ""
+  tab.reload()
+  for each_tab in [tab, open_tab("/?{query}", browser: "friend")] {
+    expect totals(each_tab) == ["1,913 h", "1,806 h"]
+    each_tab.click(week_switch)
+    expect totals(each_tab) == ["1,913 h", "2,081 h"]
+  }
+
+  tab.click("Start over")
+  expect not tab.is_checked(week_switch) and not tab.is_checked("Break")
+  expect saved_plan(tab) == Plan.example()
+  tab.click("Undo")
+  expect totals(tab) == ["1,913 h", "2,081 h"] and saved_plan(tab) == offer()
+}
+
+test "an old link opens as it did, and asks before it replaces a second week that's off" {
+  set_time_limit(120s)
+  tab = open_with_offer_switched_off()
+  address: Href = "/?plan={old_example}"
+  tab.visit("{address}")
+  expect totals(tab) == ["1,913 h", "1,806 h"]
+  expect not tab.is_checked(week_switch) and not tab.is_checked("Break")
+  tab.click("Save it in place of mine")
+  expect tab.has_text(question, "would be lost for good, and so would its second week.")
+  expect saved_plan(tab)?.second?.week == offer().week(:there)
+}
+
+test "an old saved plan opens with no break and one week" {
+  set_time_limit(120s)
+  tab = open_page()
+  tab.store(:local, "plan", old_example.replace("1020", "960"), is_heard: false)
+  tab.reload()
+  expect june_in_tromso(tab) == 278 + 22
+  expect not tab.is_checked(week_switch) and not tab.is_checked("Break")
+}
+
+test "two tabs may each edit one of the weeks, and a trial ends just with its own" {
+  set_time_limit(120s)
+  (first, second) = (open_page(), open_page())
+  first.click(week_switch)
+  second.type("Try a shift", "60")
+  first.click("Break")
+  expect second.value("Try a shift") == "60" and not second.is_checked("Break")
+  first.type("Try a shift", "30")
+  second.click("Friday")
+  expect first.value("Try a shift") == "30" and second.value("Try a shift") == "0"
+  first.reload()
+  expect june_in_tromso(first) == 300 and first.attribute("Friday", "aria-pressed") == "false"
 }
 
 type Step = type_in | type_in_other_tab | start_over | undo | use_history | leave_link | save_link
