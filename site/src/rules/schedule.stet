@@ -1,7 +1,7 @@
 // A week as someone enters it: the usual hours, and any days that differ from them.
 import json { Json }
 import ./calendar { Weekday, minutes_per_day, minutes_per_week }
-import ./routine { Block, Routine }
+import ./routine { Block, Routine, WeekMinute, work_moves_whole }
 
 // Minutes after midnight.
 pub type Time = Int where 0 <= it < minutes_per_day
@@ -228,6 +228,52 @@ pub fn Schedule.routine(self) -> Routine {
   }
 }
 
+// Beside the same week with no breaks, the only change is from busy to free, and only while the
+// clock is in the break of a day that would have been at work.
+pub proof fn break_frees_only_its_own_minutes(week: Schedule, plain: Schedule, minute: WeekMinute) {
+  require plain == Schedule { ..week, usual_break: none, days: plain.days }
+  require every day in 0..7 { plain.days[day] == Day { ..week.days[day], own_break: none } }
+
+  spec before = plain.routine().activity_at(minute)
+  spec after = week.routine().activity_at(minute)
+  claim after == before or (before == :busy and after == :free)
+  claim after == before or any day in 0..7 {
+    plain.is_in_work_of(day, minute)
+      and week.break_on(day) is some(rest)
+      and (minute - rest.from).floor_mod(minutes_per_day) < rest.length()
+  }
+
+  prove every day in 0..7 {
+    if week.is_in_break_of(day, minute) {
+      week.break_on(day) is some(rest)
+        and (minute - rest.from).floor_mod(minutes_per_day) < rest.length()
+    }
+  } by {
+    break_is_by_the_clock(week, day, minute)
+  }
+
+  prove every day in 0..7 {
+    week.is_in_work_of(day, minute)
+      == (plain.is_in_work_of(day, minute) and not week.is_in_break_of(day, minute))
+  }
+}
+
+proof fn break_is_by_the_clock(week: Schedule, day: Weekday, minute: WeekMinute) {
+  claim if week.is_in_break_of(day, minute) {
+    week.break_on(day) is some(rest)
+      and (minute - rest.from).floor_mod(minutes_per_day) < rest.length()
+  }
+}
+
+// Each minute that was entered as work is still work after a shift, and no other is. So a break
+// moves with its workday, and both keep their lengths.
+pub proof fn break_moves_with_work(week: Schedule, shift: Int, minute: WeekMinute) {
+  claim week.routine().shifted(shift).is_working((minute + shift).floor_mod(minutes_per_week))
+    == week.is_working(minute)
+
+  work_moves_whole(week.routine(), shift, minute)
+}
+
 // The days whose work, or the journey to or from it, overlaps some day's sleep.
 pub fn Schedule.clashing_days(self) -> List<Weekday> {
   claim every day in 0..7 {
@@ -236,7 +282,14 @@ pub fn Schedule.clashing_days(self) -> List<Weekday> {
   }
 
   week = @routine()
-  weekdays.filter(day => @work_blocks(day).any(block => week.cuts_into_sleep(block)))
+  weekdays.filter(day => @clashes_on(day, week))
+}
+
+fn Schedule.clashes_on(self, day: Weekday, week: Routine) -> Bool {
+  claim result
+    == any minute in 0..minutes_per_week { @is_in_work_of(day, minute) and week.is_asleep(minute) }
+
+  @work_blocks(day).any(block => week.cuts_into_sleep(block))
 }
 
 // The workdays whose work begins and ends at the same time.
