@@ -1,7 +1,7 @@
 // A week as someone enters it: the usual hours, and any days that differ from them.
 import json { Json }
 import ./calendar { Weekday, minutes_per_day, minutes_per_week }
-import ./routine { Block, Routine, WeekMinute, work_moves_whole }
+import ./routine { Block, Routine, WeekMinute }
 
 // Minutes after midnight.
 pub type Time = Int where 0 <= it < minutes_per_day
@@ -248,8 +248,6 @@ pub proof fn break_frees_only_its_own_minutes(week: Schedule, plain: Schedule, m
       week.break_on(day) is some(rest)
         and (minute - rest.from).floor_mod(minutes_per_day) < rest.length()
     }
-  } by {
-    break_is_by_the_clock(week, day, minute)
   }
 
   prove every day in 0..7 {
@@ -258,20 +256,11 @@ pub proof fn break_frees_only_its_own_minutes(week: Schedule, plain: Schedule, m
   }
 }
 
-proof fn break_is_by_the_clock(week: Schedule, day: Weekday, minute: WeekMinute) {
-  claim if week.is_in_break_of(day, minute) {
-    week.break_on(day) is some(rest)
-      and (minute - rest.from).floor_mod(minutes_per_day) < rest.length()
-  }
-}
-
 // Each minute that was entered as work is still work after a shift, and no other is. So a break
 // moves with its workday, and both keep their lengths.
 pub proof fn break_moves_with_work(week: Schedule, shift: Int, minute: WeekMinute) {
   claim week.routine().shifted(shift).is_working((minute + shift).floor_mod(minutes_per_week))
     == week.is_working(minute)
-
-  work_moves_whole(week.routine(), shift, minute)
 }
 
 // The days whose work, or the journey to or from it, overlaps some day's sleep.
