@@ -37,10 +37,12 @@ It's written in Stet, whose pages are experimental, and it has only been tried i
 - Your own dates for clock changes take effect at 02:00 standard time. The cities' clocks are those of 2027, and will go stale as laws change.
 - A day's sleep is the one that ends on it, and its work is the one that begins on it. Travel is busy time, moves with work, and may begin the evening before. A day that's switched off keeps its own hours of work for when it's switched on again.
 - Hours that begin and end at the same time are empty, so 08:00 to 08:00 is no work. The page warns you of each workday like that, and says to enter a 24-hour shift by ending it a minute earlier. Days off and empty sleep get no warning.
+- Ticking Break gives 12:00 to 13:00, or in Day by day the usual break if there is one. A day that's set to what's usual follows the usual again, even if that's no break. A workday with empty work has no room for a break, so it gets both warnings.
+- Turning the switch on shows the new place's week, and a reload shows your present one. Whose week you're editing isn't saved. If both places have one name, they're marked "(now)" and "(new)". With one week, warnings name no place.
 - If the hours that you enter overlap, the page warns you and counts those minutes as sleep. It then suggests the best shift that clears sleep, even if that costs sun, or says that there's none.
 - Only quarter-hour shifts are tried, up to 4 hours each way, so you may be told to keep your hours when ten minutes earlier would rescue some sun. Of two that gain the same, the smaller move wins, and if they move as far, the earlier. One shift moves every workday. With one week, trying one moves it in both places. A trial isn't saved, and ends when its own week's hours change or its limits rule it out, in any tab.
 - A shift that's both past your limits and into sleep is marked as overlapping sleep. Asking for one that isn't allowed gives the nearest that is, or your usual hours if that's in the other direction. The slider's arrow keys go to the next allowed shift, or to your usual hours if those come first.
-- **Save it in place of mine** asks first, and names your own plan's places, even if another tab changes them meanwhile. It doesn't ask if your plan is the example, or is the one that's shown. Back or Forward closes the question, and saves nothing.
+- **Save it in place of mine** asks first, and names your own plan's places, even if another tab changes them meanwhile, and says if it has a second week. It doesn't ask if your plan is the example, or is the one that's shown. Back or Forward closes the question, and saves nothing.
 - If your saved plan can't be read, the example stands in for it, and the page says so until a plan is saved. The unread text is then kept in the browser's storage, as "plan.unread", so a link's plan replaces it without a question.
 - A latitude, a longitude or a travel time that isn't in its range stays in its field, with the range under it, and the plan keeps its last good value. A time that's left half empty is put back, and says so. Either message goes when the plan next changes, if not before.
 - On a narrow screen, the table has Free in daylight beside the month, and scrolls sideways for the rest.
@@ -51,13 +53,19 @@ It's written in Stet, whose pages are experimental, and it has only been tried i
 
 The proofs are in site/src/rules, apart from one in picture/frame.stet and one in app.stet. They cover every input, and most say nothing of a call that panics. They start from the hours in a plan, the clock's reading and which minutes are light, and stop at the values that the views are given.
 
-**The week is the one that you entered.** It's proved that a minute of the week is sleep, or work and travel, just when your hours say so, even across midnight or the end of Sunday. A day off has no work of its own. The days that are said to overlap sleep are just those that do, the days that are said to count as no work are just the workdays that get none, and setting one day's hours changes nothing else (schedule.stet).
+**The week is the one that you entered.** It's proved that a minute of the week is sleep, or work and travel, just when your hours and breaks say so, even across midnight or the end of Sunday. A day off has no work of its own. The days that are said to overlap sleep are just those that do, the days that are said to count as no work are just the workdays that get none, and setting one day's hours or break changes nothing else (schedule.stet).
+
+**A break frees only its own minutes.** It's proved that adding breaks to a week only turns busy minutes into free ones, and only while the clock is in the break of a day that would have been at work. The days that are said to get no break are just the workdays whose work has no room for theirs (schedule.stet).
+
+**Each place keeps its own week.** It's proved that with two weeks, setting one place's hours and limits leaves the other's as they were. The switch copies the first week only if there's no second, and never changes either, and editing with the switch off leaves the second alone (plan.stet). That the forms set the right place's week, and that one place's trial leaves the other alone, are only tested.
+
+**The headline's two parts add up.** It's proved that the place's part is the difference in whole hours with the present week in both places, and that with the new week's part it makes the difference between the two years' rounded totals. A place or a week that's the same gets no part (difference.stet). Which weeks and shifts the page passes to that, and when it gives the runs, are only tested.
 
 **Each minute is counted once.** It's proved that each figure for a day, a month or the year equals a plain count of its minutes as asleep, busy, free in daylight or free in darkness. It's also proved that the year's four figures add up to all its minutes, whatever the clocks do, that next year's first day of free sun is rightly found, and that given this day, the longest run of sunless days is the longest (meter.stet, place.stet, tally.stet). Each day is in one month and has one row, each month has one jar, winter is its three months, and a clock is always on standard time or an hour ahead (calendar.stet, frame.stet, plan.stet, clocks.stet).
 
 **No sunrise is invented.** Given which minutes are light, it's proved that a day's sunrises and sunsets are just the minutes at which the light changes, each once and in the order that they happen. One in the year's very first minute is left out, since there's no minute before it to compare. A day is called a polar day just when it has none of those and all its minutes are light, and a polar night just when it has none and all are dark (sky.stet).
 
-**A suggested shift keeps the workday's length, and never overlaps sleep.** It's proved that it keeps each workday's length by the clock, and moves no minute of the work or travel that you entered into the sleep that you entered. It's within your limits, and gains the minutes that it says. If any quarter-hour shift is possible then one is suggested, and no other gains more, or as much with a smaller move, or with an equal move that's earlier. If your hours are clear of sleep, you're only told to move them for a gain (advice.stet, routine.stet).
+**A suggested shift keeps the length of the workday and its break, and never overlaps sleep.** It's proved that it keeps both lengths by the clock, moves them together, and moves no minute of the work or travel that you entered into the sleep that you entered. It's within your limits, and gains the minutes that it says. If any quarter-hour shift is possible then one is suggested, and no other gains more, or as much with a smaller move, or with an equal move that's earlier. If your hours are clear of sleep, you're only told to move them for a gain (advice.stet, routine.stet, schedule.stet).
 
 **Every shift is tried.** It's proved that the chart is given each quarter of an hour from 4 hours earlier to 4 later, once and in order, with its true gain, and rightly marked as allowed, past your limits or overlapping sleep. The search that a drag or the slider uses finds the nearest allowed shift, or the earlier of two, and the one that the arrow keys use never sticks or skips one (advice.stet).
 
@@ -69,10 +77,10 @@ The proofs are in site/src/rules, apart from one in picture/frame.stet and one i
 - The calendar's dates and weekdays, and when the clocks change. Every city's clocks are compared with the tz database from 2027 to 2037.
 - Where the cities are. 66 are within 0.15° of where the tz database puts them. For the other 41, it's only checked that their coordinates suit their clocks.
 - That the fields store what you type, explain what they refuse and show what a link has, and that the page passes the right hours and places to the rules.
-- That a shift that's being tried is within your limits and clear of sleep. The page asks the proved rule again whenever the plan changes, and a `tested claim` in state.stet checks the result after each event of a page test.
+- That a shift that's being tried is within its own week's limits and clear of its sleep. The page asks the proved rule again whenever the plan changes, and a `tested claim` in state.stet checks the result after each event of a page test.
 - That neither a link nor an Undo replaces your plan unasked, even with two tabs, or Back and Forward, and that you're told of a saved plan that can't be read.
 - The number of sunless days, the share of the daylight that's yours, and whether a suggestion names a new start time.
-- All that's drawn, written, saved or shared. Page tests read back the figures, and sample the canvases' pixels.
+- All that's drawn, written, saved or shared, and that older links and saved plans open. Page tests read back the figures, and sample the canvases' pixels.
 
 **This is checked as the page runs:** that each time, limit, coordinate and offset from a field, a link or storage is in its range.
 
@@ -81,7 +89,7 @@ The proofs are in site/src/rules, apart from one in picture/frame.stet and one i
 | In site/src | |
 |-|-|
 | rules/ | The sun, the clocks, the routine, the counting and the advice, with no vars or views |
-| state.stet, outlook.stet | What the page knows, and what it works out for each place |
+| state.stet, trial.stet, outlook.stet | What the page knows, the shift that's being tried on a week, and what it works out for each place |
 | picture/ | Painting on the canvases |
 | views/, words.stet | The markup with its styles, and the wording of dates and amounts |
 
