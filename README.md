@@ -28,6 +28,15 @@ It's written in Stet, whose pages are experimental, and it has only been tried i
 - The place's part of the headline is what it would say if you took your present week there, with any shift that's being tried on it. The new week's part is the rest.
 - The headline gives both places' longest runs of days with no free sun if the new place's is 7 or more, and is the longer.
 
+## Keeping a shift
+
+- While a shift is being tried on a place, its suggestion has **Make these my hours**. With one week, both places have it.
+- That moves the times of the week's work and break by the shift, as if you'd typed them: the usual ones and any day's own, even on a day that's switched off. A day with no break still has none. The trial ends.
+- Your limits still mean the same times on the clock, so keeping 1 h later takes 1 h from "Later by up to" and adds it to "Earlier by up to". Neither goes above 4 h.
+- It's saved and goes in links like any other edit, with no question and no Undo. In a link's plan it isn't saved.
+- It never changes your sleep, workdays, travel, aim or places. With two weeks it changes its own place's, whichever you're editing, and never the other's week or trial, or a second week that's switched off.
+- **Open question: a start that crosses midnight.** Tried 2 h later, Monday's 23:00 is Tuesday's 01:00. Typed, it's Monday's 01:00, so the week that's kept isn't the one that was tried, and its figures may differ. The page says so beside the button, and keeps the times as typed. But a shift never overlaps sleep, so if that week would, the button is disabled and the page says why. Should the workdays move with it instead? That would change which nights get a workday's sleep, and could put two starts on one day.
+
 ## Choices where the brief is silent
 
 - Daylight means that the sun's top edge is above a flat horizon, halfway through a minute. Twilight counts as dark, and there's no weather.
