@@ -83,6 +83,11 @@
   background: var(--popover);
 }
 
+/* The look pulls this up towards its heading, whose background would then cover it. */
+.day-by-day h2 + p {
+  margin-top: 0;
+}
+
 .day {
   display: grid;
   grid-template-columns: 5.5rem repeat(3, minmax(0, 1fr));

@@ -1,4 +1,4 @@
-import test_tabs { css, role }
+import test_tabs { css, role, wait }
 import ../rules/plan { Plan }
 import ../rules/schedule { Day, Hours }
 import ../visiting { enter, june_in_tromso, link_to, open_page, shutter_at }
@@ -154,4 +154,19 @@ test "a day that's given its own hours and then switched off is a day off" {
   tab.click("Friday")
   expect june_in_tromso(tab) == 278 + 34
   expect shutter_at(tab, 9, 17, 10.0) == "open"
+}
+
+test "Day by day's heading covers none of the sentence under it, and stays in sight" {
+  set_time_limit(120s)
+  tab = open_page()
+  tab.resize(each(1200, 390), 400)
+  tab.click("Some days are different…")
+  wait(1s)
+  heading = tab.bounding_box(css("dialog h2"))
+  sentence = css("dialog p", text: "A day's sleep is the one that you wake from on that day.")
+  expect heading.y + heading.height <= tab.bounding_box(sentence).y
+  tab.focus("Done")
+  wait(1s)
+  top = tab.bounding_box(css("dialog")).y
+  expect tab.bounding_box(sentence).y < top <= tab.bounding_box(css("dialog h2")).y
 }
