@@ -323,3 +323,69 @@ pub fn Schedule.common_start(self, shift: Int) -> Time? {
     none
   }
 }
+
+fn Hours.moved(self, shift: Int) -> Hours {
+  Hours {
+    from: (@from + shift).floor_mod(minutes_per_day),
+    to: (@to + shift).floor_mod(minutes_per_day),
+  }
+}
+
+// Both are none, or else these begin `shift` later by the clock and last as long.
+spec fn is_moved(after: Hours?, before: Hours?, shift: Int) -> Bool {
+  earlier = before else return after is none
+  after is some(later)
+    and later.from == (earlier.from + shift).floor_mod(minutes_per_day)
+    and later.length() == earlier.length()
+}
+
+fn Day.moved(self, shift: Int) -> Day {
+  var day = Day { ..self, own_work: @own_work.map(hours => hours.moved(shift)) }
+  if @own_break is some(:taken(hours)) { day.own_break = :taken(hours.moved(shift)) }
+  day
+}
+
+// The week that someone would get by retyping each time of work and break, `shift` minutes later.
+pub fn Schedule.moved(self, shift: Int) -> Schedule {
+  claim is_moved(result.work, @work, shift) and is_moved(result.usual_break, @usual_break, shift)
+  claim every day in 0..7 {
+    is_moved(result.days[day].own_work, @days[day].own_work, shift)
+      and is_moved(result.break_on(day), @break_on(day), shift)
+      and (result.days[day].own_break is none) == (@days[day].own_break is none)
+  }
+
+  // Travel, sleep and the days that are worked stay as they are.
+  claim result
+    == Schedule { ..self, work: result.work, usual_break: result.usual_break, days: result.days }
+  claim every day in 0..7 {
+    result.days[day].is_workday == @days[day].is_workday
+      and result.days[day].own_sleep == @days[day].own_sleep
+  }
+
+  var week = Schedule {
+    ..self,
+    work: @work.moved(shift),
+    usual_break: @usual_break.map(hours => hours.moved(shift)),
+  }
+
+  for edit day in week.days { day = day.moved(shift) }
+  week
+}
+
+// The days whose work a shift would make begin on another day. A day's work is the one that begins
+// on it, so retyping those times sends the work to the other end of its own day instead.
+pub fn Schedule.days_crossing_midnight(self, shift: Int) -> List<Weekday> {
+  claim every day in 0..7 {
+    hours = @days[day].own_work else @work
+    result.has(day)
+      == (@days[day].is_workday
+        and hours.from != hours.to
+        and (hours.from + shift < 0 or hours.from + shift >= minutes_per_day))
+  }
+
+  weekdays.filter(day => {
+    @work_on(day) is some(hours)
+      and hours.length() > 0
+      and not (0 <= hours.from + shift < minutes_per_day)
+  })
+}

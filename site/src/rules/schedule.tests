@@ -187,3 +187,44 @@ test "any week's work and missed breaks are those of a walk through its days" (w
   expect Routine { ..week.routine(), sleep: [] }.activities().map(it => it == :busy) == is_busy
   expect week.days_missing_break() == missed
 }
+
+test "moving a week moves its usual work and break and each day's own, and nothing else" {
+  var week = Schedule { ..Schedule.nine_to_five(), usual_break: hours(12, 13) }
+  week.set_break_on(monday, none)
+  week.set_sleep_on(monday, hours(22, 6))
+  week.days[saturday] = Day {
+    is_workday: false,
+    own_work: hours(15, 23),
+    own_break: :taken(hours(21, 22)),
+  }
+
+  var later = Schedule { ..week, work: hours(11, 19), usual_break: hours(14, 15) }
+  later.days[saturday] = Day {
+    is_workday: false,
+    own_work: hours(17, 1),
+    own_break: :taken(hours(23, 0)),
+  }
+
+  expect week.moved(120) == later and later.moved(-120) == week
+}
+
+test "a start that crosses midnight stays on its own day, which is named if it's worked" {
+  var week = Schedule.nine_to_five()
+  week.set_work_on(monday, hours(1, 5))
+  week.set_work_on(monday + 1, hours(23, 23))
+  week.set_work_on(friday, hours(23, 5))
+  week.set_work_on(saturday, hours(23, 5))
+  expect [-61, -60, 59, 60].map(shift => week.days_crossing_midnight(shift))
+    == [[monday], [], [], [friday]]
+  expect week.moved(60).work_on(friday) == hours(0, 6)
+}
+
+test "any moved week is the one that was tried, just if no start crosses midnight" (
+  week: Schedule,
+  quarters: i8,
+) {
+  shift = 15 * (Int(quarters) % 17)
+  expect (week.moved(shift).routine() == week.routine().shifted(shift))
+    == week.days_crossing_midnight(shift).is_empty()
+  expect week.moved(shift).days_missing_break() == week.days_missing_break()
+}
