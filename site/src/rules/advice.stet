@@ -17,6 +17,16 @@ pub data Limits is Json { earlier: Leeway, later: Leeway }
 
 pub fn Limits.allow(self, shift: Int) -> Bool { -@earlier <= shift <= @later and shift % step == 0 }
 
+// The same limits, measured from hours that have moved by `shift`.
+pub fn Limits.after(self, shift: Int) -> Limits {
+  proved require @allow(shift)
+
+  // They allow just the times on the clock that they did, of those that are now within four hours.
+  claim every further in -furthest..=furthest { result.allow(further) == @allow(shift + further) }
+
+  Limits { earlier: min(@earlier + shift, furthest), later: min(@later - shift, furthest) }
+}
+
 fn all_shifts() -> List<Int> {
   claim result.size == 33 and every i in 0..33 { result[i] == 15 * i - 240 }
   claim every shift in -furthest..=furthest {

@@ -1,7 +1,7 @@
 // All that someone has told the page. Everything that it shows is worked out from this.
 import json { Json }
 import ./advice { Limits }
-import ./calendar { Calendar, Period }
+import ./calendar { Calendar, Period, minutes_per_week }
 import ./cities
 import ./place { Place }
 import ./schedule { Schedule }
@@ -29,6 +29,11 @@ pub fn Goal.period(self, calendar: Calendar, place: Place) -> Period {
 
 // All that may differ between two jobs.
 pub data Week is Json { schedule: Schedule, limits: Limits }
+
+// A shift that's clear of sleep may not be once it's kept, if it takes a start across midnight.
+pub fn Week.can_keep(self, shift: Int) -> Bool {
+  @limits.allow(shift) and not @schedule.moved(shift).routine().has_clash()
+}
 
 // The new place's own week, which is kept while it's switched off.
 pub data SecondWeek is Json { week: Week, is_on: Bool }
@@ -99,4 +104,34 @@ pub fn Plan.switch_second_week(edit self, is_on: Bool) {
 
   if @second is none and not is_on { return }
   @second = SecondWeek { week: @second?.week else @week(:here), is_on }
+}
+
+// Makes a shift the usual hours of the week that a place goes by.
+pub fn Plan.keep_shift(edit self, side: Side, shift: Int) {
+  spec before = old @week(side)
+  claim if before.can_keep(shift) {
+    @week(side).schedule == before.schedule.moved(shift)
+      and @week(side).limits.earlier == min(before.limits.earlier + shift, 240)
+      and @week(side).limits.later == min(before.limits.later - shift, 240)
+  } else {
+    identical(self, old self)
+  }
+
+  // Nobody is left with work or travel in their sleep.
+  claim @week(side) == before or every minute in 0..minutes_per_week {
+    not (@week(side).schedule.is_working(minute) and @week(side).schedule.is_asleep(minute))
+  }
+
+  claim @week(side).schedule.commute == before.schedule.commute
+  claim @here == old @here and @there == old @there and @goal == old @goal
+  claim @has_two_weeks() == old @has_two_weeks()
+  claim every other: Side {
+    if @has_two_weeks() and other != side { @week(other) == old @week(other) }
+  }
+
+  claim if not @has_two_weeks() { @second == old @second }
+
+  week = @week(side)
+  if not week.can_keep(shift) { return }
+  @set_week(side, Week { schedule: week.schedule.moved(shift), limits: week.limits.after(shift) })
 }

@@ -1,4 +1,5 @@
 import ./samples { old_example }
+import ./schedule { Hours }
 
 test "any plan reads back from its link" (plan: Plan) {
   expect json.try_decode<Plan>(json.encode(plan)) == plan
@@ -31,4 +32,40 @@ test "the second week begins as a copy, goes its own way, and is kept while it's
   expect travel(plan) == [45, 45]
   plan.switch_second_week(true)
   expect travel(plan) == [45, 20]
+}
+
+test "a kept shift's limits mean the same times on the clock, up to four hours" {
+  (earlier, later, shift, kept) = each(
+    (120, 120, 60, (180, 60)),
+    (120, 120, -90, (30, 210)),
+    (0, 120, 120, (120, 0)),
+    (240, 240, 60, (240, 180)),
+    (240, 240, -15, (225, 240)),
+  )
+
+  var plan = Plan { ..Plan.example(), limits: Limits { earlier, later } }
+  plan.keep_shift(:there, shift)
+  expect (plan.limits.earlier, plan.limits.later) == kept
+  expect plan.schedule.work == Hours { from: 540 + shift, to: 1020 + shift }
+}
+
+test "a shift isn't kept if it's past the limits, between the quarter hours or into sleep" {
+  var plan = Plan.example()
+  plan.keep_shift(:here, each(135, 10, -105))
+  expect plan == Plan.example()
+}
+
+test "a start that crosses midnight is kept as typed, unless that would overlap sleep" {
+  var plan = Plan.example()
+  plan.schedule.work = Hours { from: 23 * 60, to: 5 * 60 }
+  plan.schedule.workday_sleep = Hours { from: 9 * 60, to: 16 * 60 }
+  plan.schedule.day_off_sleep = plan.schedule.workday_sleep
+  expect plan.week(:here).can_keep(120)
+
+  // Monday's 23:00 becomes Monday's 01:00, when this worker is in bed.
+  plan.schedule.set_sleep_on(0, Hours { from: 0, to: 8 * 60 })
+  expect not plan.schedule.routine().shifted(120).has_clash()
+  before = copy plan
+  plan.keep_shift(:here, 120)
+  expect plan == before and plan.week(:here).can_keep(45)
 }
