@@ -99,6 +99,13 @@ pub fn try_next_shift(side: Side, is_later: Bool) {
   try_shift(side, advice.next_stop(week.schedule.routine(), week.limits, shift_in(side), is_later))
 }
 
+// The trial ends here and now, so that the new hours are never shown with the shift on top.
+pub fn keep_shift(side: Side) {
+  shift = shift_in(side)
+  try_shift(side, 0)
+  change(it => it.keep_shift(side, shift))
+}
+
 pub fn would_lose_own_plan() -> Bool {
   // A tab that was frozen may have missed another's save.
   @own_plan.read_again()

@@ -23,6 +23,7 @@ pub view Suggestion(year: outlook) {
         }
       </div>
       <Chart side={year.side} trials={year.advice.trials} best={best} tried={year.shift}/>
+      <Keep year={year}/>
     } else {
       <p>
         "No quarter-hour shift within your limits keeps work clear of sleep. "
@@ -59,6 +60,25 @@ fn new_start(year: outlook, shift: Int) -> Text {
 
 fn in_hours(minutes: Int) -> Text {
   if minutes < 90 { "" } else { ", or about {words.hours(minutes)} hours" }
+}
+
+// The row is there with no trial too, so that nothing moves under a pointer that starts one. It
+// takes the focus when its button goes.
+view Keep(year: outlook) {
+  <div class="keep" tabindex="-1">
+    if year.shift == 0 {
+      <p>"Try a shift, and you can make it your usual hours."</p>
+    } else {
+      <p>"Trying {words.shift(year.shift)}."</p>
+      <button
+        class="primary"
+        disabled={not year.week.can_keep(year.shift)}
+        on.click={state.keep_shift(year.side)}
+      >
+        "Make these my hours"
+      </button>
+    }
+  </div>
 }
 
 view Chart(side: Side, trials: [Trial], best: Trial, tried: Int) {

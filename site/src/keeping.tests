@@ -1,0 +1,124 @@
+// Making a tried shift the usual hours.
+import test_tabs { BrowserTab, css }
+import ./visiting { enter, enter_hours, open_page, spot, suggested, totals }
+
+with test_tabs
+
+fn keep_button(side: Str) -> Text {
+  css("#{side} .suggestion button", text: "Make these my hours")
+}
+
+// How many of those buttons each place has.
+fn buttons(tab: BrowserTab) -> List<Int> {
+  ["here", "there"].map(side => tab.count(keep_button(side)))
+}
+
+fn hours(tab: BrowserTab, name: Str) -> Text {
+  "{tab.value("{name} from")} to {tab.value("{name} to")}"
+}
+
+fn limits(tab: BrowserTab) -> List<Text> {
+  ["Earlier by up to", "Later by up to"].map(label => tab.value(label))
+}
+
+fn expect_late_start(tab: BrowserTab) {
+  expect hours(tab, "Work") == "11:00 to 19:00" and totals(tab) == ["2,095 h", "1,950 h"]
+  expect buttons(tab) == [0, 0] and tab.value("Try a shift") == "0"
+  expect limits(tab) == ["240", "0"] and suggested(tab) == ["Keep your hours.", "Keep your hours."]
+}
+
+test "either place keeps a suggestion, which is saved, goes in a link and can be moved back" {
+  set_time_limit(300s)
+  (tab, side) = (open_page(), each("here", "there"))
+  expect buttons(tab) == [0, 0]
+  tab.click(css("#here .verdict button"))
+  expect buttons(tab) == [1, 1]
+  tab.click(keep_button(side))
+  expect_late_start(tab)
+  tab.reload()
+  expect_late_start(tab)
+  tab.click("Copy a link")
+  query = (tab.copied() else "").cut('?').1 else ""
+  tab.type("Try a shift", "-120")
+  tab.click(keep_button(side))
+  expect totals(tab) == ["1,913 h", "1,806 h"] and tab.is_disabled("Start over")
+  tab.visit("/?{query}")
+  expect_late_start(tab)
+}
+
+test "the break moves too, and so do a day's own hours, and a day with no break has none" {
+  set_time_limit(120s)
+  tab = open_page()
+  tab.click("Break")
+  tab.click("Some days are different…")
+  tab.click("Wednesday's break")
+  enter(tab, "Friday's work to", "13:00")
+  enter_hours(tab, "Friday's break", "10:30", "11:00")
+  tab.click("Done")
+  tab.type("Try a shift", "-90")
+  expect tab.texts(css("#here .keep p")) == ["Trying 1 h 30 min earlier."]
+  tab.click(keep_button("here"))
+  expect hours(tab, "Work") == "07:30 to 15:30" and hours(tab, "Break") == "10:30 to 11:30"
+  expect totals(tab) == ["2,380 h", "2,122 h"] and limits(tab) == ["30", "210"]
+  tab.click("Different on Wed and Fri…")
+  expect hours(tab, "Friday's work") == "07:30 to 11:30"
+  expect hours(tab, "Friday's break") == "09:00 to 09:30"
+  expect not tab.is_checked("Wednesday's break")
+}
+
+test "a chart's shift moves a day that's switched off, and no limit goes above four hours" {
+  set_time_limit(120s)
+  tab = open_page()
+  tab.click("Saturday")
+  tab.click("Some days are different…")
+  enter_hours(tab, "Saturday's work", "10:00", "14:00")
+  tab.click("Done")
+  tab.click("Saturday")
+  for label in ["Earlier by up to", "Later by up to"] { tab.type(label, "4 h") }
+  tab.click(css("#there .chart button:nth-child(21)"))
+  tab.click(keep_button("there"))
+  expect totals(tab) == ["1,981 h", "1,862 h"] and limits(tab) == ["240", "180"]
+  tab.click("Saturday")
+  expect totals(tab) == ["1,783 h", "1,688 h"]
+  tab.click("Different on Sat…")
+  expect hours(tab, "Saturday's work") == "11:00 to 15:00"
+}
+
+test "a dragged shift may take the end of work past midnight" {
+  set_time_limit(120s)
+  tab = open_page()
+  enter_hours(tab, "Work", "15:00", "23:00")
+  enter_hours(tab, "Sleep before a workday", "03:00", "10:00")
+  enter_hours(tab, "Sleep before a day off", "03:00", "10:00")
+  (start, end) = (spot(tab, "here", 9, 15, 18.0), spot(tab, "here", 9, 15, 19.5))
+  tab.point_at(css("#here .hourglass"), start.0, start.1)
+  tab.pointer_down()
+  tab.point_at(css("#here .hourglass"), end.0, end.1)
+  tab.pointer_up()
+  tab.click(keep_button("here"))
+  expect hours(tab, "Work") == "16:30 to 00:30" and totals(tab) == ["2,534 h", "2,297 h"]
+  expect suggested(tab) == ["Start 30 min later, at 17:00.", "Start 30 min later, at 17:00."]
+}
+
+test "a shift can be kept by keyboard, and the focus stays in its suggestion" {
+  set_time_limit(120s)
+  tab = open_page()
+  tab.press_in(css("#here .verdict button"), "enter")
+  for _ in 0..2 { tab.press("tab") }
+  expect tab.is_focused(keep_button("here"))
+  tab.press(each("enter", "space"))
+  expect_late_start(tab)
+  expect tab.is_focused(css("#here .keep"))
+}
+
+test "the button fits a phone, and moves nothing as it comes" {
+  set_time_limit(120s)
+  tab = open_page()
+  tab.resize(each(340, 390), 700)
+  height = tab.bounding_box(css("#here .suggestion")).height
+  tab.type("Try a shift", "-75")
+  (row, button) = (tab.bounding_box(css("#here .keep")), tab.bounding_box(keep_button("here")))
+  expect row.x <= button.x and button.x + button.width <= row.x + row.width
+  expect tab.bounding_box(css("#here .suggestion")).height == height
+  expect not tab.overflows_horizontally(css("html"))
+}
