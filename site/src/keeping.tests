@@ -1,6 +1,9 @@
 // Making a tried shift the usual hours.
 import test_tabs { BrowserTab, css }
-import ./visiting { enter, enter_hours, open_page, spot, suggested, totals }
+import ./rules/plan { Plan }
+import ./visiting {
+  edit_week_in, enter, enter_hours, link_to, offer, open_page, spot, suggested, totals, week_switch,
+}
 
 with test_tabs
 
@@ -121,4 +124,76 @@ test "the button fits a phone, and moves nothing as it comes" {
   expect row.x <= button.x and button.x + button.width <= row.x + row.width
   expect tab.bounding_box(css("#here .suggestion")).height == height
   expect not tab.overflows_horizontally(css("html"))
+}
+
+fn open_saved_offer() -> BrowserTab {
+  tab = open_page(address: link_to(offer()))
+  tab.click("Save it in place of mine")
+  tab
+}
+
+test "with two weeks a place keeps its own shift, and the other's week and trial go on" {
+  set_time_limit(120s)
+  tab = open_saved_offer()
+  tab.click(css("#there .verdict button"))
+  expect buttons(tab) == [0, 1]
+  tab.click(css("#here .verdict button"))
+  edit_week_in(tab, "Lisbon")
+  tab.click(keep_button("there"))
+  expect buttons(tab) == [1, 0] and totals(tab) == ["2,095 h", "2,122 h"]
+  expect hours(tab, "Work") == "09:00 to 17:00" and limits(tab) == ["120", "120"]
+  expect tab.value("Try a shift") == "120"
+  expect tab.has_text(css(".headline"), "an extra 27 hours")
+  expect tab.has_text(css(".headline"), "That's with work 2 h later in Lisbon.")
+  edit_week_in(tab, "Tromsø")
+  expect hours(tab, "Work") == "10:00 to 17:30" and hours(tab, "Break") == "13:30 to 14:00"
+  expect tab.value("Try a shift") == "0" and tab.value("Minutes' travel each way") == "15"
+  tab.reload()
+  expect tab.has_text(css(".headline"), "an extra 209 hours")
+}
+
+test "the present place's kept shift leaves the new place's week and trial alone too" {
+  set_time_limit(120s)
+  tab = open_saved_offer()
+  for side in ["there", "here"] { tab.click(css("#{side} .verdict button")) }
+  edit_week_in(tab, "Tromsø")
+  tab.click(keep_button("here"))
+  expect buttons(tab) == [0, 1] and totals(tab) == ["2,095 h", "2,122 h"]
+  expect hours(tab, "Work") == "08:00 to 15:30" and limits(tab) == ["120", "120"]
+  expect tab.value("Try a shift") == "120"
+}
+
+test "a second week that's switched off stays as it was" {
+  set_time_limit(120s)
+  (tab, side) = (open_saved_offer(), each("here", "there"))
+  tab.click(week_switch)
+  tab.click(css("#{side} .verdict button"))
+  tab.click(keep_button(side))
+  expect_late_start(tab)
+  tab.click(week_switch)
+  expect hours(tab, "Work") == "08:00 to 15:30" and limits(tab) == ["120", "120"]
+  expect totals(tab) == ["2,095 h", "2,081 h"]
+}
+
+test "a shift that's kept in a link's plan isn't saved" {
+  set_time_limit(120s)
+  tab = open_saved_offer()
+  saved = tab.stored(:local, "plan")
+  tab.visit(link_to(Plan.example()))
+  tab.click(css("#here .verdict button"))
+  tab.click(keep_button("here"))
+  expect_late_start(tab)
+  tab.click("Go to my own plan")
+  expect totals(tab) == ["1,913 h", "2,081 h"] and tab.stored(:local, "plan") == saved
+}
+
+test "a shift is kept once, even with a double click, and with another tab trying it too" {
+  set_time_limit(120s)
+  tabs = [open_page(), open_page()]
+  for tab in tabs { tab.type("Try a shift", "60") }
+  tabs[0].double_click(keep_button("here"))
+  for tab in tabs {
+    expect hours(tab, "Work") == "10:00 to 18:00" and limits(tab) == ["180", "60"]
+    expect buttons(tab) == [0, 0] and totals(tab) == ["1,981 h", "1,862 h"]
+  }
 }
