@@ -1,6 +1,7 @@
 // Making a tried shift the usual hours.
 import test_tabs { BrowserTab, css }
 import ./rules/plan { Plan }
+import ./rules/schedule { Hours }
 import ./visiting {
   edit_week_in, enter, enter_hours, link_to, offer, open_page, spot, suggested, totals, week_switch,
 }
@@ -196,4 +197,45 @@ test "a shift is kept once, even with a double click, and with another tab tryin
     expect hours(tab, "Work") == "10:00 to 18:00" and limits(tab) == ["180", "60"]
     expect buttons(tab) == [0, 0] and totals(tab) == ["1,981 h", "1,862 h"]
   }
+}
+
+const warning = css("#here .suggestion .alert")
+
+fn night_worker() -> Plan {
+  var nights = Plan.example()
+  nights.schedule.work = Hours { from: 23 * 60, to: 5 * 60 }
+  nights.schedule.workday_sleep = Hours { from: 9 * 60, to: 16 * 60 }
+  nights.schedule.day_off_sleep = nights.schedule.workday_sleep
+  nights
+}
+
+test "a start that crosses midnight is warned of, and kept as if it were typed" {
+  set_time_limit(120s)
+  tab = open_page(address: link_to(night_worker()))
+  tab.type("Try a shift", "45")
+  expect tab.count(warning) == 0
+  tab.type("Try a shift", "60")
+  expect tab.texts(warning) == [
+    "This takes the start of work on Mon, Tue, Wed, Thu and Fri across midnight. Keeping it would put that start at the other end of the same day, so check your workdays afterwards. The figures may change.",
+  ]
+  tab.click(keep_button("here"))
+  expect hours(tab, "Work") == "00:00 to 06:00" and tab.count(css(".alert")) == 0
+  typed = open_page(address: link_to(night_worker()))
+  enter_hours(typed, "Work", "00:00", "06:00")
+  expect tab.texts(css("tbody tr")) == typed.texts(css("tbody tr"))
+  tab.type("Try a shift", "-15")
+  expect tab.count(warning) == 1
+}
+
+test "a shift that would overlap sleep once it's kept can't be, and says why" {
+  set_time_limit(120s)
+  var nights = night_worker()
+  nights.schedule.set_sleep_on(0, Hours { from: 0, to: 8 * 60 })
+  tab = open_page(address: link_to(nights))
+  tab.type("Try a shift", "120")
+  expect tab.value("Try a shift") == "120" and tab.is_disabled(keep_button("here"))
+  expect tab.has_text(warning, "same day, and work would overlap sleep. Enter these hours")
+  tab.type("Try a shift", "45")
+  tab.click(keep_button("here"))
+  expect hours(tab, "Work") == "23:45 to 05:45" and tab.count(css(".alert")) == 0
 }

@@ -65,6 +65,9 @@ fn in_hours(minutes: Int) -> Text {
 // The row is there with no trial too, so that nothing moves under a pointer that starts one. It
 // takes the focus when its button goes.
 view Keep(year: outlook) {
+  can_keep = year.week.can_keep(year.shift)
+  crossing = year.week.schedule.days_crossing_midnight(year.shift)
+
   <div class="keep" tabindex="-1">
     if year.shift == 0 {
       <p>"Try a shift, and you can make it your usual hours."</p>
@@ -72,13 +75,24 @@ view Keep(year: outlook) {
       <p>"Trying {words.shift(year.shift)}."</p>
       <button
         class="primary"
-        disabled={not year.week.can_keep(year.shift)}
+        disabled={not can_keep}
         on.click={state.keep_shift(year.side)}
       >
         "Make these my hours"
       </button>
     }
   </div>
+  if not crossing.is_empty() {
+    <div class="alert warning" role="status">
+      "This takes the start of work on {words.weekday_list(crossing)} across midnight. "
+      "Keeping it would put that start at the other end of the same day, "
+      if can_keep {
+        "so check your workdays afterwards. The figures may change."
+      } else {
+        "and work would overlap sleep. Enter these hours and their days by hand instead."
+      }
+    </div>
+  }
 }
 
 view Chart(side: Side, trials: [Trial], best: Trial, tried: Int) {
