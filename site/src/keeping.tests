@@ -108,7 +108,7 @@ test "a shift can be kept by keyboard, and the focus stays in its suggestion" {
   set_time_limit(120s)
   tab = open_page()
   tab.press_in(css("#here .verdict button"), "enter")
-  for _ in 0..2 { tab.press("tab") }
+  tab.press("tab")
   expect tab.is_focused(keep_button("here"))
   tab.press(each("enter", "space"))
   expect_late_start(tab)

@@ -32,6 +32,23 @@ em {
   white-space: nowrap;
 }
 
+.keep {
+  display: flex;
+  align-items: center;
+  justify-content: space-between;
+  gap: 0.5rem;
+  min-height: 2.25rem;
+}
+
+.keep p {
+  font-size: 0.8rem;
+  line-height: 1.25;
+}
+
+.keep button {
+  flex: none;
+}
+
 .chart {
   display: flex;
   height: 5.5rem;
@@ -113,21 +130,4 @@ em {
 
 .keys .key {
   font-size: 0.72rem;
-}
-
-.keep {
-  display: flex;
-  align-items: center;
-  justify-content: space-between;
-  gap: 0.5rem;
-  min-height: 2.25rem;
-}
-
-.keep p {
-  font-size: 0.8rem;
-  line-height: 1.25;
-}
-
-.keep button {
-  flex: none;
 }

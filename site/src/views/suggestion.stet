@@ -22,8 +22,8 @@ pub view Suggestion(year: outlook) {
           </button>
         }
       </div>
-      <Chart side={year.side} trials={year.advice.trials} best={best} tried={year.shift}/>
       <Keep year={year}/>
+      <Chart side={year.side} trials={year.advice.trials} best={best} tried={year.shift}/>
     } else {
       <p>
         "No quarter-hour shift within your limits keeps work clear of sleep. "
@@ -73,11 +73,7 @@ view Keep(year: outlook) {
       <p>"Try a shift, and you can make it your usual hours."</p>
     } else {
       <p>"Trying {words.shift(year.shift)}."</p>
-      <button
-        class="primary"
-        disabled={not can_keep}
-        on.click={state.keep_shift(year.side)}
-      >
+      <button class="primary" disabled={not can_keep} on.click={state.keep_shift(year.side)}>
         "Make these my hours"
       </button>
     }
