@@ -4,7 +4,7 @@ import ./advice { Limits }
 import ./calendar { Calendar, Period, minutes_per_week }
 import ./cities
 import ./place { Place }
-import ./schedule { Schedule }
+import ./schedule { Schedule, moved_week_is_the_tried_one }
 
 pub table Side | label: Str {
   here         | "Living in"
@@ -134,4 +134,19 @@ pub fn Plan.keep_shift(edit self, side: Side, shift: Int) {
   week = @week(side)
   if not week.can_keep(shift) { return }
   @set_week(side, Week { schedule: week.schedule.moved(shift), limits: week.limits.after(shift) })
+}
+
+// A shift that can be tried is only ever refused if it takes a start across midnight.
+pub proof fn tried_shift_can_be_kept(week: Week, shift: i16) {
+  require advice.verdict(week.schedule.routine(), week.limits, shift) == :possible
+  require week.schedule.days_crossing_midnight(shift).is_empty()
+
+  claim week.can_keep(shift)
+
+  spec kept = week.schedule.moved(shift).routine()
+  prove every minute in 0..minutes_per_week {
+    not (kept.is_working(minute) and kept.is_asleep(minute))
+  } by {
+    moved_week_is_the_tried_one(week.schedule, shift, minute)
+  }
 }

@@ -389,3 +389,39 @@ pub fn Schedule.days_crossing_midnight(self, shift: Int) -> List<Weekday> {
       and not (0 <= hours.from + shift < minutes_per_day)
   })
 }
+
+proof fn moved_day_is_the_tried_one(
+  week: Schedule,
+  kept: Schedule,
+  shift: i16,
+  day: Weekday,
+  minute: WeekMinute,
+) {
+  spec (before, after) =
+    (week.days[day].own_work else week.work, kept.days[day].own_work else kept.work)
+
+  require is_moved(after, before, shift) and is_moved(kept.break_on(day), week.break_on(day), shift)
+  require kept.commute == week.commute and kept.days[day].is_workday == week.days[day].is_workday
+  require not week.days_crossing_midnight(shift).has(day)
+
+  claim kept.is_in_work_of(day, minute)
+    == week.is_in_work_of(day, (minute - shift).floor_mod(minutes_per_week))
+}
+
+// Unless a start crosses midnight, retyping a shift gives the very week that was tried.
+pub proof fn moved_week_is_the_tried_one(week: Schedule, shift: i16, minute: WeekMinute) {
+  require week.days_crossing_midnight(shift).is_empty()
+
+  spec (kept, tried) = (week.moved(shift).routine(), week.routine().shifted(shift))
+  claim kept.is_working(minute) == tried.is_working(minute)
+  claim kept.is_asleep(minute) == tried.is_asleep(minute)
+
+  spec origin = (minute - shift).floor_mod(minutes_per_week)
+  prove every day in 0..7 {
+    week.moved(shift).is_in_work_of(day, minute) == week.is_in_work_of(day, origin)
+  } by {
+    moved_day_is_the_tried_one(week, week.moved(shift), shift, day, minute)
+  }
+
+  break_moves_with_work(week, shift, origin)
+}
