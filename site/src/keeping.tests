@@ -1,7 +1,8 @@
 // Making a tried shift the usual hours.
 import test_tabs { BrowserTab, css }
+import ./rules/advice { Limits }
 import ./rules/plan { Plan }
-import ./rules/schedule { Hours }
+import ./rules/schedule { Day, Hours }
 import ./visiting {
   edit_week_in, enter, enter_hours, link_to, offer, open_page, spot, suggested, totals, week_switch,
 }
@@ -238,4 +239,29 @@ test "a shift that would overlap sleep once it's kept can't be, and says why" {
   tab.type("Try a shift", "45")
   tab.click(keep_button("here"))
   expect hours(tab, "Work") == "23:45 to 05:45" and tab.count(css(".alert")) == 0
+}
+
+test "the fullest plan keeps the furthest shift each way, and its figures are those that were tried" {
+  set_time_limit(120s)
+  var full = Plan { ..Plan.example(), limits: Limits { earlier: 240, later: 240 } }
+  full.schedule.commute = 240
+  full.schedule.usual_break = Hours { from: 720, to: 780 }
+  for day in 0..7 {
+    full.schedule.days[day] = Day {
+      is_workday: true,
+      own_work: Hours { from: 660 + day, to: 900 + day },
+      own_sleep: Hours { from: 1430 + day, to: 120 + day },
+      own_break: :taken(Hours { from: 750 + day, to: 790 + day }),
+    }
+  }
+
+  full.switch_second_week(true)
+  tab = open_page(address: link_to(full))
+  usual = totals(tab)
+  tab.click(css("#here .chart button:first-child"))
+  tab.click(css("#there .chart button:last-child"))
+  (tried, table_rows) = (totals(tab), tab.texts(css("tbody tr")))
+  for side in ["here", "there"] { tab.click(keep_button(side)) }
+  expect tried != usual and totals(tab) == tried and tab.texts(css("tbody tr")) == table_rows
+  expect buttons(tab) == [0, 0] and limits(tab) == ["0", "240"]
 }
