@@ -7,7 +7,7 @@ Each year is an hourglass of light, with the clock running across it and the day
 - Pick two cities, or open the line under one to set its coordinates and clock changes.
 - Set your sleep, work and travel, and a break if you have one. Any day can have hours of its own, and its own break or none.
 - Turn on **My week would be different there** to give the new place its own week, limits and tried shift. The headline then says how much of the difference is the place's, and how much is the new week's.
-- Say how far the workday may move. Each place is told the shift that rescues the most sun, all year or in winter. Press **Try it**, or drag the blind. Point at the chart's bars, or use the left and right keys there, to read what each shift would gain.
+- Say how far the workday may move. Each place is told the shift that rescues the most sun, all year or in winter. Press **Try it**, or drag the blind, and then **Make these my hours** if you like it. Point at the chart's bars, or use the left and right keys there, to read what each shift would gain.
 - Point at a day, or use the up and down keys, to read its sunrise, sunset and free sun. On a touch screen, tap a day, and tap outside the hourglasses to clear the reading.
 
 Your plan is saved in the browser, and **Copy a link** puts it in a link for a friend.
@@ -49,7 +49,8 @@ It's written in Stet, whose pages are experimental, and it has only been tried i
 - Ticking Break gives 12:00 to 13:00, or in Day by day the usual break if there is one. A day that's set to what's usual follows the usual again, even if that's no break. A workday with empty work has no room for a break, so it gets both warnings.
 - Turning the switch on shows the new place's week, and a reload shows your present one. Whose week you're editing isn't saved. If both places have one name, they're marked "(now)" and "(new)". With one week, warnings name no place.
 - If the hours that you enter overlap, the page warns you and counts those minutes as sleep. It then suggests the best shift that clears sleep, even if that costs sun, or says that there's none.
-- Only quarter-hour shifts are tried, up to 4 hours each way, so you may be told to keep your hours when ten minutes earlier would rescue some sun. Of two that gain the same, the smaller move wins, and if they move as far, the earlier. One shift moves every workday. With one week, trying one moves it in both places. A trial isn't saved, and ends when its own week's hours change or its limits rule it out, in any tab.
+- Only quarter-hour shifts are tried, up to 4 hours each way, so you may be told to keep your hours when ten minutes earlier would rescue some sun. Of two that gain the same, the smaller move wins, and if they move as far, the earlier. One shift moves every workday. With one week, trying one moves it in both places. A trial isn't saved unless you keep it, and ends when its own week's hours change or its limits rule it out, in any tab.
+- When a shift is kept, a day's own hours stay its own, even if they match the usual ones. The button's row names the shift that's being tried, and has a hint when there's none, so that the chart doesn't move as a trial begins.
 - A shift that's both past your limits and into sleep is marked as overlapping sleep. Asking for one that isn't allowed gives the nearest that is, or your usual hours if that's in the other direction. The slider's arrow keys go to the next allowed shift, or to your usual hours if those come first.
 - **Save it in place of mine** asks first, and names your own plan's places, even if another tab changes them meanwhile, and says if it has a second week. It doesn't ask if your plan is the example, or is the one that's shown. Back or Forward closes the question, and saves nothing.
 - If your saved plan can't be read, the example stands in for it, and the page says so until a plan is saved. The unread text is then kept in the browser's storage, as "plan.unread", so a link's plan replaces it without a question.
@@ -75,6 +76,8 @@ The proofs are in site/src/rules, apart from one in picture/frame.stet and one i
 **No sunrise is invented.** Given which minutes are light, it's proved that a day's sunrises and sunsets are just the minutes at which the light changes, each once and in the order that they happen. One in the year's very first minute is left out, since there's no minute before it to compare. A day is called a polar day just when it has none of those and all its minutes are light, and a polar night just when it has none and all are dark (sky.stet).
 
 **A suggested shift keeps the length of the workday and its break, and never overlaps sleep.** It's proved that it keeps both lengths by the clock, moves them together, and moves no minute of the work or travel that you entered into the sleep that you entered. It's within your limits, and gains the minutes that it says. If any quarter-hour shift is possible then one is suggested, and no other gains more, or as much with a smaller move, or with an equal move that's earlier. If your hours are clear of sleep, you're only told to move them for a gain (advice.stet, routine.stet, schedule.stet).
+
+**A kept shift is the one that you tried.** It's proved that keeping a shift moves each time of work and break by it, and leaves sleep, workdays, travel, the aim, both places and the other week as they were. The new limits allow the same times on the clock, up to 4 hours each way. Unless a start crosses midnight, it's also proved that any shift that can be tried can be kept, and gives the week that was tried, minute for minute. The days that are said to cross midnight are just those that do. That a kept week is clear of sleep is checked on every press, and it's proved that a shift which fails that check changes nothing (plan.stet, schedule.stet, advice.stet). When the button shows, that it passes its own place's shift and ends that trial alone, and what's saved are only tested.
 
 **Every shift is tried.** It's proved that the chart is given each quarter of an hour from 4 hours earlier to 4 later, once and in order, with its true gain, and rightly marked as allowed, past your limits or overlapping sleep. The search that a drag or the slider uses finds the nearest allowed shift, or the earlier of two, and the one that the arrow keys use never sticks or skips one (advice.stet).
 
