@@ -35,7 +35,7 @@ It's written in Stet, whose pages are experimental, and it has only been tried i
 - Your limits still mean the same times on the clock, so keeping 1 h later takes 1 h from "Later by up to" and adds it to "Earlier by up to". Neither goes above 4 h.
 - It's saved and goes in links like any other edit, with no question and no Undo. In a link's plan it isn't saved.
 - It never changes your sleep, workdays, travel, aim or places. With two weeks it changes its own place's, whichever you're editing, and never the other's week or trial, or a second week that's switched off.
-- **Open question: a start that crosses midnight.** Tried 2 h later, Monday's 23:00 is Tuesday's 01:00. Typed, it's Monday's 01:00, so the week that's kept isn't the one that was tried, and its figures may differ. The page says so beside the button, and keeps the times as typed. But a shift never overlaps sleep, so if that week would, the button is disabled and the page says why. Should the workdays move with it instead? That would change which nights get a workday's sleep, and could put two starts on one day.
+- **Open question: a start that crosses midnight.** Tried 2 h later, Monday's 23:00 is Tuesday's 01:00. Typed, it's Monday's 01:00, so the week that's kept isn't the one that was tried, and its figures may differ. One day's work can even land on another's, which leaves less work in the week (REVIEWS.md has a case). The page warns beside the button that the figures may change, and keeps the times as typed. But a shift never overlaps sleep, so if that week would, the button is disabled and the page says why. Should the workdays move with it instead? That would change which nights get a workday's sleep, and could put two starts on one day.
 
 ## Choices where the brief is silent
 
@@ -67,31 +67,37 @@ The proofs are in site/src/rules, apart from one in picture/frame.stet and one i
 
 **A break frees only its own minutes.** It's proved that adding breaks to a week only turns busy minutes into free ones, and only while the clock is in the break of a day that would have been at work. The days that are said to get no break are just the workdays whose work has no room for theirs (schedule.stet).
 
-**Each place keeps its own week.** It's proved that with two weeks, setting one place's hours and limits leaves the other's as they were. The switch copies the first week only if there's no second, and never changes either, and editing with the switch off leaves the second alone (plan.stet). That the forms set the right place's week, and that one place's trial leaves the other alone, are only tested.
+**Each place keeps its own week.** It's proved that with two weeks, setting one place's hours and limits leaves the other's as they were. The switch copies the first week only if there's no second, and never changes either, and editing with the switch off leaves the second alone (plan.stet). That one place's trial leaves the other alone is only tested.
 
-**The headline's two parts add up.** It's proved that the place's part is the difference in whole hours with the present week in both places, and that with the new week's part it makes the difference between the two years' rounded totals. A place or a week that's the same gets no part (difference.stet). Which weeks and shifts the page passes to that, and when it gives the runs, are only tested.
+**The headline's two parts add up.** It's proved that the place's part is what the move would gain or cost with your present week, in whole hours, and that the two parts add up to the difference between the places' rounded totals. A place or a week that's the same gets no part (difference.stet).
 
-**Each minute is counted once.** It's proved that each figure for a day, a month or the year equals a plain count of its minutes as asleep, busy, free in daylight or free in darkness. It's also proved that the year's four figures add up to all its minutes, whatever the clocks do, that next year's first day of free sun is rightly found, and that given this day, the longest run of sunless days is the longest (meter.stet, place.stet, tally.stet). Each day is in one month and has one row, each month has one jar, winter is its three months, and a clock is always on standard time or an hour ahead (calendar.stet, frame.stet, plan.stet, clocks.stet).
+**Each minute is counted once.** It's proved that each figure for a day, a month or the year equals a plain count of its minutes as asleep, busy, free in daylight or free in darkness, and that the year's four figures add up to all its minutes, whatever the clocks do (meter.stet, tally.stet). Each day is in one month and has one row, each month has one jar, winter is its three months, and a clock is always on standard time or an hour ahead (calendar.stet, frame.stet, plan.stet, clocks.stet).
+
+**No longer run of sunless days is missed.** It's proved that there's a run as long as the one that's given, and that none that begins this year is longer, counting up to a year. Next year's first day of free sun, which ends a run that passes New Year, is proved too (tally.stet, place.stet).
 
 **No sunrise is invented.** Given which minutes are light, it's proved that a day's sunrises and sunsets are just the minutes at which the light changes, each once and in the order that they happen. One in the year's very first minute is left out, since there's no minute before it to compare. A day is called a polar day just when it has none of those and all its minutes are light, and a polar night just when it has none and all are dark (sky.stet).
 
 **A suggested shift keeps the length of the workday and its break, and never overlaps sleep.** It's proved that it keeps both lengths by the clock, moves them together, and moves no minute of the work or travel that you entered into the sleep that you entered. It's within your limits, and gains the minutes that it says. If any quarter-hour shift is possible then one is suggested, and no other gains more, or as much with a smaller move, or with an equal move that's earlier. If your hours are clear of sleep, you're only told to move them for a gain (advice.stet, routine.stet, schedule.stet).
 
-**A kept shift is the one that you tried.** It's proved that keeping a shift moves each time of work and break by it, and leaves sleep, workdays, travel, the aim, both places and the other week as they were. The new limits allow the same times on the clock, up to 4 hours each way. Unless a start crosses midnight, it's also proved that any shift that can be tried can be kept, and gives the week that was tried, minute for minute. The days that are said to cross midnight are just those that do. That a kept week is clear of sleep is checked on every press, and it's proved that a shift which fails that check changes nothing (plan.stet, schedule.stet, advice.stet). When the button shows, that it passes its own place's shift and ends that trial alone, and what's saved are only tested.
+**A kept shift is the one that you tried, unless a start crosses midnight.** It's proved that the workdays that are said to cross midnight are just those that do. If none does, it's proved that any shift that can be tried can be kept, and gives the week that was tried, minute for minute. Otherwise the kept week may differ, and may even have less work, because one day's work can land on another's. Nothing checks for that (schedule.stet, plan.stet).
+
+**Keeping a shift changes only its own week's times and limits.** It's proved that it moves each time of work and break by the shift, and leaves sleep, workdays, travel, the aim, both places and the other week as they were. The new limits allow the same times on the clock, up to 4 hours each way. That the kept week is clear of sleep is checked on every press, and it's proved that nothing changes if it isn't (plan.stet, schedule.stet, advice.stet).
 
 **Every shift is tried.** It's proved that the chart is given each quarter of an hour from 4 hours earlier to 4 later, once and in order, with its true gain, and rightly marked as allowed, past your limits or overlapping sleep. The search that a drag or the slider uses finds the nearest allowed shift, or the earlier of two, and the one that the arrow keys use never sticks or skips one (advice.stet).
 
-**A link's plan doesn't replace yours without your say.** It's proved that the page only calls the function that saves a link's plan after a yes to a question, or after its check has found that nothing would be lost (app.stet). That check, what the question says, and that nothing else saves a link's plan are only tested.
+**A link's plan doesn't replace yours without your say.** It's proved that **Save it in place of mine** only saves after a yes to a question, or after a check has found that nothing would be lost (app.stet). That check, what the question says, and that nothing else saves a link's plan are only tested.
 
 **These are only tested:**
 
 - Where the sun is, and so which minutes are light. Its height is compared with Meeus's longer formulas in every city, and at generated places and offsets from 2000 to 2100, to what's 0.01° at the horizon. Sample sunrises and sunsets in four cities are within a minute of NOAA's formulas, and Tromsø's polar night has the same dates.
 - The calendar's dates and weekdays, and when the clocks change. Every city's clocks are compared with the tz database from 2027 to 2037.
 - Where the cities are. 66 are within 0.15° of where the tz database puts them. For the other 41, it's only checked that their coordinates suit their clocks.
-- That the fields store what you type, explain what they refuse and show what a link has, and that the page passes the right hours and places to the rules.
+- That the fields store what you type, explain what they refuse and show what a link has.
+- That the page gives the rules the right place, week and shift, from the forms, for the headline and when a shift is kept.
+- When **Make these my hours** shows, and that it ends its own trial alone.
 - That a shift that's being tried is within its own week's limits and clear of its sleep. The page asks the proved rule again whenever the plan changes, and a `tested claim` in state.stet checks the result after each event of a page test.
 - That neither a link nor an Undo replaces your plan unasked, even with two tabs, or Back and Forward, and that you're told of a saved plan that can't be read.
-- The number of sunless days, the share of the daylight that's yours, and whether a suggestion names a new start time.
+- The number of sunless days, the share of the daylight that's yours, when the headline gives the longest runs, and whether a suggestion names a new start time.
 - All that's drawn, written, saved or shared, and that older links and saved plans open. Page tests read back the figures, and sample the canvases' pixels.
 
 **This is checked as the page runs:** that each time, limit, coordinate and offset from a field, a link or storage is in its range.
