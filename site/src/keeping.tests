@@ -4,7 +4,8 @@ import ./rules/advice { Limits }
 import ./rules/plan { Plan }
 import ./rules/schedule { Day, Hours }
 import ./visiting {
-  edit_week_in, enter, enter_hours, link_to, offer, open_page, spot, suggested, totals, week_switch,
+  edit_week_in, enter, enter_both_sleeps, enter_hours, link_to, offer, open_page, spot, suggested,
+  totals, week_switch,
 }
 
 with test_tabs
@@ -239,6 +240,79 @@ test "a shift that would overlap sleep once it's kept can't be, and says why" {
   tab.type("Try a shift", "45")
   tab.click(keep_button("here"))
   expect hours(tab, "Work") == "23:45 to 05:45" and tab.count(css(".alert")) == 0
+}
+
+fn expect_refusal(tab: BrowserTab, days: Str) {
+  for side in ["here", "there"] {
+    expect tab.is_disabled(keep_button(side))
+    expect tab.texts(css("#{side} .suggestion .alert")) == [
+      "This takes the start of work on {days} across midnight, so it can't be kept. Enter these hours and their days by hand instead.",
+    ]
+  }
+}
+
+fn enter_late_friday(tab: BrowserTab) {
+  enter_hours(tab, "Work", "18:00", "02:00")
+  enter_both_sleeps(tab, "10:00", "16:00")
+  tab.click("Some days are different…")
+  enter_hours(tab, "Friday's work", "23:00", "07:00")
+  tab.click("Done")
+}
+
+test "a shift that would put Friday's work on Thursday's can't be kept, unless Friday is off" {
+  set_time_limit(300s)
+  tab = open_page()
+  enter_late_friday(tab)
+  tab.type("Try a shift", "60")
+  expect totals(tab) == ["1,962 h", "2,102 h"]
+  expect_refusal(tab, "Fri")
+  tab.type("Try a shift", "45")
+  expect totals(tab) == ["1,939 h", "2,096 h"] and tab.count(warning) == 0
+  tab.click(keep_button("there"))
+  expect hours(tab, "Work") == "18:45 to 02:45" and totals(tab) == ["1,939 h", "2,096 h"]
+  tab.click("Start over")
+  enter_late_friday(tab)
+  tab.click("Friday")
+  tab.type("Try a shift", "60")
+  tab.click(keep_button("there"))
+  expect hours(tab, "Work") == "19:00 to 03:00" and totals(tab) == ["2,035 h", "2,275 h"]
+}
+
+fn enter_early_week(tab: BrowserTab) {
+  enter_hours(tab, "Work", "02:00", "10:00")
+  enter(tab, "Minutes' travel each way", "0")
+  enter_both_sleeps(tab, "14:00", "21:00")
+}
+
+test "a start can be kept at 00:00, but not before it" {
+  set_time_limit(300s)
+  tab = open_page()
+  enter_early_week(tab)
+  tab.click(css("#here .verdict button"))
+  tab.click(keep_button("here"))
+  expect hours(tab, "Work") == "00:00 to 08:00" and totals(tab) == ["2,286 h", "2,367 h"]
+  tab.click("Start over")
+  enter_early_week(tab)
+  tab.click("Some days are different…")
+  enter_hours(tab, "Tuesday's work", "01:00", "09:00")
+  tab.click("Done")
+  expect suggested(tab) == ["Start 2 h earlier.", "Start 2 h earlier."]
+  tab.click(css("#here .verdict button"))
+  expect totals(tab) == ["2,322 h", "2,388 h"]
+  expect_refusal(tab, "Tue")
+}
+
+test "a shift that takes every start across midnight is still suggested and tried" {
+  set_time_limit(120s)
+  tab = open_page()
+  enter_hours(tab, "Work", "00:00", "08:00")
+  enter_both_sleeps(tab, "10:00", "17:00")
+  expect suggested(tab) == ["Start 2 h earlier, at 22:00.", "Start 2 h earlier, at 22:00."]
+  tab.click(css("#there .verdict button"))
+  expect totals(tab) == ["1,886 h", "1,913 h"] and tab.count(css(".alert")) == 2
+  expect_refusal(tab, "Mon, Tue, Wed, Thu and Fri")
+  tab.reload()
+  expect totals(tab) == ["1,533 h", "1,725 h"]
 }
 
 test "the fullest plan keeps the furthest shift each way, and its figures are those that were tried" {

@@ -86,6 +86,10 @@ pub fn enter_hours(tab: BrowserTab, name: Str, from: Str, to: Str) {
   enter(tab, "{name} to", to)
 }
 
+pub fn enter_both_sleeps(tab: BrowserTab, from: Str, to: Str) {
+  for day in ["a workday", "a day off"] { enter_hours(tab, "Sleep before {day}", from, to) }
+}
+
 pub const week_switch = "My week would be different there"
 
 pub fn edit_week_in(tab: BrowserTab, place: Str) {
