@@ -117,6 +117,14 @@ pub fn Plan.keep_shift(edit self, side: Side, shift: Int) {
     identical(self, old self)
   }
 
+  // Nobody gets another week than the one that they tried.
+  spec tried = before.schedule.routine().shifted(shift)
+  claim identical(self, old self) or every minute in 0..minutes_per_week {
+    kept = @week(side).schedule.routine()
+    kept.is_working(minute) == tried.is_working(minute)
+      and kept.is_asleep(minute) == tried.is_asleep(minute)
+  }
+
   // Nobody is left with work or travel in their sleep.
   claim @week(side) == before or every minute in 0..minutes_per_week {
     not (@week(side).schedule.is_working(minute) and @week(side).schedule.is_asleep(minute))
