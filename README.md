@@ -35,7 +35,8 @@ It's written in Stet, whose pages are experimental, and it has only been tried i
 - Your limits still mean the same times on the clock, so keeping 1 h later takes 1 h from "Later by up to" and adds it to "Earlier by up to". Neither goes above 4 h.
 - It's saved and goes in links like any other edit, with no question and no Undo. In a link's plan it isn't saved.
 - It never changes your sleep, workdays, travel, aim or places. With two weeks it changes its own place's, whichever you're editing, and never the other's week or trial, or a second week that's switched off.
-- **Open question: a start that crosses midnight.** Tried 2 h later, Monday's 23:00 is Tuesday's 01:00. Typed, it's Monday's 01:00, so the week that's kept isn't the one that was tried, and its figures may differ. One day's work can even land on another's, which leaves less work in the week (REVIEWS.md has a case). The page warns beside the button that the figures may change, and keeps the times as typed. But a shift never overlaps sleep, so if that week would, the button is disabled and the page says why. Should the workdays move with it instead? That would change which nights get a workday's sleep, and could put two starts on one day.
+- You get the week that you tried, minute for minute, or nothing changes. Workdays never move, so if a shift takes any workday's start across midnight, the button is disabled. The page names those days, and says to enter the hours and their days by hand. Such a shift is still suggested and tried.
+- Days off and empty work don't stop a shift, and 00:00 belongs to the day that it begins.
 
 ## Choices where the brief is silent
 
@@ -79,7 +80,7 @@ The proofs are in site/src/rules, apart from one in picture/frame.stet and one i
 
 **A suggested shift keeps the length of the workday and its break, and never overlaps sleep.** It's proved that it keeps both lengths by the clock, moves them together, and moves no minute of the work or travel that you entered into the sleep that you entered. It's within your limits, and gains the minutes that it says. If any quarter-hour shift is possible then one is suggested, and no other gains more, or as much with a smaller move, or with an equal move that's earlier. If your hours are clear of sleep, you're only told to move them for a gain (advice.stet, routine.stet, schedule.stet).
 
-**A kept shift is the one that you tried, unless a start crosses midnight.** It's proved that the workdays that are said to cross midnight are just those that do. If none does, it's proved that any shift that can be tried can be kept, and gives the week that was tried, minute for minute. Otherwise the kept week may differ, and may even have less work, because one day's work can land on another's. Nothing checks for that (schedule.stet, plan.stet).
+**Keeping a shift gives the week that you tried, or changes nothing.** It's proved that after keeping any shift, either the plan is as it was, or each minute of the week is sleep, work or free just as in the trial. A shift that can be tried is refused just when it takes a workday's start across midnight, and the days that are said to cross are just those that do (plan.stet, schedule.stet).
 
 **Keeping a shift changes only its own week's times and limits.** It's proved that it moves each time of work and break by the shift, and leaves sleep, workdays, travel, the aim, both places and the other week as they were. The new limits allow the same times on the clock, up to 4 hours each way. That the kept week is clear of sleep is checked on every press, and it's proved that nothing changes if it isn't (plan.stet, schedule.stet, advice.stet).
 

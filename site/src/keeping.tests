@@ -203,6 +203,15 @@ test "a shift is kept once, even with a double click, and with another tab tryin
 
 const warning = css("#here .suggestion .alert")
 
+fn expect_refusal(tab: BrowserTab, days: Str) {
+  for side in ["here", "there"] {
+    expect tab.is_disabled(keep_button(side))
+    expect tab.texts(css("#{side} .suggestion .alert")) == [
+      "This takes the start of work on {days} across midnight, so it can't be kept. Enter these hours and their days by hand instead.",
+    ]
+  }
+}
+
 fn night_worker() -> Plan {
   var nights = Plan.example()
   nights.schedule.work = Hours { from: 23 * 60, to: 5 * 60 }
@@ -211,22 +220,17 @@ fn night_worker() -> Plan {
   nights
 }
 
-test "a start that crosses midnight is warned of, and kept as if it were typed" {
+test "a start that crosses midnight is refused either way, but can be typed" {
   set_time_limit(120s)
   tab = open_page(address: link_to(night_worker()))
   tab.type("Try a shift", "45")
   expect tab.count(warning) == 0
   tab.type("Try a shift", "60")
-  expect tab.texts(warning) == [
-    "This takes the start of work on Mon, Tue, Wed, Thu and Fri across midnight. Keeping it would put that start at the other end of the same day, so check your workdays afterwards. The figures may change.",
-  ]
-  tab.click(keep_button("here"))
+  expect_refusal(tab, "Mon, Tue, Wed, Thu and Fri")
+  enter_hours(tab, "Work", "00:00", "06:00")
   expect hours(tab, "Work") == "00:00 to 06:00" and tab.count(css(".alert")) == 0
-  typed = open_page(address: link_to(night_worker()))
-  enter_hours(typed, "Work", "00:00", "06:00")
-  expect tab.texts(css("tbody tr")) == typed.texts(css("tbody tr"))
   tab.type("Try a shift", "-15")
-  expect tab.count(warning) == 1
+  expect_refusal(tab, "Mon, Tue, Wed, Thu and Fri")
 }
 
 test "a shift that would overlap sleep once it's kept can't be, and says why" {
@@ -235,20 +239,11 @@ test "a shift that would overlap sleep once it's kept can't be, and says why" {
   nights.schedule.set_sleep_on(0, Hours { from: 0, to: 8 * 60 })
   tab = open_page(address: link_to(nights))
   tab.type("Try a shift", "120")
-  expect tab.value("Try a shift") == "120" and tab.is_disabled(keep_button("here"))
-  expect tab.has_text(warning, "same day, and work would overlap sleep. Enter these hours")
+  expect tab.value("Try a shift") == "120"
+  expect_refusal(tab, "Mon, Tue, Wed, Thu and Fri")
   tab.type("Try a shift", "45")
   tab.click(keep_button("here"))
   expect hours(tab, "Work") == "23:45 to 05:45" and tab.count(css(".alert")) == 0
-}
-
-fn expect_refusal(tab: BrowserTab, days: Str) {
-  for side in ["here", "there"] {
-    expect tab.is_disabled(keep_button(side))
-    expect tab.texts(css("#{side} .suggestion .alert")) == [
-      "This takes the start of work on {days} across midnight, so it can't be kept. Enter these hours and their days by hand instead.",
-    ]
-  }
 }
 
 fn enter_late_friday(tab: BrowserTab) {

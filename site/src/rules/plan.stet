@@ -30,9 +30,11 @@ pub fn Goal.period(self, calendar: Calendar, place: Place) -> Period {
 // All that may differ between two jobs.
 pub data Week is Json { schedule: Schedule, limits: Limits }
 
-// A shift that's clear of sleep may not be once it's kept, if it takes a start across midnight.
+// Workdays never move, so a start that's taken across midnight can't be kept.
 pub fn Week.can_keep(self, shift: Int) -> Bool {
-  @limits.allow(shift) and not @schedule.moved(shift).routine().has_clash()
+  @limits.allow(shift)
+    and @schedule.days_crossing_midnight(shift).is_empty()
+    and not @schedule.moved(shift).routine().has_clash()
 }
 
 // The new place's own week, which is kept while it's switched off.
@@ -141,16 +143,25 @@ pub fn Plan.keep_shift(edit self, side: Side, shift: Int) {
 
   week = @week(side)
   if not week.can_keep(shift) { return }
+
+  prove every minute in 0..minutes_per_week {
+    moved = week.schedule.moved(shift).routine()
+    moved.is_working(minute) == tried.is_working(minute)
+      and moved.is_asleep(minute) == tried.is_asleep(minute)
+  } by {
+    moved_week_is_the_tried_one(week.schedule, i16(shift), minute)
+  }
+
   @set_week(side, Week { schedule: week.schedule.moved(shift), limits: week.limits.after(shift) })
 }
 
-// A shift that can be tried is only ever refused if it takes a start across midnight.
+// A shift that can be tried is refused just when it takes a start across midnight.
 pub proof fn tried_shift_can_be_kept(week: Week, shift: i16) {
   require advice.verdict(week.schedule.routine(), week.limits, shift) == :possible
-  require week.schedule.days_crossing_midnight(shift).is_empty()
 
-  claim week.can_keep(shift)
+  claim week.can_keep(shift) == week.schedule.days_crossing_midnight(shift).is_empty()
 
+  if not week.schedule.days_crossing_midnight(shift).is_empty() { return }
   spec kept = week.schedule.moved(shift).routine()
   prove every minute in 0..minutes_per_week {
     not (kept.is_working(minute) and kept.is_asleep(minute))

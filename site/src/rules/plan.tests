@@ -55,17 +55,23 @@ test "a shift isn't kept if it's past the limits, between the quarter hours or i
   expect plan == Plan.example()
 }
 
-test "a start that crosses midnight is kept as typed, unless that would overlap sleep" {
+test "a start that crosses midnight isn't kept, whether or not that would overlap sleep" {
   var plan = Plan.example()
   plan.schedule.work = Hours { from: 23 * 60, to: 5 * 60 }
   plan.schedule.workday_sleep = Hours { from: 9 * 60, to: 16 * 60 }
   plan.schedule.day_off_sleep = plan.schedule.workday_sleep
-  expect plan.week(:here).can_keep(120)
 
-  // Monday's 23:00 becomes Monday's 01:00, when this worker is in bed.
-  plan.schedule.set_sleep_on(0, Hours { from: 0, to: 8 * 60 })
+  // Monday's 23:00 would become Monday's 01:00, when this worker is in bed.
+  if each(false, true) { plan.schedule.set_sleep_on(0, Hours { from: 0, to: 8 * 60 }) }
   expect not plan.schedule.routine().shifted(120).has_clash()
   before = copy plan
-  plan.keep_shift(:here, 120)
+  plan.keep_shift(:here, each(60, 120))
   expect plan == before and plan.week(:here).can_keep(45)
+}
+
+test "a day with empty work doesn't stop a shift" {
+  var plan = Plan.example()
+  plan.schedule.set_work_on(4, Hours { from: 23 * 60, to: 23 * 60 })
+  plan.keep_shift(:here, 120)
+  expect plan.schedule.work == Hours { from: 11 * 60, to: 19 * 60 }
 }

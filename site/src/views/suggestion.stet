@@ -80,13 +80,8 @@ view Keep(year: outlook) {
   </div>
   if not crossing.is_empty() {
     <div class="alert warning" role="status">
-      "This takes the start of work on {words.weekday_list(crossing)} across midnight. "
-      "Keeping it would put that start at the other end of the same day, "
-      if can_keep {
-        "so check your workdays afterwards. The figures may change."
-      } else {
-        "and work would overlap sleep. Enter these hours and their days by hand instead."
-      }
+      "This takes the start of work on {words.weekday_list(crossing)} across midnight, so it can't be kept. "
+      "Enter these hours and their days by hand instead."
     </div>
   }
 }
