@@ -1,7 +1,7 @@
 import test_tabs { BrowserTab, css }
 import ../rules/plan { Plan }
 import ../rules/samples { split_day }
-import ../visiting { link_to, move_to, open_on_touch_screen, open_page, spot }
+import ../visiting { enter_hours, link_to, move_to, open_on_touch_screen, open_page, spot, totals }
 
 with test_tabs
 
@@ -143,4 +143,51 @@ test "a reading outlasts a scroll to the other hourglass, and a drag that ends o
   tab.finger_down(css("#here .jar-labels"), 20.0, 10.0)
   tab.cancel_touch()
   expect tab.count(css(".reading")) == 2
+}
+
+// Presses 22 December in Lisbon, and then moves to each of these distances across and down from
+// there.
+fn press_along(tab: BrowserTab, is_finger: Bool, path: [(F64, F64)]) {
+  (x, y) = spot(tab, "here", 12, 22, 12.0)
+  if is_finger {
+    tab.finger_down(left_glass, x, y)
+    for (across, down) in path { tab.finger_move(left_glass, x + across, y + down) }
+    tab.finger_up()
+  } else {
+    tab.point_at(left_glass, x, y)
+    tab.pointer_down()
+    for (across, down) in path { tab.point_at(left_glass, x + across, y + down) }
+    tab.pointer_up()
+  }
+}
+
+test "a tap that slips only reads the day, but a drag may come back as near" {
+  set_time_limit(120s)
+  tab = open_on_touch_screen()
+  for slip in [2.0, 7.0] {
+    press_along(tab, true, [(slip, 0.0)])
+    expect tab.has_text(css("#here .reading"), "22 Dec · 39 min of free sun")
+    expect totals(tab) == ["1,913 h", "1,806 h"]
+  }
+
+  (x, y) = spot(tab, "here", 12, 22, 12.0)
+  tab.finger_down(left_glass, x, y)
+  tab.finger_move(left_glass, x + 26.0, y)
+  expect shift_shown(tab) == "2 h later"
+  tab.finger_move(left_glass, x + 3.0, y)
+  expect shift_shown(tab) == "15 min later"
+  tab.finger_up()
+  tab.tap(css("#here .verdict button"))
+  press_along(tab, true, [(-2.0, 0.0)])
+  tab.tap(css("#here .keep button"))
+  expect tab.value("Work from") == "11:00"
+}
+
+test "a slip of one pixel doesn't move hours that overlap sleep" {
+  set_time_limit(120s)
+  is_finger = each(false, true)
+  tab = if is_finger { open_on_touch_screen() } else { open_page() }
+  enter_hours(tab, "Work", "06:00", "14:00")
+  press_along(tab, is_finger, [(1.0, 0.0)])
+  expect shift_shown(tab) == "usual hours" and totals(tab) == ["2,377 h", "2,086 h"]
 }
