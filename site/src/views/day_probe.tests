@@ -146,19 +146,27 @@ test "a reading outlasts a scroll to the other hourglass, and a drag that ends o
 }
 
 // Presses 22 December in Lisbon, and then moves to each of these distances across and down from
-// there.
+// there. They're on the screen, since a trial's headline may move the hourglass.
 fn press_along(tab: BrowserTab, is_finger: Bool, path: [(F64, F64)]) {
   (x, y) = spot(tab, "here", 12, 22, 12.0)
   if is_finger {
     tab.finger_down(left_glass, x, y)
-    for (across, down) in path { tab.finger_move(left_glass, x + across, y + down) }
-    tab.finger_up()
   } else {
     tab.point_at(left_glass, x, y)
     tab.pointer_down()
-    for (across, down) in path { tab.point_at(left_glass, x + across, y + down) }
-    tab.pointer_up()
   }
+
+  top = tab.bounding_box(left_glass).y
+  for (across, down) in path {
+    (to_x, to_y) = (x + across, y + down + top - tab.bounding_box(left_glass).y)
+    if is_finger {
+      tab.finger_move(left_glass, to_x, to_y)
+    } else {
+      tab.point_at(left_glass, to_x, to_y)
+    }
+  }
+
+  if is_finger { tab.finger_up() } else { tab.pointer_up() }
 }
 
 test "a tap that slips only reads the day, but a drag may come back as near" {
@@ -190,4 +198,52 @@ test "a slip of one pixel doesn't move hours that overlap sleep" {
   enter_hours(tab, "Work", "06:00", "14:00")
   press_along(tab, is_finger, [(1.0, 0.0)])
   expect shift_shown(tab) == "usual hours" and totals(tab) == ["2,377 h", "2,086 h"]
+}
+
+// Each is one pixel long, so a slip is measured in a straight line.
+const directions = [
+  (1.0, 0.0), (0.6, 0.8), (0.0, 1.0), (-0.8, 0.6), (-1.0, 0.0), (-0.6, -0.8), (0.0, -1.0),
+  (0.8, -0.6),
+]
+
+test "no way of reading a day starts, changes or ends a trial" {
+  set_time_limit(300s)
+  (is_finger, slack) = each((true, 8.0), (false, 3.0))
+  tab = if is_finger { open_on_touch_screen() } else { open_page() }
+
+  // Work from 06:00 overlaps sleep, so the least drag there moves it a long way.
+  for (start, shift) in [("09:00", "0"), ("09:00", "60"), ("06:00", "0"), ("06:00", "105")] {
+    tab.type("Work from", start)
+    tab.type("Try a shift", shift)
+    always(
+      () => tab.value("Try a shift") == shift,
+      () => {
+        press_along(tab, is_finger, directions.map(((x, y)) => (x * slack, y * slack)))
+        expect tab.has_text(css("#here .reading"), "Dec")
+        point_at(tab, 6, 21, hour: 20.0)
+        for key in ["down", "pageup", "escape"] { tab.press_in("A day in Lisbon", key) }
+      },
+    )
+  }
+}
+
+test "a press that's interrupted doesn't bring back a trial that has ended meanwhile" {
+  set_time_limit(120s)
+  (tab, other) = (open_page(), open_page())
+  tab.type("Try a shift", "60")
+  tab.finger_down("A day in Lisbon", 100.0, 100.0)
+  other.type("Work to", "16:00")
+  if each(false, true) { tab.cancel_touch() } else { tab.press_in("A day in Lisbon", "escape") }
+  expect shift_shown(tab) == "usual hours"
+}
+
+test "a press that goes any further, in any direction, is a drag" {
+  set_time_limit(300s)
+  (is_finger, distance) = each((true, 8.5), (false, 3.5))
+  tab = if is_finger { open_on_touch_screen() } else { open_page() }
+  for (x, y) in directions {
+    press_along(tab, is_finger, [(x * distance, y * distance), (3.0, 0.0)])
+    expect shift_shown(tab) == "15 min later"
+    tab.type("Try a shift", "0")
+  }
 }
