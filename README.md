@@ -8,7 +8,7 @@ Each year is an hourglass of light, with the clock running across it and the day
 - Set your sleep, work and travel, and a break if you have one. Any day can have hours of its own, and its own break or none.
 - Turn on **My week would be different there** to give the new place its own week, limits and tried shift. The headline then says how much of the difference is the place's, and how much is the new week's.
 - Say how far the workday may move. Each place is told the shift that rescues the most sun, all year or in winter. Press **Try it**, or drag the blind, and then **Make these my hours** if you like it. Point at the chart's bars, or use the left and right keys there, to read what each shift would gain.
-- Point at a day, or use the up and down keys, to read its sunrise, sunset and free sun. On a touch screen, tap a day, and tap outside the hourglasses to clear the reading.
+- Point at a day, or use the up and down keys, to read its sunrise, sunset and free sun. On a touch screen, tap a day, and tap outside the hourglasses to clear the reading. Reading a day never starts, changes or ends a trial.
 
 Your plan is saved in the browser, and **Copy a link** puts it in a link for a friend.
 
@@ -52,6 +52,7 @@ It's written in Stet, whose pages are experimental, and it has only been tried i
 - If the hours that you enter overlap, the page warns you and counts those minutes as sleep. It then suggests the best shift that clears sleep, even if that costs sun, or says that there's none.
 - Only quarter-hour shifts are tried, up to 4 hours each way, so you may be told to keep your hours when ten minutes earlier would rescue some sun. Of two that gain the same, the smaller move wins, and if they move as far, the earlier. One shift moves every workday. With one week, trying one moves it in both places. A trial isn't saved unless you keep it, and ends when its own week's hours change or its limits rule it out, in any tab.
 - When a shift is kept, a day's own hours stay its own, even if they match the usual ones. The button's row names the shift that's being tried, and has a hint when there's none, so that the chart doesn't move as a trial begins.
+- A press on an hourglass only reads its day, unless it gets more than 8 pixels from where it began, or 3 with a mouse. From then on it's a drag, even if it comes back. A pen counts as a finger.
 - A shift that's both past your limits and into sleep is marked as overlapping sleep. Asking for one that isn't allowed gives the nearest that is, or your usual hours if that's in the other direction. The slider's arrow keys go to the next allowed shift, or to your usual hours if those come first.
 - **Save it in place of mine** asks first, and names your own plan's places, even if another tab changes them meanwhile, and says if it has a second week. It doesn't ask if your plan is the example, or is the one that's shown. Back or Forward closes the question, and saves nothing.
 - If your saved plan can't be read, the example stands in for it, and the page says so until a plan is saved. The unread text is then kept in the browser's storage, as "plan.unread", so a link's plan replaces it without a question.
@@ -95,6 +96,7 @@ The proofs are in site/src/rules, apart from one in picture/frame.stet and one i
 - Where the cities are. 66 are within 0.15° of where the tz database puts them. For the other 41, it's only checked that their coordinates suit their clocks.
 - That the fields store what you type, explain what they refuse and show what a link has.
 - That the page gives the rules the right place, week and shift, from the forms, for the headline and when a shift is kept.
+- That reading a day leaves a trial alone, and where a press becomes a drag.
 - When **Make these my hours** shows, and that it ends its own trial alone.
 - That a shift that's being tried is within its own week's limits and clear of its sleep. The page asks the proved rule again whenever the plan changes, and a `tested claim` in state.stet checks the result after each event of a page test.
 - That neither a link nor an Undo replaces your plan unasked, even with two tabs, or Back and Forward, and that you're told of a saved plan that can't be read.

@@ -9,7 +9,16 @@ import ../rules/tally { Tally }
 import ../state
 import ../words
 
-data Drag { pointer: Int, start_x: F64, start_shift: Int }
+// A press only reads its day until it has slipped too far, and is a drag from then on.
+data Press { start: PointerEvent, start_shift: Int, is_drag: Bool = false }
+
+// A finger or a pen is less steady than a mouse.
+fn Press.is_left_by(self, event: PointerEvent) -> Bool {
+  slack = if event.touch or event.pen { 8.0 } else { 3.0 }
+
+  // The browser's positions aren't exact, so a slip of 8 pixels may come as 8.00001.
+  (event.client_x - @start.client_x).hypot(event.client_y - @start.client_y).round_to(2) > slack
+}
 
 // Both hourglasses read off the same day.
 var chosen_day: Int? = none
@@ -23,7 +32,7 @@ task clear_at_tap_outside {
 }
 
 pub view DayProbe(year: outlook, frame: Frame) {
-  var drag: Drag? = none
+  var held: Press? = none
 
   // The keys start from midwinter.
   live row = @chosen_day.map(day => frame.row_of(day)) else frame.row_count() / 2
@@ -41,23 +50,24 @@ pub view DayProbe(year: outlook, frame: Frame) {
   }
 
   fn press(event: PointerEvent) {
-    if event.button != 0 or @drag is not none { return }
+    if event.button != 0 or @held is not none { return }
     point(event)
-    @drag = Drag { pointer: event.id, start_x: event.x, start_shift: year.shift }
+    @held = Press { start: event, start_shift: year.shift }
   }
 
   fn move(event: PointerEvent) {
-    held = @drag else return point(event)
-    if held.pointer != event.id { return }
-    minutes = (event.x - held.start_x) / event.width * F64(minutes_per_day)
+    drag = @held else return point(event)
+    if drag.start.id != event.id or not (drag.is_drag or drag.is_left_by(event)) { return }
+    @held = Press { ..drag, is_drag: true }
+    minutes = (event.x - drag.start.x) / event.width * F64(minutes_per_day)
     state.try_shift(
       year.side,
-      held.start_shift + minutes.to_int_clamped(-minutes_per_day, minutes_per_day),
+      drag.start_shift + minutes.to_int_clamped(-minutes_per_day, minutes_per_day),
     )
   }
 
-  fn cancel_drag() {
-    if @drag.take() is some(held) { state.try_shift(year.side, held.start_shift) }
+  fn cancel_press() {
+    if @held.take() is some(drag) and drag.is_drag { state.try_shift(year.side, drag.start_shift) }
   }
 
   fn press_key(event: KeyEvent) {
@@ -66,7 +76,7 @@ pub view DayProbe(year: outlook, frame: Frame) {
       "ArrowDown" => choose_row(@row + 1)
       "PageUp" => choose_row(@row - 28)
       "PageDown" => choose_row(@row + 28)
-      "Escape" => if @drag is none { @chosen_day = none } else { cancel_drag() }
+      "Escape" => if @held is none { @chosen_day = none } else { cancel_press() }
       else => return
     }
 
@@ -75,7 +85,7 @@ pub view DayProbe(year: outlook, frame: Frame) {
 
   <div
     class="probe"
-    class.dragging={@drag is not none}
+    class.dragging={@held is not none}
     style.left="{frame.left()}px"
     style.top="{frame.top()}px"
     style.width="{frame.glass_width()}px"
@@ -89,8 +99,8 @@ pub view DayProbe(year: outlook, frame: Frame) {
     aria-valuetext="{@date}: {@share}. {@sun}"
     on.pointerdown={press(event)}
     on.pointermove={move(event)}
-    on.pointerup={if @drag?.pointer == event.id { @drag = none }}
-    on.pointercancel={cancel_drag()}
+    on.pointerup={if @held?.start.id == event.id { @held = none }}
+    on.pointercancel={cancel_press()}
     on.pointerleave={if not event.touch { @chosen_day = none }}
     on.keydown={press_key(event)}
   >
