@@ -1,6 +1,8 @@
 // Pressing a button straight after typing in a field, with no Enter or Tab between.
 import test_tabs { BrowserTab, css }
-import ./visiting { enter, open_on_touch_screen, open_page, totals }
+import ./rules/plan { Plan }
+import ./rules/schedule { Hours }
+import ./visiting { enter, link_to, open_on_touch_screen, open_page, totals }
 
 with test_tabs
 
@@ -43,4 +45,100 @@ test "a button works at the first press after a travel time that brings up a war
 
   expect tab.value(travel) == "75" and totals(tab) == ["1,453 h", "1,448 h"]
   expect tab.has_text(css("#controls .alert"), "overlaps sleep")
+}
+
+// Its break and its travel only just fit, so most changes bring up a warning.
+fn tight_plan() -> Plan {
+  var tight = Plan.example()
+  tight.schedule.work = Hours { from: 7 * 60 + 30, to: 17 * 60 }
+  tight.schedule.usual_break = Hours { from: 8 * 60, to: 16 * 60 }
+  tight
+}
+
+data Typing { field: Text, keys: List<Text>, does_count: Bool }
+
+// Each time is typed over, left half empty, and given an hour of 0, which a 12-hour clock only
+// completes as its field is left.
+fn times(fields: [Text]) -> List<Typing> {
+  fields.flat_map(field => [
+    Typing { field, keys: ["6"], does_count: true },
+    Typing { field, keys: ["backspace"], does_count: false },
+    Typing { field, keys: ["0"], does_count: true },
+  ])
+}
+
+fn texts(field: Str, good: Str?, refused: Str) -> List<Typing> {
+  [good, refused].filter_map(text => text).map(text => Typing {
+    field,
+    keys: ["ctrl+a"] + text.split(' ').list().map(key => Text(key)),
+    does_count: text == good,
+  })
+}
+
+fn Device.type(self, typing: Typing) {
+  @tab.focus(typing.field)
+  for key in typing.keys { @tab.press(key) }
+}
+
+test "after any typing, the first press copies the plan that a second would" {
+  set_time_limit(600s)
+  device = open_each_device()
+  tab = device.tab
+  typings = times(["Work from", "Break to", "Sleep before a workday to"])
+    + texts(travel, "7 5", "9 9 9")
+    + texts("Latitude, °N", "- 5 . 5", "9 5")
+    + texts("Longitude, °E", "- 7 5", "1 8 1")
+    + texts("Moving to", none, "o s l")
+
+  for typing in typings {
+    tab.visit(link_to(tight_plan()))
+    device.press(css("#there summary"))
+    device.type(typing)
+    tab.set_clipboard("")
+    device.press("Copy a link")
+    first = copied_link(tab)
+    device.press("Copy a link")
+    expect first == copied_link(tab) and (first != link_to(tight_plan())) == typing.does_count
+  }
+}
+
+test "after any typing in Day by day, the first press of Done closes it" {
+  set_time_limit(600s)
+  device = open_each_device()
+  for typing in times(["Monday's work from", "Friday's break to"]) {
+    device.tab.visit(link_to(tight_plan()))
+    device.press("Some days are different…")
+    device.type(typing)
+    device.press("Done")
+    expect device.tab.count(css("dialog")) == 0
+    expect device.tab.is_visible("Some days are different…") != typing.does_count
+  }
+}
+
+test "the buttons are ready for a number before its field is left" {
+  set_time_limit(300s)
+  device = open_each_device()
+  tab = device.tab
+  tab.type(travel, "45")
+  expect tab.is_enabled("Start over")
+  device.press("Start over")
+  expect tab.value(travel) == "30" and totals(tab) == ["1,913 h", "1,806 h"]
+
+  // This travel would end in bed if work were any more than 1 h 30 min later.
+  enter(tab, "Sleep before a workday from", "20:00")
+  tab.type(travel, "90")
+  expect tab.texts(css("#here .verdict strong")) == ["Start 1 h 30 min later, at 10:30."]
+  device.press(css("#here .verdict button"))
+  expect tab.value("Try a shift") == "90"
+}
+
+test "Try it tries the shift that's suggested for an hour of 0, which the same press completes" {
+  set_time_limit(120s)
+  device = open_each_device()
+  device.tab.type("Later by up to", "Not at all")
+  expect device.tab.texts(css("#here .verdict strong")) == ["Start 1 h 30 min earlier, at 07:30."]
+  device.type(Typing { field: "Sleep before a workday to", keys: ["0"], does_count: true })
+  device.press(css("#here .verdict button"))
+  expect device.tab.texts(css("#here .verdict strong")) == ["Start 2 h earlier, at 07:00."]
+  expect device.tab.value("Try a shift") == "-120"
 }
