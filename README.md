@@ -56,7 +56,8 @@ It's written in Stet, whose pages are experimental, and it has only been tried i
 - A shift that's both past your limits and into sleep is marked as overlapping sleep. Asking for one that isn't allowed gives the nearest that is, or your usual hours if that's in the other direction. The slider's arrow keys go to the next allowed shift, or to your usual hours if those come first.
 - **Save it in place of mine** asks first, and names your own plan's places, even if another tab changes them meanwhile, and says if it has a second week. It doesn't ask if your plan is the example, or is the one that's shown. Back or Forward closes the question, and saves nothing.
 - If your saved plan can't be read, the example stands in for it, and the page says so until a plan is saved. The unread text is then kept in the browser's storage, as "plan.unread", so a link's plan replaces it without a question.
-- A latitude, a longitude or a travel time that isn't in its range stays in its field, with the range under it, and the plan keeps its last good value. A time that's left half empty is put back, and says so. Either message goes when the plan next changes, if not before.
+- Times and numbers count as you type them, so a button works at the first press afterwards, and uses what you typed. Each one on the way is a change to the plan, which may end a trial.
+- A latitude, a longitude or a travel time that isn't in its range stays in its field, with the range under it, and the plan goes back to the value that it had before you began typing. A time that's left half empty is put back, and says so. Either message goes when the plan next changes, if not before.
 - On a narrow screen, the table has Free in daylight beside the month, and scrolls sideways for the rest.
 - Start over can be undone for ten seconds, or until the plan changes in any tab, or you go between a link's plan and your own.
 - A run of sunless days is counted from a day in this year, and carries on into the next, for up to a year. So it can be longer than this year's count of them.
@@ -94,7 +95,7 @@ The proofs are in site/src/rules, apart from one in picture/frame.stet and one i
 - Where the sun is, and so which minutes are light. Its height is compared with Meeus's longer formulas in every city, and at generated places and offsets from 2000 to 2100, to what's 0.01° at the horizon. Sample sunrises and sunsets in four cities are within a minute of NOAA's formulas, and Tromsø's polar night has the same dates.
 - The calendar's dates and weekdays, and when the clocks change. Every city's clocks are compared with the tz database from 2027 to 2037.
 - Where the cities are. 66 are within 0.15° of where the tz database puts them. For the other 41, it's only checked that their coordinates suit their clocks.
-- That the fields store what you type, explain what they refuse and show what a link has.
+- That the fields store what you type, explain what they refuse and show what a link has, and that the first press of a button after typing works.
 - That the page gives the rules the right place, week and shift, from the forms, for the headline and when a shift is kept.
 - That reading a day leaves a trial alone, and where a press becomes a drag.
 - When **Make these my hours** shows, and that it ends its own trial alone.

@@ -1,3 +1,4 @@
+import browser
 import time { TimeOfDay }
 import ../rules/schedule { Hours, Time }
 import ../state
@@ -45,6 +46,11 @@ pub view HoursFields(name: Str, hours: Hours, on.pick: Hours) {
   </form>
 }
 
+// The control that an event is in, if it's one that works by a click.
+fn pressed_in(event: Event) -> Element? {
+  event.target?.as<Element>()?.closest("button, summary, a, label:has([type=checkbox])")
+}
+
 // A time that's left half empty is never stored, so the field goes back to the one that counts.
 view TimeField(name: Str, minutes: Time, on.pick: Time, on.put_back) {
   var is_half_empty = false
@@ -52,6 +58,18 @@ view TimeField(name: Str, minutes: Time, on.pick: Time, on.put_back) {
   fn enter(text: Str) {
     @is_half_empty = text.is_empty()
     if TimeOfDay.read(text) is some(entered) { on.pick(entered.hour * 60 + entered.minute) }
+  }
+
+  // A 12-hour clock only completes an hour of 0 as the field is left, and a warning may follow. So
+  // a press takes the focus as it ends, when it's too late for that to move what was pressed.
+  task keep_focus_until_click {
+    run while @is_half_empty
+
+    document.on_mousedown(event => if pressed_in(event) is not none { event.prevent_default() })
+    document.on_click(
+      event => if pressed_in(event) is some(control) { control.focus(prevent_scroll: true) },
+      capture: true,
+    )
   }
 
   <input
