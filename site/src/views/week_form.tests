@@ -1,7 +1,9 @@
-import test_tabs { css, role, wait }
+import test_tabs { BrowserTab, css, role, wait }
 import ../rules/plan { Plan }
 import ../rules/schedule { Day, Hours }
-import ../visiting { enter, june_in_tromso, link_to, open_page, shutter_at }
+import ../visiting {
+  edit_week_in, enter, june_in_tromso, link_to, open_page, shutter_at, totals, week_switch,
+}
 
 with test_tabs
 
@@ -169,4 +171,54 @@ test "Day by day's heading covers none of the sentence under it, and stays in si
   wait(1s)
   top = tab.bounding_box(css("dialog")).y
   expect tab.bounding_box(sentence).y < top <= tab.bounding_box(css("dialog h2")).y
+}
+
+const day_by_day = css("dialog.day-by-day")
+const question = css("dialog:not(.day-by-day)")
+
+fn open_with_roster() -> BrowserTab {
+  tab = open_page()
+  tab.click("Some days are different…")
+  enter(tab, "Friday's work to", "13:00")
+  enter(tab, "Sunday's sleep to", "10:00")
+  tab
+}
+
+fn expect_question(tab: BrowserTab, days: Str) {
+  expect tab.has_text(
+    question,
+    "The hours and breaks that you set for {days} would be lost for good.",
+  )
+}
+
+test "Use the usual hours asks first, and either answer leaves Day by day open" {
+  set_time_limit(120s)
+  tab = open_with_roster()
+  saved = tab.stored(:local, "plan")
+  for is_escaped in [false, true, true] {
+    tab.click("Use the usual hours")
+    expect totals(tab) == ["2,046 h", "1,893 h"]
+    expect_question(tab, "Fri and Sun")
+    if is_escaped { tab.press("escape") } else { tab.click("Keep mine") }
+    expect tab.is_visible(day_by_day) and not tab.is_visible(question)
+    expect tab.stored(:local, "plan") == saved
+  }
+
+  tab.click("Use the usual hours")
+  tab.click("Replace my hours")
+  expect tab.is_visible(day_by_day) and totals(tab) == ["1,913 h", "1,806 h"]
+}
+
+test "with two weeks, only the one that's being edited loses its own hours" {
+  set_time_limit(120s)
+  (place, here, there) = each(("Lisbon", "1,913 h", "1,893 h"), ("Tromsø", "2,046 h", "1,806 h"))
+  tab = open_with_roster()
+  tab.click("Done")
+  tab.click(week_switch)
+  edit_week_in(tab, place)
+  tab.click("Different on Fri and Sun…")
+  tab.click("Use the usual hours")
+  expect tab.has_text(question, "Use the usual hours every day in {place}?")
+  tab.click("Replace my hours")
+  expect totals(tab) == [here, there]
 }
