@@ -3,6 +3,7 @@ import widgets/dialog { ConfirmDialog }
 import widgets/toasts { ToastList }
 import widgets/tooltips { Tooltips }
 import ./outlook { outlook }
+import ./rules/schedule { Schedule }
 import ./state
 import ./views/guide { Guide }
 import ./views/hourglass { Hourglass }
@@ -21,6 +22,9 @@ const config = site.Config { base: "./" }
 claim before state.keep_linked_plan() {
   dialog.confirm returned true or state.would_lose_own_plan returned false
 }
+
+// A roster is only wiped after a yes.
+claim before Schedule.forget_own_hours(_) { dialog.confirm returned true }
 
 view Page() {
   <main class="page dark">

@@ -222,3 +222,49 @@ test "with two weeks, only the one that's being edited loses its own hours" {
   tab.click("Replace my hours")
   expect totals(tab) == [here, there]
 }
+
+test "the question names each day that would lose anything, even one that's switched off" {
+  set_time_limit(120s)
+  short = Hours { from: 600, to: 660 }
+  var sent = Plan.example()
+  sent.schedule.days = [
+    Day { is_workday: true, own_work: sent.schedule.work },
+    Day { is_workday: true },
+    Day { is_workday: true, own_break: :skipped },
+    Day { is_workday: true, own_break: :taken(short) },
+    Day { is_workday: false, own_work: short },
+    Day { is_workday: false },
+    Day { is_workday: false, own_break: :taken(short) },
+  ]
+
+  tab = open_page(address: link_to(sent))
+  tab.click("Different on Mon, Wed and Thu…")
+  tab.click("Use the usual hours")
+  expect_question(tab, "Mon, Wed, Thu, Fri and Sun")
+}
+
+test "the question follows another tab's changes, and goes once it has nothing to ask" {
+  set_time_limit(120s)
+  (tab, other) = (open_with_roster(), open_page())
+  tab.click("Use the usual hours")
+  other.click("Different on Fri and Sun…")
+  enter(other, "Monday's work to", "15:00")
+  other.click("Done")
+  expect_question(tab, "Mon, Fri and Sun")
+  other.click("Start over")
+  expect tab.is_visible(day_by_day) and not tab.is_visible(question)
+  other.click("Undo")
+  expect not tab.is_visible(question) and tab.value("Monday's work to") == "15:00"
+}
+
+test "the question goes if another tab switches its week off, and so can't wipe the first week" {
+  set_time_limit(120s)
+  (tab, other) = (open_with_roster(), open_page())
+  tab.click("Done")
+  tab.click(week_switch)
+  tab.click("Different on Fri and Sun…")
+  tab.click("Use the usual hours")
+  expect_question(tab, "Fri and Sun")
+  other.click(week_switch)
+  expect tab.count(css("dialog")) == 0 and totals(tab) == ["2,046 h", "1,893 h"]
+}
