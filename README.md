@@ -55,6 +55,7 @@ It's written in Stet, whose pages are experimental, and it has only been tried i
 - A press on an hourglass only reads its day, unless it gets more than 8 pixels from where it began, or 3 with a mouse. From then on it's a drag, even if it comes back. A pen counts as a finger.
 - A shift that's both past your limits and into sleep is marked as overlapping sleep. Asking for one that isn't allowed gives the nearest that is, or your usual hours if that's in the other direction. The slider's arrow keys go to the next allowed shift, or to your usual hours if those come first.
 - **Save it in place of mine** asks first, and names your own plan's places, even if another tab changes them meanwhile, and says if it has a second week. It doesn't ask if your plan is the example, or is the one that's shown. Back or Forward closes the question, and saves nothing.
+- **Use the usual hours** asks first, and names the days that would lose their own hours or break, even a day that's switched off, and even if another tab changes them meanwhile. Declining or Escape changes nothing, and either answer leaves Day by day open. With two weeks, it only changes the one that you're editing.
 - If your saved plan can't be read, the example stands in for it, and the page says so until a plan is saved. The unread text is then kept in the browser's storage, as "plan.unread", so a link's plan replaces it without a question.
 - Times and numbers count as you type them, so a button works at the first press afterwards, and uses what you typed. Each one on the way is a change to the plan, which may end a trial.
 - A latitude, a longitude or a travel time that isn't in its range stays in its field, with the range under it, and the plan goes back to the value that it had before you began typing. A time that's left half empty is put back, and says so. Either message goes when the plan next changes, if not before.
@@ -64,7 +65,7 @@ It's written in Stet, whose pages are experimental, and it has only been tried i
 
 ## Its rules, and how they're checked
 
-The proofs are in site/src/rules, apart from one in picture/frame.stet and one in app.stet. They cover every input, and most say nothing of a call that panics. They start from the hours in a plan, the clock's reading and which minutes are light, and stop at the values that the views are given.
+The proofs are in site/src/rules, apart from one in picture/frame.stet and two in app.stet. They cover every input, and most say nothing of a call that panics. They start from the hours in a plan, the clock's reading and which minutes are light, and stop at the values that the views are given.
 
 **The week is the one that you entered.** It's proved that a minute of the week is sleep, or work and travel, just when your hours and breaks say so, even across midnight or the end of Sunday. A day off has no work of its own. The days that are said to overlap sleep are just those that do, the days that are said to count as no work are just the workdays that get none, and setting one day's hours or break changes nothing else (schedule.stet).
 
@@ -89,6 +90,8 @@ The proofs are in site/src/rules, apart from one in picture/frame.stet and one i
 **Every shift is tried.** It's proved that the chart is given each quarter of an hour from 4 hours earlier to 4 later, once and in order, with its true gain, and rightly marked as allowed, past your limits or overlapping sleep. The search that a drag or the slider uses finds the nearest allowed shift, or the earlier of two, and the one that the arrow keys use never sticks or skips one (advice.stet).
 
 **A link's plan doesn't replace yours without your say.** It's proved that **Save it in place of mine** only saves after a yes to a question, or after a check has found that nothing would be lost (app.stet). That check, what the question says, and that nothing else saves a link's plan are only tested.
+
+**Use the usual hours doesn't wipe your days without your say.** It's proved that it only wipes them after a yes to a question, and that the list of days for that question is just those that would lose something (app.stet, schedule.stet). What the question says, and which week it wipes, are only tested.
 
 **These are only tested:**
 

@@ -66,6 +66,7 @@ test "a day's own break needs no usual one, and goes with the day's other hours"
   tab.click("Tuesday's break")
   expect june_in_tromso(tab) == 300 - 5
   tab.click("Use the usual hours")
+  tab.click("Replace my hours")
   expect june_in_tromso(tab) == 300 and tab.is_checked("Tuesday's break")
 }
 

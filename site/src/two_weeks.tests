@@ -147,6 +147,7 @@ test "nothing that's entered for one place changes the other's figures, advice o
     if control == "Friday's work to" { tab.click("Some days are different…") }
     before = tab.texts(css("#{edited}"))
     if text.is_empty() { tab.click(control) } else { tab.type(control, text) }
+    if control == "Use the usual hours" { tab.click("Replace my hours") }
     tab.press("tab")
     expect tab.texts(css("#{edited}")) != before and tab.texts(css("#{other}")) == kept
   }

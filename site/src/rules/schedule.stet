@@ -173,9 +173,19 @@ pub fn Schedule.set_break_on(edit self, day: Weekday, hours: Hours?) {
   @days[day].own_break = if hours == @usual_break { none } else { own }
 }
 
+// The days that have anything of their own, even work that's kept while they're switched off.
+pub fn Schedule.days_to_forget(self) -> List<Weekday> {
+  weekdays.filter(day => @days[day] != Day { is_workday: @days[day].is_workday })
+}
+
 pub fn Schedule.forget_own_hours(edit self) {
   claim every day in 0..7 { @days[day] == Day { is_workday: old @days[day].is_workday } }
   claim self == Schedule { ..old self, days: @days }
+
+  // No day loses anything without being named first, and none is named for nothing.
+  claim every day in 0..7 {
+    (@days[day] != old @days[day]) == (old @days_to_forget()).has(day)
+  }
 
   for edit day in @days { day = Day { is_workday: day.is_workday } }
 }

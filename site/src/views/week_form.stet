@@ -183,12 +183,40 @@ view DayByDay(on.close) {
     </div>
     <Warnings/>
     <footer>
-      <button disabled={@unusual_days.is_empty()} on.click={change(it => it.forget_own_hours())}>
-        "Use the usual hours"
-      </button>
+      <UsualHoursButton/>
       <button class="primary" on.click={on.close()}>"Done"</button>
     </footer>
   </Dialog>
+}
+
+// This is only drawn in Day by day, so its question goes when that does.
+view UsualHoursButton() {
+  var is_asking = false
+
+  task ask {
+    run while @is_asking
+    restart on @week  // Another tab may change the days that the question names.
+
+    var usual = @week
+    days = usual.days_to_forget()
+    is_agreed = not days.is_empty()
+      and await dialog.confirm(
+        "Use the usual hours every day{@whose}?",
+        detail: "The hours and breaks that you set for {words.weekday_list(days)} would be lost for good.",
+        accept: "Replace my hours",
+        decline: "Keep mine",
+        is_destructive: true,
+      )
+
+    @is_asking = false
+    if not is_agreed { return }
+    usual.forget_own_hours()
+    change(it => it = usual)
+  }
+
+  <button disabled={@unusual_days.is_empty()} on.click={@is_asking = true}>
+    "Use the usual hours"
+  </button>
 }
 
 view DayRow(day: Weekday) {

@@ -143,8 +143,9 @@ test "a day can have its own hours, and be put back" {
   expect june_in_tromso(tab) == 278 + 4 * 5 - 4 * 3
   tab.click("Different on Fri and Sun…")
   tab.click("Use the usual hours")
+  tab.click("Replace my hours")
   tab.press("escape")
-  expect june_in_tromso(tab) == 278
+  expect tab.count(css("dialog")) == 0 and june_in_tromso(tab) == 278
 }
 
 test "a day that's given its own hours and then switched off is a day off" {
