@@ -4,8 +4,8 @@ import ./rules/advice { Limits }
 import ./rules/plan { Plan }
 import ./rules/schedule { Day, Hours }
 import ./visiting {
-  edit_week_in, enter, enter_both_sleeps, enter_hours, link_to, offer, open_page, spot, suggested,
-  totals, week_switch,
+  edit_week_in, enter, enter_both_sleeps, enter_hours, link_to, night_worker, offer, open_page,
+  spot, suggested, totals, week_switch,
 }
 
 with test_tabs
@@ -210,14 +210,6 @@ fn expect_refusal(tab: BrowserTab, days: Str) {
       "This takes the start of work on {days} across midnight, so it can't be kept. Enter these hours and their days by hand instead.",
     ]
   }
-}
-
-fn night_worker() -> Plan {
-  var nights = Plan.example()
-  nights.schedule.work = Hours { from: 23 * 60, to: 5 * 60 }
-  nights.schedule.workday_sleep = Hours { from: 9 * 60, to: 16 * 60 }
-  nights.schedule.day_off_sleep = nights.schedule.workday_sleep
-  nights
 }
 
 test "a start that crosses midnight is refused either way, but can be typed" {

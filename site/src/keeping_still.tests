@@ -1,6 +1,10 @@
 // The chart keeps its place on the screen, whatever a trial changes around it.
 import test_tabs { BrowserTab, css, wait }
-import ./visiting { enter_both_sleeps, enter_hours, open_on_touch_screen, open_page, totals }
+import ./rules/plan { Plan }
+import ./visiting {
+  enter_both_sleeps, enter_hours, link_to, night_worker, offer, open_on_touch_screen, open_page,
+  totals,
+}
 
 with test_tabs
 
@@ -29,5 +33,28 @@ test "the chart stays put as a trial that crosses midnight begins, changes and e
   for shift in [45, 0] {
     expect_still_when_pressed(tab, is_phone, bar("there", shift))
     expect tab.value("Try a shift") == "{shift}"
+  }
+}
+
+// A trial rewords the headline and the other place's panels too. In the tall windows the page is at
+// its top, or all in sight, so it has no room to scroll and make up for that.
+test "any bar stays put, and so does Try it, in any window and whatever the trial rewords" {
+  set_time_limit(600s)
+  (is_phone, width, height) =
+    each((true, 320, 640), (true, 390, 2800), (false, 720, 700), (false, 1100, 3200))
+
+  tab = if is_phone { open_on_touch_screen() } else { open_page() }
+  tab.resize(width, height)
+  for sent in [Plan.example(), night_worker(), offer()] {
+    tab.visit(link_to(sent))
+    for (side, shift) in [("there", 60), ("here", 75), ("there", -30), ("here", 0), ("there", 0)] {
+      expect_still_when_pressed(tab, is_phone, bar(side, shift))
+      expect tab.attribute(bar(side, shift), "aria-pressed") == "true"
+    }
+
+    for label in ["Try it", "Put it back"] {
+      expect tab.texts(css("#there .verdict button")) == [label]
+      expect_still_when_pressed(tab, is_phone, css("#there .verdict button"))
+    }
   }
 }

@@ -106,3 +106,11 @@ pub fn offer() -> Plan {
   offered.set_week(:there, week)
   offered
 }
+
+pub fn night_worker() -> Plan {
+  var nights = Plan.example()
+  nights.schedule.work = Hours { from: 23 * 60, to: 5 * 60 }
+  nights.schedule.workday_sleep = Hours { from: 9 * 60, to: 16 * 60 }
+  nights.schedule.day_off_sleep = nights.schedule.workday_sleep
+  nights
+}
