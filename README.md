@@ -51,7 +51,8 @@ It's written in Stet, whose pages are experimental, and it has only been tried i
 - Turning the switch on shows the new place's week, and a reload shows your present one. Whose week you're editing isn't saved. If both places have one name, they're marked "(now)" and "(new)". With one week, warnings name no place.
 - If the hours that you enter overlap, the page warns you and counts those minutes as sleep. It then suggests the best shift that clears sleep, even if that costs sun, or says that there's none.
 - Only quarter-hour shifts are tried, up to 4 hours each way, so you may be told to keep your hours when ten minutes earlier would rescue some sun. Of two that gain the same, the smaller move wins, and if they move as far, the earlier. One shift moves every workday. With one week, trying one moves it in both places. A trial isn't saved unless you keep it, and ends when its own week's hours change or its limits rule it out, in any tab.
-- When a shift is kept, a day's own hours stay its own, even if they match the usual ones. The button's row names the shift that's being tried, and has a hint when there's none, so that the chart doesn't move as a trial begins.
+- When a shift is kept, a day's own hours stay its own, even if they match the usual ones. The button's row names the shift that's being tried, and has a hint when there's none.
+- The bar that you press stays where it is on the screen as a trial begins, changes or ends, and so does Try it. The warning about midnight goes under the chart, and if the words above it take more lines or fewer, the page scrolls by as much.
 - A press on an hourglass only reads its day, unless it gets more than 8 pixels from where it began, or 3 with a mouse. From then on it's a drag, even if it comes back. A pen counts as a finger.
 - A shift that's both past your limits and into sleep is marked as overlapping sleep. Asking for one that isn't allowed gives the nearest that is, or your usual hours if that's in the other direction. The slider's arrow keys go to the next allowed shift, or to your usual hours if those come first.
 - **Save it in place of mine** asks first, and names your own plan's places, even if another tab changes them meanwhile, and says if it has a second week. It doesn't ask if your plan is the example, or is the one that's shown. Back or Forward closes the question, and saves nothing.
@@ -101,6 +102,7 @@ The proofs are in site/src/rules, apart from one in picture/frame.stet and two i
 - That the fields store what you type, explain what they refuse and show what a link has, and that the first press of a button after typing works.
 - That the page gives the rules the right place, week and shift, from the forms, for the headline and when a shift is kept.
 - That reading a day leaves a trial alone, and where a press becomes a drag.
+- That the chart stays put when it's pressed.
 - When **Make these my hours** shows, and that it ends its own trial alone.
 - That a shift that's being tried is within its own week's limits and clear of its sleep. The page asks the proved rule again whenever the plan changes, and a `tested claim` in state.stet checks the result after each event of a page test.
 - That neither a link nor an Undo replaces your plan unasked, even with two tabs, or Back and Forward, and that you're told of a saved plan that can't be read.

@@ -206,6 +206,7 @@ const warning = css("#here .suggestion .alert")
 fn expect_refusal(tab: BrowserTab, days: Str) {
   for side in ["here", "there"] {
     expect tab.is_disabled(keep_button(side))
+    expect tab.has_text(css("#{side} .keep"), ", across midnight.")
     expect tab.texts(css("#{side} .suggestion .alert")) == [
       "This takes the start of work on {days} across midnight, so it can't be kept. Enter these hours and their days by hand instead.",
     ]

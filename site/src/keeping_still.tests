@@ -14,7 +14,7 @@ fn expect_still_when_pressed(tab: BrowserTab, is_phone: Bool, target: Str) {
   tab.focus(target)
   before = tab.bounding_box(target)
   if is_phone { tab.tap(target) } else { tab.click(target) }
-  wait(100ms)
+  wait(1s)  // Any sooner, the next press in this place would be taken for a double one.
   after = tab.bounding_box(target)
   expect after.x.is_near(before.x, 1.0) and after.y.is_near(before.y, 1.0)
 }

@@ -40,6 +40,17 @@ em {
   min-height: 2.25rem;
 }
 
+/* The look's buttons are larger on a touch screen. */
+@media (pointer: coarse) {
+  .verdict button {
+    flex-basis: 6.75rem;
+  }
+
+  .keep {
+    min-height: 2.75rem;
+  }
+}
+
 .keep p {
   font-size: 0.8rem;
   line-height: 1.25;

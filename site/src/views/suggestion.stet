@@ -4,6 +4,7 @@ import ../rules/advice { Trial, furthest }
 import ../rules/plan { Side }
 import ../state
 import ../words
+import ./steady
 
 pub view Suggestion(year: outlook) {
   <div class="panel suggestion">
@@ -14,9 +15,10 @@ pub view Suggestion(year: outlook) {
         <Verdict year={year} best={best}/>
         if best.shift != 0 {
           is_tried = year.shift == best.shift
+          wanted = if is_tried { 0 } else { best.shift }
           <button
             class.primary={not is_tried}
-            on.click={state.try_shift(year.side, if is_tried { 0 } else { best.shift })}
+            on.click={steady.try_shift(year.side, wanted, "#{year.side.name} .verdict")}
           >
             if is_tried { "Put it back" } else { "Try it" }
           </button>
@@ -24,6 +26,7 @@ pub view Suggestion(year: outlook) {
       </div>
       <Keep year={year}/>
       <Chart side={year.side} trials={year.advice.trials} best={best} tried={year.shift}/>
+      <MidnightWarning year={year}/>
     } else {
       <p>
         "No quarter-hour shift within your limits keeps work clear of sleep. "
@@ -66,18 +69,23 @@ fn in_hours(minutes: Int) -> Text {
 // takes the focus when its button goes.
 view Keep(year: outlook) {
   can_keep = year.week.can_keep(year.shift)
-  crossing = year.week.schedule.days_crossing_midnight(year.shift)
 
   <div class="keep" tabindex="-1">
     if year.shift == 0 {
       <p>"Try a shift, and you can make it your usual hours."</p>
     } else {
-      <p>"Trying {words.shift(year.shift)}."</p>
+      <p>"Trying {words.shift(year.shift)}{if can_keep { "." } else { ", across midnight." }}"</p>
       <button class="primary" disabled={not can_keep} on.click={state.keep_shift(year.side)}>
         "Make these my hours"
       </button>
     }
   </div>
+}
+
+// This goes under the chart, so that it pushes neither that nor the buttons as it comes.
+view MidnightWarning(year: outlook) {
+  crossing = year.week.schedule.days_crossing_midnight(year.shift)
+
   if not crossing.is_empty() {
     <div class="alert warning" role="status">
       "This takes the start of work on {words.weekday_list(crossing)} across midnight, so it can't be kept. "
@@ -117,7 +125,11 @@ view Chart(side: Side, trials: [Trial], best: Trial, tried: Int) {
         aria-label={describe(trial)}
         aria-pressed={trial.shift == tried}
         data-tip={describe(trial)}
-        on.click={if trial.verdict == :possible { state.try_shift(side, trial.shift) }}
+        on.click={
+          if trial.verdict == :possible {
+            steady.try_shift(side, trial.shift, "#{side.name} .chart")
+          }
+        }
         on.keydown={move_focus(i, event)}
       >
         <span
