@@ -48,7 +48,7 @@ It's written in Stet, whose pages are experimental, and it has only been tried i
 - A day's sleep is the one that ends on it, and its work is the one that begins on it. Travel is busy time, moves with work, and may begin the evening before. A day that's switched off keeps its own hours of work for when it's switched on again.
 - Hours that begin and end at the same time are empty, so 08:00 to 08:00 is no work. The page warns you of each workday like that, and says to enter a 24-hour shift by ending it a minute earlier. Days off and empty sleep get no warning.
 - Ticking Break gives 12:00 to 13:00, or in Day by day the usual break if there is one. A day that's set to what's usual follows the usual again, even if that's no break. A workday with empty work has no room for a break, so it gets both warnings.
-- Turning the switch on shows the new place's week, and a reload shows your present one. Whose week you're editing isn't saved. If both places have one name, they're marked "(now)" and "(new)". With one week, warnings name no place.
+- Turning the switch on shows the new place's week, and a reload shows your present one. Whose week you're editing isn't saved. If both places have one name, the forms and warnings mark them "(now)" and "(new)". With one week, warnings name no place.
 - If the hours that you enter overlap, the page warns you and counts those minutes as sleep. It then suggests the best shift that clears sleep, even if that costs sun, or says that there's none.
 - Only quarter-hour shifts are tried, up to 4 hours each way, so you may be told to keep your hours when ten minutes earlier would rescue some sun. Of two that gain the same, the smaller move wins, and if they move as far, the earlier. One shift moves every workday. With one week, trying one moves it in both places. A trial isn't saved unless you keep it, and ends when its own week's hours change or its limits rule it out, in any tab.
 - When a shift is kept, a day's own hours stay its own, even if they match the usual ones. The button's row names the shift that's being tried, and has a hint when there's none.
@@ -58,11 +58,21 @@ It's written in Stet, whose pages are experimental, and it has only been tried i
 - **Save it in place of mine** asks first, and names your own plan's places, even if another tab changes them meanwhile, and says if it has a second week. It doesn't ask if your plan is the example, or is the one that's shown. Back or Forward closes the question, and saves nothing.
 - **Use the usual hours** asks first, and names the days that would lose their own hours or break, even a day that's switched off, and even if another tab changes them meanwhile. Declining or Escape changes nothing, and either answer leaves Day by day open. With two weeks, it only changes the one that you're editing.
 - If your saved plan can't be read, the example stands in for it, and the page says so until a plan is saved. The unread text is then kept in the browser's storage, as "plan.unread", so a link's plan replaces it without a question.
-- Times and numbers count as you type them, so a button works at the first press afterwards, and uses what you typed. Each one on the way is a change to the plan, which may end a trial.
-- A latitude, a longitude or a travel time that isn't in its range stays in its field, with the range under it, and the plan goes back to the value that it had before you began typing. A time that's left half empty is put back, and says so. Either message goes when the plan next changes, if not before.
+- Times and numbers count as you type them, so a button works at the first press afterwards, and uses what you typed. Typing 75 passes through 7, so any typing may end a trial.
+- A latitude, a longitude or a travel time that isn't in its range stays in its field, with the range under it, and the plan goes back to the value that it had before you began typing. A time that's left half empty is put back, with a message under its field if that's still showing. Either message goes when the plan next changes, if not before.
 - On a narrow screen, the table has Free in daylight beside the month, and scrolls sideways for the rest.
-- Start over can be undone for ten seconds, or until the plan changes in any tab, or you go between a link's plan and your own.
+- Start over can be undone for ten seconds, or until the plan changes in any tab, you reload, or you go between a link's plan and your own.
 - A run of sunless days is counted from a day in this year, and carries on into the next, for up to a year. So it can be longer than this year's count of them.
+
+## Limits
+
+- A broken link shows your own plan, and edits there are saved.
+- Start over asks nothing, and a reload loses its Undo.
+- A typed city has to be picked, and Enter in an empty field picks the first.
+- With two weeks in one city, the table's tabs have the same name.
+- Done puts back a half-empty time without a message.
+- Your own dates for clock changes are cut short at 360 pixels wide.
+- High contrast hides the charts' bars.
 
 ## Its rules, and how they're checked
 
