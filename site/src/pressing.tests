@@ -142,3 +142,12 @@ test "Try it tries the shift that's suggested for an hour of 0, which the same p
   expect device.tab.texts(css("#here .verdict strong")) == ["Start 2 h earlier, at 07:00."]
   expect device.tab.value("Try a shift") == "-120"
 }
+
+test "a press tries nothing if the hour that it completes leaves no shift to try" {
+  set_time_limit(120s)
+  device = open_each_device()
+  device.type(Typing { field: "Work from", keys: ["0"], does_count: true })
+  device.press(css(each("#here .verdict button", "#here .chart .best")))
+  expect device.tab.has_text(css("#here .suggestion"), "No quarter-hour shift within your limits")
+  expect device.tab.value("Work from") == "00:00" and device.tab.value("Try a shift") == "0"
+}

@@ -182,7 +182,7 @@ pub fn Schedule.forget_own_hours(edit self) {
   claim every day in 0..7 { @days[day] == Day { is_workday: old @days[day].is_workday } }
   claim self == Schedule { ..old self, days: @days }
 
-  // No day loses anything without being named first, and none is named for nothing.
+  // The days that the page asks about are just those that lose something.
   claim every day in 0..7 {
     (@days[day] != old @days[day]) == (old @days_to_forget()).has(day)
   }

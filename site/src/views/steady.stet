@@ -12,7 +12,8 @@ var headroom = 0.0
 pub action try_shift(side: Side, shift: Int, control: Text) {
   queue if running
 
-  before = page.rect(control) else panic("a control that's pressed is drawn")
+  // The same press may have completed a time that leaves no shift to try.
+  before = page.rect(control) else return
   state.try_shift(side, shift)
   await next_draw()
   after = page.rect(control) else return
