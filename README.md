@@ -58,7 +58,7 @@ It's written in Stet, whose pages are experimental, and it has only been tried i
 - **Save it in place of mine** asks first, and names your own plan's places, even if another tab changes them meanwhile, and says if it has a second week. It doesn't ask if your plan is the example, or is the one that's shown. Back or Forward closes the question, and saves nothing.
 - **Use the usual hours** asks first, and names the days that would lose their own hours or break, even a day that's switched off, and even if another tab changes them meanwhile. Declining or Escape changes nothing, and either answer leaves Day by day open. With two weeks, it only changes the one that you're editing.
 - If your saved plan can't be read, the example stands in for it, and the page says so until a plan is saved. The unread text is then kept in the browser's storage, as "plan.unread", so a link's plan replaces it without a question.
-- Times and numbers count as you type them, so a button works at the first press afterwards, and uses what you typed. Typing 75 passes through 7, so any typing may end a trial.
+- Times and numbers count as you type them, so a button that's enabled works at the first press afterwards, and uses what you typed. Typing 75 passes through 7, so any typing may end a trial.
 - A latitude, a longitude or a travel time that isn't in its range stays in its field, with the range under it, and the plan goes back to the value that it had before you began typing. A time that's left half empty is put back, with a message under its field if that's still showing. Either message goes when the plan next changes, if not before.
 - On a narrow screen, the table has Free in daylight beside the month, and scrolls sideways for the rest.
 - Start over can be undone for ten seconds, or until the plan changes in any tab, you reload, or you go between a link's plan and your own.
@@ -73,6 +73,10 @@ It's written in Stet, whose pages are experimental, and it has only been tried i
 - Done puts back a half-empty time without a message.
 - Your own dates for clock changes are cut short at 360 pixels wide.
 - High contrast hides the charts' bars.
+- Touch has only been tried by emulation.
+- On a phone, a drag that begins a trial can move the hourglass by a line.
+- In the untouched example, Start over stays disabled while an hour is a lone 0.
+- Typing in a number field can withdraw Start over's Undo, even if the text is refused.
 
 ## Its rules, and how they're checked
 
