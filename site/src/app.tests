@@ -2,7 +2,8 @@ import test_tabs { BrowserTab, css, open_blank_tab, wait }
 import ./rules/advice { Limits }
 import ./rules/plan { Plan, Side }
 import ./rules/schedule { Hours, Schedule }
-import ./visiting { link_to, offer, open_page, week_switch }
+import ./testing/pointers { open_page }
+import ./visiting { link_to, offer, week_switch }
 import ./words
 
 with test_tabs

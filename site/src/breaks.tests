@@ -1,6 +1,7 @@
 // A break in the workday, from its fields to the figures, the blind and the advice.
 import test_tabs { css, role }
-import ./visiting { enter, enter_hours, june_in_tromso, open_page, shutter_at, suggested, totals }
+import ./testing/pointers { open_page }
+import ./visiting { enter, enter_hours, june_in_tromso, shutter_at, suggested, totals }
 
 with test_tabs
 

@@ -3,9 +3,10 @@ import test_tabs { BrowserTab, css }
 import ./rules/advice { Limits }
 import ./rules/plan { Plan }
 import ./rules/schedule { Day, Hours }
+import ./testing/pointers { open_page }
 import ./visiting {
-  edit_week_in, enter, enter_both_sleeps, enter_hours, link_to, night_worker, offer, open_page,
-  spot, suggested, totals, week_switch,
+  edit_week_in, enter, enter_both_sleeps, enter_hours, link_to, night_worker, offer, spot,
+  suggested, totals, week_switch,
 }
 
 with test_tabs

@@ -1,19 +1,17 @@
 // The chart keeps its place on the screen, whatever a trial changes around it.
 import test_tabs { BrowserTab, css, wait }
 import ./rules/plan { Plan }
-import ./visiting {
-  enter_both_sleeps, enter_hours, link_to, night_worker, offer, open_on_touch_screen, open_page,
-  totals,
-}
+import ./testing/pointers { Pointer, open_page }
+import ./visiting { enter_both_sleeps, enter_hours, link_to, night_worker, offer, totals }
 
 with test_tabs
 
 fn bar(side: Str, shift: Int) -> Text { css("#bar-{side}-{16 + shift / 15}") }
 
-fn expect_still_when_pressed(tab: BrowserTab, is_phone: Bool, target: Str) {
+fn expect_still_when_pressed(tab: BrowserTab, pointer: Pointer, target: Str) {
   tab.focus(target)
   before = tab.bounding_box(target)
-  if is_phone { tab.tap(target) } else { tab.click(target) }
+  pointer.press(tab, target)
   wait(1s)  // Any sooner, the next press in this place would be taken for a double one.
   after = tab.bounding_box(target)
   expect after.x.is_near(before.x, 1.0) and after.y.is_near(before.y, 1.0)
@@ -21,17 +19,17 @@ fn expect_still_when_pressed(tab: BrowserTab, is_phone: Bool, target: Str) {
 
 test "the chart stays put as a trial that crosses midnight begins, changes and ends" {
   set_time_limit(120s)
-  (is_phone, is_nights) = (each(false, true), each(true, false))
-  tab = if is_phone { open_on_touch_screen() } else { open_page() }
+  (pointer, is_nights) = (each(Pointer.all), each(true, false))
+  tab = open_page(pointer: pointer)
   if is_nights {
     enter_hours(tab, "Work", "23:00", "07:00")
     enter_both_sleeps(tab, "11:00", "18:00")
   }
 
-  expect_still_when_pressed(tab, is_phone, bar("there", 60))
+  expect_still_when_pressed(tab, pointer, bar("there", 60))
   expect totals(tab) == if is_nights { ["1,584 h", "1,821 h"] } else { ["1,981 h", "1,862 h"] }
   for shift in [45, 0] {
-    expect_still_when_pressed(tab, is_phone, bar("there", shift))
+    expect_still_when_pressed(tab, pointer, bar("there", shift))
     expect tab.value("Try a shift") == "{shift}"
   }
 }
@@ -40,21 +38,25 @@ test "the chart stays put as a trial that crosses midnight begins, changes and e
 // its top, or all in sight, so it has no room to scroll and make up for that.
 test "any bar stays put, and so does Try it, in any window and whatever the trial rewords" {
   set_time_limit(600s)
-  (is_phone, width, height) =
-    each((true, 320, 640), (true, 390, 2800), (false, 720, 700), (false, 1100, 3200))
+  (pointer, width, height) = each(
+    (Pointer.finger, 320, 640),
+    (Pointer.finger, 390, 2800),
+    (Pointer.mouse, 720, 700),
+    (Pointer.mouse, 1100, 3200),
+  )
 
-  tab = if is_phone { open_on_touch_screen() } else { open_page() }
+  tab = open_page(pointer: pointer)
   tab.resize(width, height)
   for sent in [Plan.example(), night_worker(), offer()] {
     tab.visit(link_to(sent))
     for (side, shift) in [("there", 60), ("here", 75), ("there", -30), ("here", 0), ("there", 0)] {
-      expect_still_when_pressed(tab, is_phone, bar(side, shift))
+      expect_still_when_pressed(tab, pointer, bar(side, shift))
       expect tab.attribute(bar(side, shift), "aria-pressed") == "true"
     }
 
     for label in ["Try it", "Put it back"] {
       expect tab.texts(css("#there .verdict button")) == [label]
-      expect_still_when_pressed(tab, is_phone, css("#there .verdict button"))
+      expect_still_when_pressed(tab, pointer, css("#there .verdict button"))
     }
   }
 }

@@ -2,34 +2,29 @@
 import test_tabs { BrowserTab, css }
 import ./rules/plan { Plan }
 import ./rules/schedule { Hours }
-import ./visiting { enter, link_to, open_on_touch_screen, open_page, totals }
+import ./testing/pointers { Pointer, open_page }
+import ./visiting { enter, link_to, totals }
 
 with test_tabs
 
 const travel = "Minutes' travel each way"
 
-data Device { tab: BrowserTab, is_phone: Bool }
-
-fn open_each_device() -> Device {
-  is_phone = each(false, true)
-  tab = if is_phone { open_on_touch_screen() } else { open_page() }
-  if not is_phone { tab.resize(1280, 720) }
-  Device { tab, is_phone }
-}
-
-fn Device.press(self, button: Str) {
-  if @is_phone { @tab.tap(button) } else { @tab.click(button) }
+// A laptop's window is short, so the form scrolls.
+fn open_on_laptop_or_phone(pointer: Pointer) -> BrowserTab {
+  tab = open_page(pointer: pointer)
+  if pointer == :mouse { tab.resize(1280, 720) }
+  tab
 }
 
 fn copied_link(tab: BrowserTab) -> Text { "/?{(tab.copied() else "").cut('?').1 else ""}" }
 
 test "a button works at the first press after a travel time that brings up a warning" {
   set_time_limit(300s)
-  (device, button) = (open_each_device(), each("Copy a link", "Best in winter", "Start over"))
-  tab = device.tab
+  (pointer, button) = (each(Pointer.all), each("Copy a link", "Best in winter", "Start over"))
+  tab = open_on_laptop_or_phone(pointer)
   enter(tab, "Work from", "08:00")
   tab.type(travel, "75")
-  device.press(button)
+  pointer.press(tab, button)
   if button == "Start over" {
     expect totals(tab) == ["1,913 h", "1,806 h"] and tab.value(travel) == "30"
     expect tab.is_disabled("Start over")
@@ -75,15 +70,15 @@ fn texts(field: Str, good: Str?, refused: Str) -> List<Typing> {
   })
 }
 
-fn Device.type(self, typing: Typing) {
-  @tab.focus(typing.field)
-  for key in typing.keys { @tab.press(key) }
+fn type_keys(tab: BrowserTab, typing: Typing) {
+  tab.focus(typing.field)
+  for key in typing.keys { tab.press(key) }
 }
 
 test "after any typing, the first press copies the plan that a second would" {
   set_time_limit(600s)
-  device = open_each_device()
-  tab = device.tab
+  pointer = each(Pointer.all)
+  tab = open_on_laptop_or_phone(pointer)
   typings = times(["Work from", "Break to", "Sleep before a workday to"])
     + texts(travel, "7 5", "9 9 9")
     + texts("Latitude, °N", "- 5 . 5", "9 5")
@@ -92,62 +87,65 @@ test "after any typing, the first press copies the plan that a second would" {
 
   for typing in typings {
     tab.visit(link_to(tight_plan()))
-    device.press(css("#there summary"))
-    device.type(typing)
+    pointer.press(tab, css("#there summary"))
+    type_keys(tab, typing)
     tab.set_clipboard("")
-    device.press("Copy a link")
+    pointer.press(tab, "Copy a link")
     first = copied_link(tab)
-    device.press("Copy a link")
+    pointer.press(tab, "Copy a link")
     expect first == copied_link(tab) and (first != link_to(tight_plan())) == typing.does_count
   }
 }
 
 test "after any typing in Day by day, the first press of Done closes it" {
   set_time_limit(600s)
-  device = open_each_device()
+  pointer = each(Pointer.all)
+  tab = open_on_laptop_or_phone(pointer)
   for typing in times(["Monday's work from", "Friday's break to"]) {
-    device.tab.visit(link_to(tight_plan()))
-    device.press("Some days are different…")
-    device.type(typing)
-    device.press("Done")
-    expect device.tab.count(css("dialog")) == 0
-    expect device.tab.is_visible("Some days are different…") != typing.does_count
+    tab.visit(link_to(tight_plan()))
+    pointer.press(tab, "Some days are different…")
+    type_keys(tab, typing)
+    pointer.press(tab, "Done")
+    expect tab.count(css("dialog")) == 0
+    expect tab.is_visible("Some days are different…") != typing.does_count
   }
 }
 
 test "the buttons are ready for a number before its field is left" {
   set_time_limit(300s)
-  device = open_each_device()
-  tab = device.tab
+  pointer = each(Pointer.all)
+  tab = open_on_laptop_or_phone(pointer)
   tab.type(travel, "45")
   expect tab.is_enabled("Start over")
-  device.press("Start over")
+  pointer.press(tab, "Start over")
   expect tab.value(travel) == "30" and totals(tab) == ["1,913 h", "1,806 h"]
 
   // This travel would end in bed if work were any more than 1 h 30 min later.
   enter(tab, "Sleep before a workday from", "20:00")
   tab.type(travel, "90")
   expect tab.texts(css("#here .verdict strong")) == ["Start 1 h 30 min later, at 10:30."]
-  device.press(css("#here .verdict button"))
+  pointer.press(tab, css("#here .verdict button"))
   expect tab.value("Try a shift") == "90"
 }
 
 test "Try it tries the shift that's suggested for an hour of 0, which the same press completes" {
   set_time_limit(120s)
-  device = open_each_device()
-  device.tab.type("Later by up to", "Not at all")
-  expect device.tab.texts(css("#here .verdict strong")) == ["Start 1 h 30 min earlier, at 07:30."]
-  device.type(Typing { field: "Sleep before a workday to", keys: ["0"], does_count: true })
-  device.press(css("#here .verdict button"))
-  expect device.tab.texts(css("#here .verdict strong")) == ["Start 2 h earlier, at 07:00."]
-  expect device.tab.value("Try a shift") == "-120"
+  pointer = each(Pointer.all)
+  tab = open_on_laptop_or_phone(pointer)
+  tab.type("Later by up to", "Not at all")
+  expect tab.texts(css("#here .verdict strong")) == ["Start 1 h 30 min earlier, at 07:30."]
+  type_keys(tab, Typing { field: "Sleep before a workday to", keys: ["0"], does_count: true })
+  pointer.press(tab, css("#here .verdict button"))
+  expect tab.texts(css("#here .verdict strong")) == ["Start 2 h earlier, at 07:00."]
+  expect tab.value("Try a shift") == "-120"
 }
 
 test "a press tries nothing if the hour that it completes leaves no shift to try" {
   set_time_limit(120s)
-  device = open_each_device()
-  device.type(Typing { field: "Work from", keys: ["0"], does_count: true })
-  device.press(css(each("#here .verdict button", "#here .chart .best")))
-  expect device.tab.has_text(css("#here .suggestion"), "No quarter-hour shift within your limits")
-  expect device.tab.value("Work from") == "00:00" and device.tab.value("Try a shift") == "0"
+  pointer = each(Pointer.all)
+  tab = open_on_laptop_or_phone(pointer)
+  type_keys(tab, Typing { field: "Work from", keys: ["0"], does_count: true })
+  pointer.press(tab, css(each("#here .verdict button", "#here .chart .best")))
+  expect tab.has_text(css("#here .suggestion"), "No quarter-hour shift within your limits")
+  expect tab.value("Work from") == "00:00" and tab.value("Try a shift") == "0"
 }

@@ -1,6 +1,7 @@
 // What any field that's typed in does with an entry that it can't take.
 import test_tabs { BrowserTab, css, role }
-import ./visiting { enter, open_page }
+import ./testing/pointers { Pointer, open_page }
+import ./visiting { enter }
 
 with test_tabs
 
@@ -29,10 +30,10 @@ const numbers = [
   },
 ]
 
-fn open_on_phone() -> BrowserTab {
-  tab = open_page()
+fn open_narrow_with_details(pointer: Pointer) -> BrowserTab {
+  tab = open_page(pointer: pointer)
   tab.resize(390, 800)
-  tab.click(css("#there summary"))
+  pointer.press(tab, css("#there summary"))
   tab
 }
 
@@ -46,7 +47,7 @@ fn is_explained_beside(tab: BrowserTab, label: Str) -> Bool {
 test "each number takes its whole range, and explains anything else beside its field" {
   set_time_limit(300s)
   number = each(numbers)
-  tab = open_on_phone()
+  tab = open_narrow_with_details(each(Pointer.all))
   expect tab.count(css(":is(#there, #controls) [type=number]")) == numbers.size
   for text in number.ends {
     enter(tab, number.label, text)
@@ -67,15 +68,16 @@ test "each number takes its whole range, and explains anything else beside its f
 
 test "a half-empty time is explained beside its field, without getting in a click's way" {
   set_time_limit(120s)
-  tab = open_on_phone()
+  pointer = each(Pointer.all)
+  tab = open_narrow_with_details(pointer)
   tab.press_in("Work to", "backspace")
-  tab.click("Some days are different…")
-  tab.click("Done")
+  pointer.press(tab, "Some days are different…")
+  pointer.press(tab, "Done")
   expect is_explained_beside(tab, "Work to") and tab.value("Work to") == "17:00"
-  tab.click("Friday")
+  pointer.press(tab, "Friday")
   expect tab.count(message) == 0
   tab.press_in("Work to", "backspace")
-  tab.click("Friday")
+  pointer.press(tab, "Friday")
   expect tab.count(message) == 0 and tab.value("Work to") == "17:00"
 }
 

@@ -1,8 +1,9 @@
 // A week for each place, each with its own figures, advice and trial.
 import test_tabs { BrowserTab, css, role, wait }
+import ./testing/pointers { Pointer, open_page }
 import ./visiting {
-  edit_week_in, enter, enter_hours, june_in_tromso, link_to, move_to, offer, open_on_touch_screen,
-  open_page, shutter_at, spot, suggested, totals, week_switch,
+  edit_week_in, enter, enter_hours, june_in_tromso, link_to, move_to, offer, shutter_at, spot,
+  suggested, totals, week_switch,
 }
 
 with test_tabs
@@ -190,13 +191,13 @@ test "each warning names its place, whichever week is being edited" {
 
 test "what's left typed in one place's field never reaches the other's" {
   set_time_limit(120s)
-  tab = open_on_touch_screen()
+  tab = open_page(pointer: :finger)
   tab.click(week_switch)
   lisbon = css("#controls [role=tab]", text: "Lisbon")
-  is_tapped = each(false, true)
+  pointer = each(Pointer.all)
   for typed in ["20", "300"] {
     tab.type(travel, typed)
-    if is_tapped { tab.tap(lisbon) } else { tab.click(lisbon) }
+    pointer.press(tab, lisbon)
     expect tab.value(travel) == "30" and tab.count(role(:alert)) == 0
     edit_week_in(tab, "Tromsø")
     expect tab.value(travel) == "20"

@@ -1,30 +1,10 @@
-// What the page tests share. Their clock is in 2027. The figures that they expect were worked out
-// apart from this code, a minute at a time, from NOAA's formulas and the tz database.
+// What the page tests share. The figures that they expect were worked out apart from this code,
+// a minute at a time, from NOAA's formulas and the tz database.
 import json
-import test_tabs { BrowserTab, css, open_blank_tab, wait }
+import test_tabs { BrowserTab, css }
 import ./rules/plan { Plan }
 import ./rules/samples { day_of }
 import ./rules/schedule { Hours }
-
-// The window is tall, so that each day's row is more than a pixel high.
-pub fn open_page(address: Str = "/", is_still: Bool = true) -> BrowserTab {
-  tab = open_blank_tab()
-  tab.resize(1400, 1100)
-  tab.set_reduced_motion(is_still)
-  tab.visit(address)
-  wait(100ms)
-  tab
-}
-
-pub fn open_on_touch_screen() -> BrowserTab {
-  tab = open_blank_tab()
-  tab.add_touch_screen()
-  tab.resize(390, 800)
-  tab.set_reduced_motion(true)
-  tab.visit("/")
-  wait(100ms)
-  tab
-}
 
 pub fn link_to(shared: Plan) -> Text {
   address: Href = "/?plan={json.encode(shared)}"

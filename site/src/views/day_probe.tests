@@ -1,7 +1,8 @@
 import test_tabs { BrowserTab, css }
 import ../rules/plan { Plan }
 import ../rules/samples { split_day }
-import ../visiting { enter_hours, link_to, move_to, open_on_touch_screen, open_page, spot, totals }
+import ../testing/pointers { Pointer, open_page }
+import ../visiting { enter_hours, link_to, move_to, spot, totals }
 
 with test_tabs
 
@@ -107,7 +108,7 @@ test "a finger neither moves the mouse's drag nor ends it" {
 
 test "a tap on an hourglass gives both a reading, and a tap on the title clears them" {
   set_time_limit(120s)
-  tab = open_on_touch_screen()
+  tab = open_page(pointer: :finger)
   tab.tap("A day in Lisbon")
   expect tab.count(css(".reading")) == 2
   tab.tap(css("h1"))
@@ -116,7 +117,7 @@ test "a tap on an hourglass gives both a reading, and a tap on the title clears 
 
 test "a tap on anything but an hourglass clears the reading" {
   set_time_limit(300s)
-  tab = open_on_touch_screen()
+  tab = open_page(pointer: :finger)
   outside: List<Text> = [
     css(".headline"), css("#here .jar-labels"), css("#here summary"), "Friday", "Start over",
     "Work from", css("td", text: "March"), css("footer h3", text: "The jars"),
@@ -133,7 +134,7 @@ test "a tap on anything but an hourglass clears the reading" {
 
 test "a reading outlasts a scroll to the other hourglass, and a drag that ends off its own" {
   set_time_limit(120s)
-  tab = open_on_touch_screen()
+  tab = open_page(pointer: :finger)
   tab.finger_down("A day in Lisbon", 20.0, 100.0)
   tab.finger_move("A day in Lisbon", -30.0, 100.0)
   tab.finger_up()
@@ -147,33 +148,22 @@ test "a reading outlasts a scroll to the other hourglass, and a drag that ends o
 
 // Presses 22 December in Lisbon, and then moves to each of these distances across and down from
 // there. They're on the screen, since a trial's headline may move the hourglass.
-fn press_along(tab: BrowserTab, is_finger: Bool, path: [(F64, F64)]) {
+fn press_along(tab: BrowserTab, pointer: Pointer, path: [(F64, F64)]) {
   (x, y) = spot(tab, "here", 12, 22, 12.0)
-  if is_finger {
-    tab.finger_down(left_glass, x, y)
-  } else {
-    tab.point_at(left_glass, x, y)
-    tab.pointer_down()
-  }
-
+  pointer.go_down(tab, left_glass, x, y)
   top = tab.bounding_box(left_glass).y
   for (across, down) in path {
-    (to_x, to_y) = (x + across, y + down + top - tab.bounding_box(left_glass).y)
-    if is_finger {
-      tab.finger_move(left_glass, to_x, to_y)
-    } else {
-      tab.point_at(left_glass, to_x, to_y)
-    }
+    pointer.move(tab, left_glass, x + across, y + down + top - tab.bounding_box(left_glass).y)
   }
 
-  if is_finger { tab.finger_up() } else { tab.pointer_up() }
+  pointer.let_go(tab)
 }
 
 test "a tap that slips only reads the day, but a drag may come back as near" {
   set_time_limit(120s)
-  tab = open_on_touch_screen()
+  tab = open_page(pointer: :finger)
   for slip in [2.0, 7.0] {
-    press_along(tab, true, [(slip, 0.0)])
+    press_along(tab, :finger, [(slip, 0.0)])
     expect tab.has_text(css("#here .reading"), "22 Dec · 39 min of free sun")
     expect totals(tab) == ["1,913 h", "1,806 h"]
   }
@@ -186,17 +176,17 @@ test "a tap that slips only reads the day, but a drag may come back as near" {
   expect shift_shown(tab) == "15 min later"
   tab.finger_up()
   tab.tap(css("#here .verdict button"))
-  press_along(tab, true, [(-2.0, 0.0)])
+  press_along(tab, :finger, [(-2.0, 0.0)])
   tab.tap(css("#here .keep button"))
   expect tab.value("Work from") == "11:00"
 }
 
 test "a slip of one pixel doesn't move hours that overlap sleep" {
   set_time_limit(120s)
-  is_finger = each(false, true)
-  tab = if is_finger { open_on_touch_screen() } else { open_page() }
+  pointer = each(Pointer.all)
+  tab = open_page(pointer: pointer)
   enter_hours(tab, "Work", "06:00", "14:00")
-  press_along(tab, is_finger, [(1.0, 0.0)])
+  press_along(tab, pointer, [(1.0, 0.0)])
   expect shift_shown(tab) == "usual hours" and totals(tab) == ["2,377 h", "2,086 h"]
 }
 
@@ -208,8 +198,8 @@ const directions = [
 
 test "no way of reading a day starts, changes or ends a trial" {
   set_time_limit(300s)
-  (is_finger, slack) = each((true, 8.0), (false, 3.0))
-  tab = if is_finger { open_on_touch_screen() } else { open_page() }
+  (pointer, slack) = each((Pointer.finger, 8.0), (Pointer.mouse, 3.0))
+  tab = open_page(pointer: pointer)
 
   // Work from 06:00 overlaps sleep, so the least drag there moves it a long way.
   for (start, shift) in [("09:00", "0"), ("09:00", "60"), ("06:00", "0"), ("06:00", "105")] {
@@ -218,7 +208,7 @@ test "no way of reading a day starts, changes or ends a trial" {
     always(
       () => tab.value("Try a shift") == shift,
       () => {
-        press_along(tab, is_finger, directions.map(((x, y)) => (x * slack, y * slack)))
+        press_along(tab, pointer, directions.map(((x, y)) => (x * slack, y * slack)))
         expect tab.has_text(css("#here .reading"), "Dec")
         point_at(tab, 6, 21, hour: 20.0)
         for key in ["down", "pageup", "escape"] { tab.press_in("A day in Lisbon", key) }
@@ -239,10 +229,10 @@ test "a press that's interrupted doesn't bring back a trial that has ended meanw
 
 test "a press that goes any further, in any direction, is a drag" {
   set_time_limit(300s)
-  (is_finger, distance) = each((true, 8.5), (false, 3.5))
-  tab = if is_finger { open_on_touch_screen() } else { open_page() }
+  (pointer, distance) = each((Pointer.finger, 8.5), (Pointer.mouse, 3.5))
+  tab = open_page(pointer: pointer)
   for (x, y) in directions {
-    press_along(tab, is_finger, [(x * distance, y * distance), (3.0, 0.0)])
+    press_along(tab, pointer, [(x * distance, y * distance), (3.0, 0.0)])
     expect shift_shown(tab) == "15 min later"
     tab.type("Try a shift", "0")
   }

@@ -1,5 +1,6 @@
 import test_tabs { BrowserTab, TestColor, css, wait }
-import ../visiting { is_golden, move_to, open_page, shutter_at, spot }
+import ../testing/pointers { open_page }
+import ../visiting { is_golden, move_to, shutter_at, spot }
 
 with test_tabs
 

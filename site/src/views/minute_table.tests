@@ -1,5 +1,5 @@
 import test_tabs { BrowserTab, css, role, wait }
-import ../visiting { open_on_touch_screen, open_page }
+import ../testing/pointers { open_page }
 
 with test_tabs
 
@@ -50,7 +50,7 @@ fn is_in_sight(tab: BrowserTab, cell: Str, width: Int) -> Bool {
 
 test "a phone shows a month's free daylight without scrolling sideways" {
   set_time_limit(120s)
-  tab = open_on_touch_screen()
+  tab = open_page(pointer: :finger)
   expect is_in_sight(tab, "19 h 28 min", 390)
 }
 

@@ -1,7 +1,8 @@
 import test_tabs { css, role }
 import ../rules/plan { Plan }
 import ../rules/samples { split_day }
-import ../visiting { enter, is_golden, link_to, move_to, open_page }
+import ../testing/pointers { open_page }
+import ../visiting { enter, is_golden, link_to, move_to }
 
 with test_tabs
 

@@ -2,9 +2,8 @@ import test_tabs { BrowserTab, css, open_tab }
 import ../rules/cities
 import ../rules/samples { old_example }
 import ../rules/schedule { Hours }
-import ../visiting {
-  enter, june_in_tromso, link_to, move_to, offer, open_page, totals, week_switch,
-}
+import ../testing/pointers { open_page }
+import ../visiting { enter, june_in_tromso, link_to, move_to, offer, totals, week_switch }
 
 with test_tabs
 

@@ -2,7 +2,8 @@ import test_tabs
 import ../rules/advice { Limits }
 import ../rules/plan { Plan }
 import ../rules/schedule { Hours }
-import ../visiting { enter, link_to, open_page }
+import ../testing/pointers { open_page }
+import ../visiting { enter, link_to }
 
 with test_tabs
 

@@ -1,5 +1,6 @@
 import test_tabs { BrowserTab, css, role, wait }
-import ../visiting { enter, move_to, open_page, shutter_at, suggested, totals }
+import ../testing/pointers { open_page }
+import ../visiting { enter, move_to, shutter_at, suggested, totals }
 
 with test_tabs
 

@@ -1,6 +1,7 @@
 import test_tabs { css }
 import ../rules/plan { Plan }
-import ../visiting { enter, enter_hours, link_to, move_to, offer, open_page, week_switch }
+import ../testing/pointers { open_page }
+import ../visiting { enter, enter_hours, link_to, move_to, offer, week_switch }
 
 with test_tabs
 

@@ -1,9 +1,8 @@
 import test_tabs { BrowserTab, css, role, wait }
 import ../rules/plan { Plan }
 import ../rules/schedule { Day, Hours }
-import ../visiting {
-  edit_week_in, enter, june_in_tromso, link_to, open_page, shutter_at, totals, week_switch,
-}
+import ../testing/pointers { open_page }
+import ../visiting { edit_week_in, enter, june_in_tromso, link_to, shutter_at, totals, week_switch }
 
 with test_tabs
 
