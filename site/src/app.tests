@@ -2,8 +2,9 @@ import test_tabs { BrowserTab, css, open_blank_tab, wait }
 import ./rules/advice { Limits }
 import ./rules/plan { Plan, Side }
 import ./rules/schedule { Hours, Schedule }
+import ./testing/controls { travel, week_switch }
+import ./testing/plans { link_to, offer }
 import ./testing/pointers { open_page }
-import ./visiting { link_to, offer, week_switch }
 import ./words
 
 with test_tabs
@@ -82,7 +83,7 @@ fn expect_fields(tab: BrowserTab, week: Schedule, limits: Limits) {
     expect tab.value("{name} to") == words.time_of_day(hours.to)
   }
 
-  expect tab.value("Minutes' travel each way") == "{week.commute}"
+  expect tab.value(travel) == "{week.commute}"
   expect tab.value("Earlier by up to") == "{limits.earlier}"
   expect tab.value("Later by up to") == "{limits.later}"
 }

@@ -1,11 +1,11 @@
 // A break in the workday, from its fields to the figures, the blind and the advice.
 import test_tabs { css, role }
+import ./testing/controls { enter, enter_both_sleeps, enter_hours }
+import ./testing/figures { june_in_tromso, suggested, totals, warnings }
+import ./testing/pictures { shutter_at }
 import ./testing/pointers { open_page }
-import ./visiting { enter, enter_hours, june_in_tromso, shutter_at, suggested, totals }
 
 with test_tabs
-
-const warnings = css("#controls .alert")
 
 test "a lunch break frees its hours, and changes the advice for winter" {
   set_time_limit(120s)
@@ -86,8 +86,7 @@ test "a night shift's break may run past midnight" {
   set_time_limit(120s)
   tab = open_page()
   enter_hours(tab, "Work", "22:00", "06:00")
-  enter_hours(tab, "Sleep before a workday", "08:00", "15:00")
-  enter_hours(tab, "Sleep before a day off", "08:00", "15:00")
+  enter_both_sleeps(tab, "08:00", "15:00")
   expect june_in_tromso(tab) == 312 and totals(tab)[0] == "1,886 h"
   tab.click("Break")
   enter_hours(tab, "Break", "23:30", "00:30")

@@ -1,12 +1,12 @@
 // The chart keeps its place on the screen, whatever a trial changes around it.
-import test_tabs { BrowserTab, css, wait }
+import test_tabs { BrowserTab, wait }
 import ./rules/plan { Plan }
+import ./testing/controls { bar, enter_both_sleeps, enter_hours, try_button }
+import ./testing/figures { totals }
+import ./testing/plans { link_to, night_worker, offer }
 import ./testing/pointers { Pointer, open_page }
-import ./visiting { enter_both_sleeps, enter_hours, link_to, night_worker, offer, totals }
 
 with test_tabs
-
-fn bar(side: Str, shift: Int) -> Text { css("#bar-{side}-{16 + shift / 15}") }
 
 fn expect_still_when_pressed(tab: BrowserTab, pointer: Pointer, target: Str) {
   tab.focus(target)
@@ -55,8 +55,8 @@ test "any bar stays put, and so does Try it, in any window and whatever the tria
     }
 
     for label in ["Try it", "Put it back"] {
-      expect tab.texts(css("#there .verdict button")) == [label]
-      expect_still_when_pressed(tab, pointer, css("#there .verdict button"))
+      expect tab.texts(try_button("there")) == [label]
+      expect_still_when_pressed(tab, pointer, try_button("there"))
     }
   }
 }

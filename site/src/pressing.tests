@@ -2,12 +2,12 @@
 import test_tabs { BrowserTab, css }
 import ./rules/plan { Plan }
 import ./rules/schedule { Hours }
+import ./testing/controls { enter, take_link, travel, try_button }
+import ./testing/figures { totals, warnings }
+import ./testing/plans { link_to }
 import ./testing/pointers { Pointer, open_page }
-import ./visiting { enter, link_to, totals }
 
 with test_tabs
-
-const travel = "Minutes' travel each way"
 
 // A laptop's window is short, so the form scrolls.
 fn open_on_laptop_or_phone(pointer: Pointer) -> BrowserTab {
@@ -16,30 +16,28 @@ fn open_on_laptop_or_phone(pointer: Pointer) -> BrowserTab {
   tab
 }
 
-fn copied_link(tab: BrowserTab) -> Text { "/?{(tab.copied() else "").cut('?').1 else ""}" }
-
 test "a button works at the first press after a travel time that brings up a warning" {
   set_time_limit(300s)
   (pointer, button) = (each(Pointer.all), each("Copy a link", "Best in winter", "Start over"))
   tab = open_on_laptop_or_phone(pointer)
   enter(tab, "Work from", "08:00")
   tab.type(travel, "75")
-  pointer.press(tab, button)
+  if button == "Copy a link" {
+    tab.visit(take_link(tab, pointer: pointer))
+    expect tab.is_visible("Go to my own plan")
+  } else {
+    pointer.press(tab, button)
+  }
+
   if button == "Start over" {
     expect totals(tab) == ["1,913 h", "1,806 h"] and tab.value(travel) == "30"
     expect tab.is_disabled("Start over")
     return
   }
 
-  if button == "Copy a link" {
-    tab.visit(copied_link(tab))
-    expect tab.is_visible("Go to my own plan")
-  } else {
-    expect tab.attribute(button, "aria-pressed") == "true"
-  }
-
+  if button == "Best in winter" { expect tab.attribute(button, "aria-pressed") == "true" }
   expect tab.value(travel) == "75" and totals(tab) == ["1,453 h", "1,448 h"]
-  expect tab.has_text(css("#controls .alert"), "overlaps sleep")
+  expect tab.has_text(warnings, "overlaps sleep")
 }
 
 // Its break and its travel only just fit, so most changes bring up a warning.
@@ -90,10 +88,9 @@ test "after any typing, the first press copies the plan that a second would" {
     pointer.press(tab, css("#there summary"))
     type_keys(tab, typing)
     tab.set_clipboard("")
-    pointer.press(tab, "Copy a link")
-    first = copied_link(tab)
-    pointer.press(tab, "Copy a link")
-    expect first == copied_link(tab) and (first != link_to(tight_plan())) == typing.does_count
+    first = take_link(tab, pointer: pointer)
+    second = take_link(tab, pointer: pointer)
+    expect first == second and (first != link_to(tight_plan())) == typing.does_count
   }
 }
 
@@ -124,7 +121,7 @@ test "the buttons are ready for a number before its field is left" {
   enter(tab, "Sleep before a workday from", "20:00")
   tab.type(travel, "90")
   expect tab.texts(css("#here .verdict strong")) == ["Start 1 h 30 min later, at 10:30."]
-  pointer.press(tab, css("#here .verdict button"))
+  pointer.press(tab, try_button("here"))
   expect tab.value("Try a shift") == "90"
 }
 
@@ -135,7 +132,7 @@ test "Try it tries the shift that's suggested for an hour of 0, which the same p
   tab.type("Later by up to", "Not at all")
   expect tab.texts(css("#here .verdict strong")) == ["Start 1 h 30 min earlier, at 07:30."]
   type_keys(tab, Typing { field: "Sleep before a workday to", keys: ["0"], does_count: true })
-  pointer.press(tab, css("#here .verdict button"))
+  pointer.press(tab, try_button("here"))
   expect tab.texts(css("#here .verdict strong")) == ["Start 2 h earlier, at 07:00."]
   expect tab.value("Try a shift") == "-120"
 }
@@ -145,7 +142,7 @@ test "a press tries nothing if the hour that it completes leaves no shift to try
   pointer = each(Pointer.all)
   tab = open_on_laptop_or_phone(pointer)
   type_keys(tab, Typing { field: "Work from", keys: ["0"], does_count: true })
-  pointer.press(tab, css(each("#here .verdict button", "#here .chart .best")))
+  pointer.press(tab, each(try_button("here"), css("#here .chart .best")))
   expect tab.has_text(css("#here .suggestion"), "No quarter-hour shift within your limits")
   expect tab.value("Work from") == "00:00" and tab.value("Try a shift") == "0"
 }

@@ -1,7 +1,7 @@
 // What any field that's typed in does with an entry that it can't take.
 import test_tabs { BrowserTab, css, role }
+import ./testing/controls { enter, travel }
 import ./testing/pointers { Pointer, open_page }
-import ./visiting { enter }
 
 with test_tabs
 
@@ -23,7 +23,7 @@ const numbers = [
     wrong: ["-180.01", "180.01"],
   },
   Number {
-    label: "Minutes' travel each way",
+    label: travel,
     rule: "0 to 240 whole minutes",
     ends: ["0", "240"],
     wrong: ["-1", "241", "7.5"],

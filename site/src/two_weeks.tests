@@ -1,23 +1,21 @@
 // A week for each place, each with its own figures, advice and trial.
 import test_tabs { BrowserTab, css, role, wait }
-import ./testing/pointers { Pointer, open_page }
-import ./visiting {
-  edit_week_in, enter, enter_hours, june_in_tromso, link_to, move_to, offer, shutter_at, spot,
-  suggested, totals, week_switch,
+import ./testing/controls {
+  bar, edit_week_in, enter, enter_hours, move_to, travel, try_button, try_suggestion, week_switch,
 }
+import ./testing/figures { june_in_tromso, suggested, totals, warnings }
+import ./testing/pictures { point_at_day, shutter_at }
+import ./testing/plans { link_to, offer }
+import ./testing/pointers { Pointer, open_page }
 
 with test_tabs
 
-const travel = "Minutes' travel each way"
 const headings = css("#controls h2")
-const warnings = css("#controls .alert")
 
 // The shift that each place's chart marks as shown.
 fn tried(tab: BrowserTab) -> List<Text> {
   ["here", "there"].map(side => tab.name_of(css("#{side} .chart [aria-pressed=true]")).cut(':').0)
 }
-
-fn try_suggestion(tab: BrowserTab, side: Str) { tab.click(css("#{side} .verdict button")) }
 
 test "each place's figures, blind, reading and table go by its own week" {
   set_time_limit(120s)
@@ -31,8 +29,7 @@ test "each place's figures, blind, reading and table go by its own week" {
   expect tab.texts(css("tbody tr:last-child > *"))[3] == "1,957 h 30 min"
 
   // That leaves 8 and a half of a June Wednesday's 16 waking hours.
-  (x, y) = spot(tab, "there", 6, 16, 12.0)
-  tab.point_at(css("#there .hourglass"), x, y)
+  point_at_day(tab, "there", 6, 16)
   expect tab.has_text(css("#there .reading"), "Wed 16 Jun · 8 h 30 min of free sun")
   expect tab.has_text(css("#here .reading"), "Wed 16 Jun · 5 h 3 min of free sun")
 }
@@ -43,7 +40,8 @@ test "each place is told its own start, and Try it moves that place alone" {
   expect suggested(tab) == ["Start 2 h later, at 11:00.", "Start 2 h later, at 10:00."]
   try_suggestion(tab, "there")
   expect totals(tab) == ["1,913 h", "2,122 h"]
-  expect tab.texts(css(".verdict button")) == ["Try it", "Put it back"]
+  expect ["here", "there"].flat_map(side => tab.texts(try_button(side)))
+    == ["Try it", "Put it back"]
   try_suggestion(tab, "here")
   expect totals(tab) == ["2,095 h", "2,122 h"]
   try_suggestion(tab, "there")
@@ -53,8 +51,8 @@ test "each place is told its own start, and Try it moves that place alone" {
 test "a chart and a drag move their own place alone, as far as its own sleep allows" {
   set_time_limit(120s)
   tab = open_page(address: link_to(offer()))
-  tab.click(css("#there .chart button:nth-child(19)"))
-  tab.click(css("#here .chart button:nth-child(21)"))
+  tab.click(bar("there", 30))
+  tab.click(bar("here", 60))
   expect tried(tab) == ["1 h later", "30 min later"]
   drags: List<(Text, List<Text>)> = [
     ("there", ["1 h later", "45 min earlier"]),
@@ -62,10 +60,9 @@ test "a chart and a drag move their own place alone, as far as its own sleep all
   ]
 
   for (side, dragged) in drags {
-    (start, end) = (spot(tab, side, 9, 15, 12.0), spot(tab, side, 9, 15, 6.0))
-    tab.point_at(css("#{side} .hourglass"), start.0, start.1)
+    point_at_day(tab, side, 9, 15)
     tab.pointer_down()
-    tab.point_at(css("#{side} .hourglass"), end.0, end.1)
+    point_at_day(tab, side, 9, 15, hour: 6.0)
     expect tried(tab) == dragged
     tab.press("escape")
     tab.pointer_up()
@@ -114,7 +111,7 @@ test "turning the switch ends every trial, in any tab, even if the weeks are the
   (trying, other) = (open_page(), open_page())
   turning = if each(false, true) { other } else { trying }
   for _ in 0..3 {
-    for side in ["here", "there"] { trying.click(css("#{side} .chart button:nth-child(21)")) }
+    for side in ["here", "there"] { trying.click(bar(side, 60)) }
     expect tried(trying) == ["1 h later", "1 h later"]
     turning.click(week_switch)
     expect tried(trying) == ["usual hours", "usual hours"]

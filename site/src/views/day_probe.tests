@@ -1,34 +1,30 @@
 import test_tabs { BrowserTab, css }
 import ../rules/plan { Plan }
 import ../rules/samples { split_day }
+import ../testing/controls { enter_hours, keep_button, move_to, try_button }
+import ../testing/figures { shift_shown, totals }
+import ../testing/pictures { point_at_day, spot }
+import ../testing/plans { link_to }
 import ../testing/pointers { Pointer, open_page }
-import ../visiting { enter_hours, link_to, move_to, spot, totals }
 
 with test_tabs
 
 const left_glass = css("#here .hourglass")
 
-fn point_at(tab: BrowserTab, month: Int, day: Int, hour: F64 = 12.0) {
-  (x, y) = spot(tab, "here", month, day, hour)
-  tab.point_at(left_glass, x, y)
-}
-
-fn shift_shown(tab: BrowserTab) -> Text { tab.texts(css("output"))[0] }
-
 test "pointing at a day reads it off in both places, with no sunrise where there's none" {
   set_time_limit(120s)
   tab = open_page()
-  point_at(tab, 12, 21)
+  point_at_day(tab, "here", 12, 21)
   expect tab.texts(css(".reading")) == [
     "Tue 21 Dec · 39 min of free sun Sunrise 07:51 · Sunset 17:18",
     "Tue 21 Dec · no free sun Polar night: the sun never rises",
   ]
-  point_at(tab, 6, 21)
+  point_at_day(tab, "here", 6, 21)
   expect tab.texts(css("#there .reading"))
     == ["Mon 21 Jun · 7 h of free sun Midnight sun: it never sets"]
-  point_at(tab, 3, 28)
+  point_at_day(tab, "here", 3, 28)
   expect tab.has_text(css("#here .reading"), "Clocks go forward")
-  point_at(tab, 10, 31)
+  point_at_day(tab, "here", 10, 31)
   expect tab.has_text(css("#here .reading"), "Clocks go back")
   tab.hover(css("h1"))
   expect tab.count(css(".reading")) == 0
@@ -37,7 +33,7 @@ test "pointing at a day reads it off in both places, with no sunrise where there
 test "a day whose sunset was in the day before, as the clocks went back, still gets a reading" {
   set_time_limit(120s)
   tab = open_page(address: link_to(Plan { ..Plan.example(), here: split_day }))
-  point_at(tab, 10, 31)
+  point_at_day(tab, "here", 10, 31)
   expect tab.texts(css("#here .reading"))
     == ["Sun 31 Oct · no free sun The sun rises or sets in the repeated hour · Clocks go back"]
 }
@@ -59,24 +55,24 @@ test "the keys step through the days, which are the same in the other hemisphere
 test "dragging moves work as far as the limits and sleep allow, and stops when it's let go" {
   set_time_limit(120s)
   tab = open_page()
-  point_at(tab, 9, 15)
+  point_at_day(tab, "here", 9, 15)
   tab.pointer_down()
-  point_at(tab, 9, 15, hour: 20.0)
+  point_at_day(tab, "here", 9, 15, hour: 20.0)
   expect shift_shown(tab) == "2 h later"
-  point_at(tab, 9, 15, hour: 2.0)
+  point_at_day(tab, "here", 9, 15, hour: 2.0)
   expect shift_shown(tab) == "1 h 30 min earlier"
-  point_at(tab, 9, 15, hour: 13.05)
+  point_at_day(tab, "here", 9, 15, hour: 13.05)
   tab.pointer_up()
-  point_at(tab, 12, 21, hour: 18.0)
+  point_at_day(tab, "here", 12, 21, hour: 18.0)
   expect shift_shown(tab) == "1 h later"
   expect tab.has_text(css("#here .reading"), "1 h 39 min of free sun")
 
   // A second drag starts from there, and Escape takes it back.
   tab.pointer_down()
-  point_at(tab, 9, 15, hour: 17.5)
+  point_at_day(tab, "here", 9, 15, hour: 17.5)
   expect shift_shown(tab) == "30 min later"
   tab.press("escape")
-  point_at(tab, 9, 15, hour: 16.0)
+  point_at_day(tab, "here", 9, 15, hour: 16.0)
   tab.pointer_up()
   expect shift_shown(tab) == "1 h later"
 }
@@ -95,14 +91,14 @@ test "a finger's drag that's interrupted is taken back" {
 test "a finger neither moves the mouse's drag nor ends it" {
   set_time_limit(120s)
   tab = open_page()
-  point_at(tab, 9, 15)
+  point_at_day(tab, "here", 9, 15)
   tab.pointer_down()
   (x, y) = spot(tab, "here", 9, 15, 18.0)
   tab.finger_down(left_glass, x, y)
   tab.finger_move(left_glass, x + 30.0, y)
   tab.finger_up()
   expect shift_shown(tab) == "usual hours"
-  point_at(tab, 9, 15, hour: 13.0)
+  point_at_day(tab, "here", 9, 15, hour: 13.0)
   expect shift_shown(tab) == "1 h later"
 }
 
@@ -175,9 +171,9 @@ test "a tap that slips only reads the day, but a drag may come back as near" {
   tab.finger_move(left_glass, x + 3.0, y)
   expect shift_shown(tab) == "15 min later"
   tab.finger_up()
-  tab.tap(css("#here .verdict button"))
+  tab.tap(try_button("here"))
   press_along(tab, :finger, [(-2.0, 0.0)])
-  tab.tap(css("#here .keep button"))
+  tab.tap(keep_button("here"))
   expect tab.value("Work from") == "11:00"
 }
 
@@ -210,7 +206,7 @@ test "no way of reading a day starts, changes or ends a trial" {
       () => {
         press_along(tab, pointer, directions.map(((x, y)) => (x * slack, y * slack)))
         expect tab.has_text(css("#here .reading"), "Dec")
-        point_at(tab, 6, 21, hour: 20.0)
+        point_at_day(tab, "here", 6, 21, hour: 20.0)
         for key in ["down", "pageup", "escape"] { tab.press_in("A day in Lisbon", key) }
       },
     )

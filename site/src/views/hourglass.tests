@@ -1,6 +1,7 @@
 import test_tabs { BrowserTab, TestColor, css, wait }
+import ../testing/controls { move_to, try_suggestion }
+import ../testing/pictures { is_golden, shutter_at, spot }
 import ../testing/pointers { open_page }
-import ../visiting { is_golden, move_to, shutter_at, spot }
 
 with test_tabs
 
@@ -83,7 +84,7 @@ test "the jars are emptied for another pour, or for another city" {
 test "a shift that's tried raises a jar above a mark at its usual level" {
   set_time_limit(120s)
   tab = open_page()
-  tab.click(css("#here .verdict button"))
+  try_suggestion(tab, "here")
 
   // Lisbon's December gains two hours on each of 23 workdays, so it goes from 87 to 133.
   expect is_filled(tab, "here", 5, 0.41) and not is_filled(tab, "here", 5, 0.48)

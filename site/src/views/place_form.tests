@@ -1,8 +1,11 @@
 import test_tabs { css, role }
 import ../rules/plan { Plan }
 import ../rules/samples { split_day }
+import ../testing/controls { enter, move_to }
+import ../testing/figures { totals }
+import ../testing/pictures { is_golden }
+import ../testing/plans { link_to }
 import ../testing/pointers { open_page }
-import ../visiting { enter, is_golden, link_to, move_to }
 
 with test_tabs
 
@@ -12,7 +15,7 @@ test "picking a city brings its coordinates and its clocks" {
   move_to(tab, "lond")
   expect tab.value("Moving to") == "London"
   expect tab.texts(css("#there summary")) == ["51.5°N 0.1°W · UTC · European summer time"]
-  expect tab.texts(css(".total b")) == ["1,913 h", "1,811 h"]
+  expect totals(tab) == ["1,913 h", "1,811 h"]
 }
 
 test "a southern year is an hourglass too, with June at its waist" {

@@ -2,8 +2,10 @@ import test_tabs { BrowserTab, css, open_tab }
 import ../rules/cities
 import ../rules/samples { old_example }
 import ../rules/schedule { Hours }
+import ../testing/controls { enter, move_to, take_link, travel, week_switch }
+import ../testing/figures { june_in_tromso, saved_plan, totals }
+import ../testing/plans { link_to, offer, open_with_saved }
 import ../testing/pointers { open_page }
-import ../visiting { enter, june_in_tromso, link_to, move_to, offer, totals, week_switch }
 
 with test_tabs
 
@@ -47,10 +49,9 @@ test "a link shows its plan, and only replaces one's own when asked to" {
   set_time_limit(120s)
   tab = open_page()
   move_to(tab, "Oslo")
-  tab.click("Copy a link")
-  query = (tab.copied() else "").cut('?').1 else ""
+  link = take_link(tab)
   move_to(tab, "Bergen")
-  tab.visit("/?{query}")
+  tab.visit(link)
   expect tab.value("Moving to") == "Oslo"
   move_to(tab, "Kiruna")
   (button, kept) = each(("Go to my own plan", "Bergen"), ("Save it in place of mine", "Kiruna"))
@@ -109,10 +110,9 @@ test "a link carries the hours, the limits and the aim, as well as the places" {
   tab.click("Friday")
   tab.type("Later by up to", "1 h")
   tab.click("Best in winter")
-  tab.click("Copy a link")
-  query = (tab.copied() else "").cut('?').1 else ""
+  link = take_link(tab)
   tab.click("Start over")
-  tab.visit("/?{query}")
+  tab.visit(link)
   expect tab.value("Living in") == "Oslo" and june_in_tromso(tab) == 278 + 34
   expect tab.value("Later by up to") == "60"
   expect tab.attribute("Best in winter", "aria-pressed") == "true"
@@ -190,10 +190,6 @@ fn near_examples() -> List<Plan> {
   plans[6].schedule.days[0].own_break = :skipped
   plans[7].switch_second_week(true)
   plans
-}
-
-fn saved_plan(tab: BrowserTab) -> Plan? {
-  json.try_decode<Plan>(tab.stored(:local, "plan") else "")
 }
 
 test "any plan that would be lost is asked about, even if this tab missed its being saved" {
@@ -281,8 +277,7 @@ test "a plan that's been changed isn't called the example, even if it couldn't b
 }
 
 fn open_with_offer_switched_off() -> BrowserTab {
-  tab = open_page(address: link_to(offer()))
-  tab.click("Save it in place of mine")
+  tab = open_with_saved(offer())
   tab.click(week_switch)
   tab
 }
@@ -291,10 +286,9 @@ test "a second week that's switched off is saved, goes in a link, and comes back
   set_time_limit(120s)
   tab = open_with_offer_switched_off()
   expect totals(tab) == ["1,913 h", "1,806 h"]
-  tab.click("Copy a link")
-  query = (tab.copied() else "").cut('?').1 else ""
+  link = take_link(tab)
   tab.reload()
-  for each_tab in [tab, open_tab("/?{query}", browser: "friend")] {
+  for each_tab in [tab, open_tab(link, browser: "friend")] {
     expect totals(each_tab) == ["1,913 h", "1,806 h"]
     each_tab.click(week_switch)
     expect totals(each_tab) == ["1,913 h", "2,081 h"]
@@ -372,7 +366,6 @@ test "whatever comes between Start over and Undo, each plan has just what was do
   (on_link, between) = (each(false, true), each(Step.all))
   if between == :start_over or (not on_link and between is :leave_link | :save_link) { return }
 
-  travel = "Minutes' travel each way"
   var sent = Plan.example(), model = Model {}
   sent.schedule.commute = 5
   (tab, other) = (open_page(address: link_to(sent)), open_page())

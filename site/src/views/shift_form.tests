@@ -2,8 +2,9 @@ import test_tabs
 import ../rules/advice { Limits }
 import ../rules/plan { Plan }
 import ../rules/schedule { Hours }
+import ../testing/controls { enter }
+import ../testing/plans { link_to }
 import ../testing/pointers { open_page }
-import ../visiting { enter, link_to }
 
 with test_tabs
 

@@ -1,10 +1,10 @@
-import test_tabs { BrowserTab, css, role, wait }
+import test_tabs { css, role, wait }
+import ../testing/controls { bar, enter, move_to, try_button, try_suggestion }
+import ../testing/figures { shift_shown, suggested, totals }
+import ../testing/pictures { shutter_at }
 import ../testing/pointers { open_page }
-import ../visiting { enter, move_to, shutter_at, suggested, totals }
 
 with test_tabs
-
-fn bar_label(tab: BrowserTab, which: Str) -> Text { tab.name_of(css("#here .chart button{which}")) }
 
 test "each place is told its best shift, and what that rescues" {
   set_time_limit(120s)
@@ -42,14 +42,15 @@ test "winter is each hemisphere's own" {
 test "trying a shift moves the shutters and the totals, and can be undone" {
   set_time_limit(120s)
   tab = open_page()
-  tab.click(css("#here .verdict button"))
+  try_suggestion(tab, "here")
   expect totals(tab)[0] == "2,095 h"
   expect tab.has_text(css(".headline"), "That's with work 2 h later in both places.")
   expect [10.3, 10.7, 19.3, 19.7].map(hour => shutter_at(tab, 9, 15, hour))
     == ["open", "work", "work", "open"]
   expect suggested(tab)[0] == "Start 2 h later, at 11:00."
   expect tab.has_text(css("#here .suggestion"), "or about 182 hours.")
-  tab.click(css("#here .verdict button", text: "Put it back"))
+  expect tab.texts(try_button("here")) == ["Put it back"]
+  tab.click(try_button("here"))
   expect totals(tab) == ["1,913 h", "1,806 h"]
 }
 
@@ -62,9 +63,9 @@ test "the slider stops at sleep, and a trial ends when its limit or the hours ch
   tab.type("Earlier by up to", "2 h")
   expect tab.value("Try a shift") == "0"
   tab.press_in("Try a shift", "right")
-  expect tab.texts(css("output")) == ["15 min later"]
+  expect shift_shown(tab) == "15 min later"
   enter(tab, "Work to", "16:00")
-  expect tab.texts(css("output")) == ["usual hours"]
+  expect shift_shown(tab) == "usual hours"
 }
 
 test "the chart has each shift's gain, and only a possible one can be clicked" {
@@ -78,8 +79,8 @@ test "the chart has each shift's gain, and only a possible one can be clicked" {
   expect bars.size == 15
   expect (bars[10].height / bars[14].height).is_near(68.0 / 182.0, 0.01)
   expect bars[4].y.is_near(bars[14].y + bars[14].height, 0.5)
-  tab.click(css("#here .chart button:nth-child(21)"))
-  tab.click(css("#here .chart button:first-child"))
+  tab.click(bar("here", 60))
+  tab.click(bar("here", -240))
   expect totals(tab)[0] == "1,981 h"
 }
 
@@ -87,25 +88,25 @@ test "each bar says what its shift would do, and the best and the tried are mark
   set_time_limit(120s)
   tab = open_page()
   expect tab.count(css("#here .chart button")) == 33
-  expect bar_label(tab, ":nth-child(10)") == "1 h 45 min earlier: overlaps sleep"
-  expect bar_label(tab, ":nth-child(15)").starts_with("30 min earlier: loses ")
-  expect bar_label(tab, ".best").starts_with("2 h later: gains 181 h")
-  expect bar_label(tab, ":nth-child(26)").ends_with(", past your limits")
-  expect bar_label(tab, "[aria-pressed=true]") == "usual hours"
+  expect tab.name_of(bar("here", -105)) == "1 h 45 min earlier: overlaps sleep"
+  expect tab.name_of(bar("here", -30)).starts_with("30 min earlier: loses ")
+  expect tab.name_of(css("#here .chart button.best")).starts_with("2 h later: gains 181 h")
+  expect tab.name_of(bar("here", 135)).ends_with(", past your limits")
+  expect tab.name_of(css("#here .chart button[aria-pressed=true]")) == "usual hours"
   tab.type("Try a shift", "60")
-  expect bar_label(tab, "[aria-pressed=true]").starts_with("1 h later: gains ")
+  expect tab.name_of(css("#here .chart button[aria-pressed=true]")).starts_with("1 h later: gains ")
 }
 
 test "the keys read a bar that's past the limits, and try one that's possible" {
   set_time_limit(120s)
   tab = open_page()
-  tab.press_in(css("#here .verdict button"), "tab")
+  tab.press_in(try_button("here"), "tab")
   for _ in 0..9 { tab.press("right") }
   wait(1s)
-  expect tab.texts(role(:tooltip)) == [bar_label(tab, ":nth-child(26)")]
+  expect tab.texts(role(:tooltip)) == [tab.name_of(bar("here", 135))]
   tab.press("left")
   tab.press("enter")
-  expect tab.texts(css("output")) == ["2 h later"]
+  expect shift_shown(tab) == "2 h later"
 }
 
 test "no new start is named if the days start at different times" {
@@ -122,12 +123,12 @@ test "a shift that's being tried stops when another tab's change rules it out" {
   (first, second) = (open_page(), open_page())
   first.type("Try a shift", "-60")
   enter(second, "Sleep before a workday to", "08:00")
-  expect first.texts(css("output")) == ["usual hours"]
+  expect shift_shown(first) == "usual hours"
   expect totals(first) == totals(second)
 
   // It doesn't come back by itself once it's possible again.
   enter(second, "Sleep before a workday to", "06:00")
-  expect first.texts(css("output")) == ["usual hours"]
+  expect shift_shown(first) == "usual hours"
 }
 
 test "a trial outlasts just the changes that keep the week and allow it, whichever tab makes them" {
@@ -144,7 +145,7 @@ test "a trial outlasts just the changes that keep the week and allow it, whichev
     for text in [changed, usual] {
       changing.type(field, text)
       changing.press(if field == "Moving to" { "enter" } else { "tab" })
-      expect trying.texts(css("output")) == [shown]
+      expect shift_shown(trying) == shown
     }
   }
 }
@@ -184,7 +185,7 @@ test "with no work there's nothing to suggest" {
   enter(tab, "Work to", "09:00")
   expect tab.has_text(css("#here .suggestion"), "There's no workday to move.")
   tab.type("Try a shift", "60")
-  expect tab.texts(css("output")) == ["usual hours"]
+  expect shift_shown(tab) == "usual hours"
 }
 
 test "the advice doesn't rule out a shift between the quarter hours, which isn't tried" {

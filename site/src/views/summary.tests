@@ -1,7 +1,11 @@
 import test_tabs { css }
 import ../rules/plan { Plan }
+import ../testing/controls {
+  bar, enter, enter_both_sleeps, enter_hours, move_to, try_suggestion, week_switch,
+}
+import ../testing/figures { totals }
+import ../testing/plans { link_to, offer }
 import ../testing/pointers { open_page }
-import ../visiting { enter, enter_hours, link_to, move_to, offer, week_switch }
 
 with test_tabs
 
@@ -14,7 +18,7 @@ test "the headline, the totals and the facts compare the two places" {
   expect tab.texts(css(".headline")) == [
     "Moving from Lisbon to Tromsø would cost you 107 hours of free sun a year. The sun is up for 142 hours longer there, but not when you're free. Your longest run with no free sun would be 48 days there, and is 0 now.",
   ]
-  expect tab.texts(css(".total b")) == ["1,913 h", "1,806 h"]
+  expect totals(tab) == ["1,913 h", "1,806 h"]
   expect tab.texts(css("#here .facts b")) == ["43%", "0 days", "0"]
   expect tab.texts(css("#there .facts b")) == ["39%", "89 days", "48"]
 }
@@ -52,8 +56,7 @@ test "a move that gains sun over the year still gives its long run without any" 
   set_time_limit(120s)
   tab = open_page()
   enter_hours(tab, "Work", "22:00", "06:00")
-  enter_hours(tab, "Sleep before a workday", "08:00", "15:00")
-  enter_hours(tab, "Sleep before a day off", "08:00", "15:00")
+  enter_both_sleeps(tab, "08:00", "15:00")
   enter(tab, "Living in", "Sydney")
   move_to(tab, "Longyearbyen")
   expect tab.has_text(css(".headline"), "give you an extra 156 hours")
@@ -105,16 +108,16 @@ test "the place's part goes by the present week and its trial, and each trial is
   expect tab.has_text(css(".headline"), "give you an extra 168 hours")
   expect tab.texts(second_line)
     == ["The place costs you 107 hours, and the new week gives you 275 hours."]
-  tab.click(css("#there .verdict button"))
+  try_suggestion(tab, "there")
   expect tab.texts(second_line) == [
     "The place costs you 107 hours, and the new week gives you 316 hours. That's with work 2 h later in Tromsø.",
   ]
-  tab.click(css("#here .verdict button"))
+  try_suggestion(tab, "here")
   expect tab.has_text(css(".headline"), "give you an extra 27 hours")
   expect tab.texts(second_line) == [
     "The place costs you 145 hours, and the new week gives you 172 hours. That's with work 2 h later in Lisbon and 2 h later in Tromsø.",
   ]
-  tab.click(css("#there .verdict button"))
+  try_suggestion(tab, "there")
   expect tab.texts(second_line) == [
     "The place costs you 145 hours, and the new week gives you 131 hours. That's with work 2 h later in Lisbon.",
   ]
@@ -136,7 +139,7 @@ test "with two weeks, the hourglasses stay put while both shifts are named" {
   tab = open_page(address: link_to(offer()))
   tab.resize(each(1400, 1100, 800), 1400)
   before = tab.bounding_box(css(".headline")).height
-  for side in ["here", "there"] { tab.click(css("#{side} .chart button:nth-child(24)")) }
+  for side in ["here", "there"] { tab.click(bar(side, 105)) }
   expect tab.has_text(second_line, "1 h 45 min later in Lisbon and 1 h 45 min later in Tromsø")
   expect tab.bounding_box(css(".headline")).height == before
 }

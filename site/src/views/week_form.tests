@@ -1,8 +1,11 @@
 import test_tabs { BrowserTab, css, role, wait }
 import ../rules/plan { Plan }
 import ../rules/schedule { Day, Hours }
+import ../testing/controls { edit_week_in, enter, travel, week_switch }
+import ../testing/figures { june_in_tromso, totals, warnings }
+import ../testing/pictures { shutter_at }
+import ../testing/plans { link_to }
 import ../testing/pointers { open_page }
-import ../visiting { edit_week_in, enter, june_in_tromso, link_to, shutter_at, totals, week_switch }
 
 with test_tabs
 
@@ -23,7 +26,7 @@ test "each of the usual hours changes the count" {
   tab = open_page()
   enter(tab, "Work to", "16:00")
   expect june_in_tromso(tab) == 278 + 22
-  enter(tab, "Minutes' travel each way", "0")
+  enter(tab, travel, "0")
   expect june_in_tromso(tab) == 278 + 44
   enter(tab, "Sleep before a workday from", "22:30")
   expect june_in_tromso(tab) == 278 + 33
@@ -39,7 +42,7 @@ test "a time can be typed a digit at a time, and one that's left half empty chan
   for digit in ["1", "0", "3", "0"] { tab.press(digit) }
   expect june_in_tromso(tab) == 278 + 33
   tab.press_in("Work to", "backspace")
-  tab.focus("Minutes' travel each way")
+  tab.focus(travel)
   expect june_in_tromso(tab) == 278 + 33
   expect tab.value("Work to") == "17:00"
 }
@@ -48,7 +51,7 @@ test "a commute that's out of range is refused" {
   set_time_limit(120s)
   tab = open_page()
   for wrong in ["-5", "999", ""] {
-    enter(tab, "Minutes' travel each way", wrong)
+    enter(tab, travel, wrong)
     expect june_in_tromso(tab) == 278
   }
 }
@@ -57,24 +60,22 @@ test "a refused commute's message doesn't cover Day by day, and goes when the pl
   set_time_limit(120s)
   tab = open_page()
   tab.resize(390, 800)
-  tab.type("Minutes' travel each way", "300")
+  tab.type(travel, "300")
   tab.click("Some days are different…")
   expect tab.count(css("dialog")) == 1 and tab.count(css("#notices *")) == 0
   tab.click("Done")
   expect tab.texts(role(:alert)) == ["Enter from 0 to 240 whole minutes."]
   tab.click("Friday")
-  expect tab.value("Minutes' travel each way") == "30" and tab.count(role(:alert)) == 0
+  expect tab.value(travel) == "30" and tab.count(role(:alert)) == 0
 }
 
 test "work that overlaps sleep gets a warning, and is only counted once" {
   set_time_limit(120s)
   tab = open_page()
   enter(tab, "Work from", "06:00")
-  expect tab.has_text(css("#controls .alert"), "on Mon, Tue, Wed, Thu and Fri overlaps sleep")
+  expect tab.has_text(warnings, "on Mon, Tue, Wed, Thu and Fri overlaps sleep")
   expect june_in_tromso(tab) == 278 - 33
 }
-
-const warnings = css("#controls .alert")
 
 test "work that ends when it begins gets a warning, which says how to enter 24 hours" {
   set_time_limit(120s)
