@@ -34,14 +34,6 @@ test "the page fits a phone, where a link leads down to the hours" {
   expect tab.bounding_box("Work from").y < 700.0
 }
 
-test "the hourglasses stay put while a shift is tried" {
-  set_time_limit(120s)
-  tab = open_page()
-  before = tab.bounding_box(css("#here .hourglass"))
-  tab.type("Try a shift", "-75")
-  expect tab.bounding_box(css("#here .hourglass")) == before
-}
-
 test "clicking and typing at random breaks nothing" {
   set_time_limit(300s)
   open_page(address: each("/", link_to(offer()))).run_random_steps(40)

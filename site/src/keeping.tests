@@ -111,18 +111,6 @@ test "a shift can be kept by keyboard, and the focus stays in its suggestion" {
   expect tab.is_focused(css("#here .keep"))
 }
 
-test "the button fits a phone, and moves nothing as it comes" {
-  set_time_limit(120s)
-  tab = open_page()
-  tab.resize(each(340, 390), 700)
-  height = tab.bounding_box(css("#here .suggestion")).height
-  tab.type("Try a shift", "-75")
-  (row, button) = (tab.bounding_box(css("#here .keep")), tab.bounding_box(keep_button("here")))
-  expect row.x <= button.x and button.x + button.width <= row.x + row.width
-  expect tab.bounding_box(css("#here .suggestion")).height == height
-  expect not tab.overflows_horizontally(css("html"))
-}
-
 test "with two weeks a place keeps its own shift, and the other's week and trial go on" {
   set_time_limit(120s)
   tab = open_with_saved(offer())
@@ -215,7 +203,7 @@ test "a start that crosses midnight is refused either way, but can be typed" {
   expect_refusal(tab, "Mon, Tue, Wed, Thu and Fri")
 }
 
-test "a shift that would overlap sleep once it's kept can't be, and says why" {
+test "a start that crosses midnight is refused for that, even if typing it would overlap sleep" {
   set_time_limit(120s)
   var nights = night_worker()
   nights.schedule.set_sleep_on(0, Hours { from: 0, to: 8 * 60 })

@@ -1,6 +1,7 @@
-// What any field that's typed in does with an entry that it can't take.
+// What a field does with a number or a time that it can't take.
 import test_tabs { BrowserTab, css, role }
 import ./testing/controls { enter, travel }
+import ./testing/figures { june_in_tromso }
 import ./testing/pointers { Pointer, open_page }
 
 with test_tabs
@@ -64,6 +65,64 @@ test "each number takes its whole range, and explains anything else beside its f
 
   enter(open_page(), "Work to", "16:00")
   expect tab.count(message) == 0 and tab.value(number.label) == number.ends[1]
+}
+
+test "a latitude that's refused is told its range, until a good one is entered" {
+  set_time_limit(120s)
+  tab = open_page()
+  tab.click(css("#there summary"))
+  enter(tab, "Latitude, °N", "95")
+  expect tab.texts(css("#there [role=alert]")) == ["Enter a latitude from −90 to 90."]
+  expect tab.texts(css("#there .total b")) == ["1,806 h"]
+  enter(tab, "Latitude, °N", "60")
+  expect tab.count(role(:alert)) == 0 and tab.value("Moving to") == "60.0°N 19.0°E"
+}
+
+test "coordinates can reach the pole, and no further" {
+  set_time_limit(120s)
+  tab = open_page()
+  tab.click(css("#there summary"))
+  enter(tab, "Latitude, °N", "95")
+  expect tab.value("Moving to") == "Tromsø"
+  enter(tab, "Latitude, °N", "90")
+  expect tab.value("Moving to") == "90.0°N 19.0°E"
+  expect tab.texts(css("#there .jar-labels b"))[3..8] == ["0", "0", "0", "0", "0"]
+  tab.type("Slide south or north", "-10.5")
+  expect tab.value("Moving to") == "10.5°S 19.0°E"
+}
+
+test "a commute that's out of range is refused" {
+  set_time_limit(120s)
+  tab = open_page()
+  for wrong in ["-5", "999", ""] {
+    enter(tab, travel, wrong)
+    expect june_in_tromso(tab) == 278
+  }
+}
+
+test "a refused commute's message doesn't cover Day by day, and goes when the plan changes" {
+  set_time_limit(120s)
+  tab = open_page()
+  tab.resize(390, 800)
+  tab.type(travel, "300")
+  tab.click("Some days are different…")
+  expect tab.count(css("dialog")) == 1 and tab.count(css("#notices *")) == 0
+  tab.click("Done")
+  expect tab.texts(role(:alert)) == ["Enter from 0 to 240 whole minutes."]
+  tab.click("Friday")
+  expect tab.value(travel) == "30" and tab.count(role(:alert)) == 0
+}
+
+test "a time can be typed a digit at a time, and one that's left half empty changes nothing" {
+  set_time_limit(120s)
+  tab = open_page()
+  tab.focus("Work from")
+  for digit in ["1", "0", "3", "0"] { tab.press(digit) }
+  expect june_in_tromso(tab) == 278 + 33
+  tab.press_in("Work to", "backspace")
+  tab.focus(travel)
+  expect june_in_tromso(tab) == 278 + 33
+  expect tab.value("Work to") == "17:00"
 }
 
 test "a half-empty time is explained beside its field, without getting in a click's way" {

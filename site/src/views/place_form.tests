@@ -1,4 +1,4 @@
-import test_tabs { css, role }
+import test_tabs { css }
 import ../rules/plan { Plan }
 import ../rules/samples { split_day }
 import ../testing/controls { enter, move_to }
@@ -54,44 +54,6 @@ test "Enter in a field that hasn't been typed in keeps its city" {
   tab.click("Moving to")
   tab.press("enter")
   expect tab.value("Moving to") == "Tromsø"
-}
-
-test "the headline also tells of a move that gains sun, or changes nothing" {
-  set_time_limit(120s)
-  tab = open_page()
-  move_to(tab, "Lisbon")
-  expect tab.has_text(
-    css(".headline"),
-    "would leave you as much free sun in a year as you have now.",
-  )
-  enter(tab, "Living in", "tromso")
-  expect tab.texts(css(".headline")) == [
-    "Moving from Tromsø to Lisbon would give you an extra 107 hours of free sun a year. Your darkest month would have 87 h, where it has 0 h now.",
-  ]
-}
-
-test "coordinates can reach the pole, and no further" {
-  set_time_limit(120s)
-  tab = open_page()
-  tab.click(css("#there summary"))
-  enter(tab, "Latitude, °N", "95")
-  expect tab.value("Moving to") == "Tromsø"
-  enter(tab, "Latitude, °N", "90")
-  expect tab.value("Moving to") == "90.0°N 19.0°E"
-  expect tab.texts(css("#there .jar-labels b"))[3..8] == ["0", "0", "0", "0", "0"]
-  tab.type("Slide south or north", "-10.5")
-  expect tab.value("Moving to") == "10.5°S 19.0°E"
-}
-
-test "a latitude that's refused is told its range, until a good one is entered" {
-  set_time_limit(120s)
-  tab = open_page()
-  tab.click(css("#there summary"))
-  enter(tab, "Latitude, °N", "95")
-  expect tab.texts(css("#there [role=alert]")) == ["Enter a latitude from −90 to 90."]
-  expect tab.texts(css("#there .total b")) == ["1,806 h"]
-  enter(tab, "Latitude, °N", "60")
-  expect tab.count(role(:alert)) == 0 and tab.value("Moving to") == "60.0°N 19.0°E"
 }
 
 test "a longitude that doesn't suit the time zone is queried" {

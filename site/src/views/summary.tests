@@ -1,7 +1,7 @@
 import test_tabs { css }
 import ../rules/plan { Plan }
 import ../testing/controls {
-  bar, enter, enter_both_sleeps, enter_hours, move_to, try_suggestion, week_switch,
+  enter, enter_both_sleeps, enter_hours, move_to, try_suggestion, week_switch,
 }
 import ../testing/figures { totals }
 import ../testing/plans { link_to, offer }
@@ -21,6 +21,20 @@ test "the headline, the totals and the facts compare the two places" {
   expect totals(tab) == ["1,913 h", "1,806 h"]
   expect tab.texts(css("#here .facts b")) == ["43%", "0 days", "0"]
   expect tab.texts(css("#there .facts b")) == ["39%", "89 days", "48"]
+}
+
+test "the headline also tells of a move that gains sun, or changes nothing" {
+  set_time_limit(120s)
+  tab = open_page()
+  move_to(tab, "Lisbon")
+  expect tab.has_text(
+    css(".headline"),
+    "would leave you as much free sun in a year as you have now.",
+  )
+  enter(tab, "Living in", "tromso")
+  expect tab.texts(css(".headline")) == [
+    "Moving from Tromsø to Lisbon would give you an extra 107 hours of free sun a year. Your darkest month would have 87 h, where it has 0 h now.",
+  ]
 }
 
 test "the headline and the facts follow a shift that's being tried" {
@@ -132,14 +146,4 @@ test "moving back again, the place gives and the new week costs" {
   expect tab.has_text(css(".headline"), "would cost you 168 hours")
   expect tab.texts(second_line)
     == ["The place gives you 222 hours, and the new week costs you 390 hours."]
-}
-
-test "with two weeks, the hourglasses stay put while both shifts are named" {
-  set_time_limit(120s)
-  tab = open_page(address: link_to(offer()))
-  tab.resize(each(1400, 1100, 800), 1400)
-  before = tab.bounding_box(css(".headline")).height
-  for side in ["here", "there"] { tab.click(bar(side, 105)) }
-  expect tab.has_text(second_line, "1 h 45 min later in Lisbon and 1 h 45 min later in Tromsø")
-  expect tab.bounding_box(css(".headline")).height == before
 }

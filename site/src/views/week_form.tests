@@ -1,4 +1,4 @@
-import test_tabs { BrowserTab, css, role, wait }
+import test_tabs { BrowserTab, css, wait }
 import ../rules/plan { Plan }
 import ../rules/schedule { Day, Hours }
 import ../testing/controls { edit_week_in, enter, travel, week_switch }
@@ -33,40 +33,6 @@ test "each of the usual hours changes the count" {
   enter(tab, "Sleep before a day off to", "10:30")
   expect june_in_tromso(tab) == 278 + 17
   expect [15.8, 16.2, 22.7].map(hour => shutter_at(tab, 9, 15, hour)) == ["work", "open", "sleep"]
-}
-
-test "a time can be typed a digit at a time, and one that's left half empty changes nothing" {
-  set_time_limit(120s)
-  tab = open_page()
-  tab.focus("Work from")
-  for digit in ["1", "0", "3", "0"] { tab.press(digit) }
-  expect june_in_tromso(tab) == 278 + 33
-  tab.press_in("Work to", "backspace")
-  tab.focus(travel)
-  expect june_in_tromso(tab) == 278 + 33
-  expect tab.value("Work to") == "17:00"
-}
-
-test "a commute that's out of range is refused" {
-  set_time_limit(120s)
-  tab = open_page()
-  for wrong in ["-5", "999", ""] {
-    enter(tab, travel, wrong)
-    expect june_in_tromso(tab) == 278
-  }
-}
-
-test "a refused commute's message doesn't cover Day by day, and goes when the plan changes" {
-  set_time_limit(120s)
-  tab = open_page()
-  tab.resize(390, 800)
-  tab.type(travel, "300")
-  tab.click("Some days are different…")
-  expect tab.count(css("dialog")) == 1 and tab.count(css("#notices *")) == 0
-  tab.click("Done")
-  expect tab.texts(role(:alert)) == ["Enter from 0 to 240 whole minutes."]
-  tab.click("Friday")
-  expect tab.value(travel) == "30" and tab.count(role(:alert)) == 0
 }
 
 test "work that overlaps sleep gets a warning, and is only counted once" {

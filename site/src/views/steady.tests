@@ -1,12 +1,45 @@
-// The chart keeps its place on the screen, whatever a trial changes around it.
-import test_tabs { BrowserTab, wait }
-import ./rules/plan { Plan }
-import ./testing/controls { bar, enter_both_sleeps, enter_hours, try_button }
-import ./testing/figures { totals }
-import ./testing/plans { link_to, night_worker, offer }
-import ./testing/pointers { Pointer, open_page }
+// Things keep their places on the screen, whatever a trial changes around them.
+import test_tabs { BrowserTab, css, wait }
+import ../rules/plan { Plan }
+import ../testing/controls { bar, enter_both_sleeps, enter_hours, keep_button, try_button }
+import ../testing/figures { totals }
+import ../testing/plans { link_to, night_worker, offer }
+import ../testing/pointers { Pointer, open_page }
 
 with test_tabs
+
+test "the hourglasses stay put while a shift is tried" {
+  set_time_limit(120s)
+  tab = open_page()
+  before = tab.bounding_box(css("#here .hourglass"))
+  tab.type("Try a shift", "-75")
+  expect tab.bounding_box(css("#here .hourglass")) == before
+}
+
+test "with two weeks, the hourglasses stay put while both shifts are named" {
+  set_time_limit(120s)
+  tab = open_page(address: link_to(offer()))
+  tab.resize(each(1400, 1100, 800), 1400)
+  before = tab.bounding_box(css(".headline")).height
+  for side in ["here", "there"] { tab.click(bar(side, 105)) }
+  expect tab.has_text(
+    css(".headline span.muted"),
+    "1 h 45 min later in Lisbon and 1 h 45 min later in Tromsø",
+  )
+  expect tab.bounding_box(css(".headline")).height == before
+}
+
+test "Make these my hours fits a phone, and moves nothing as it comes" {
+  set_time_limit(120s)
+  tab = open_page()
+  tab.resize(each(340, 390), 700)
+  height = tab.bounding_box(css("#here .suggestion")).height
+  tab.type("Try a shift", "-75")
+  (row, button) = (tab.bounding_box(css("#here .keep")), tab.bounding_box(keep_button("here")))
+  expect row.x <= button.x and button.x + button.width <= row.x + row.width
+  expect tab.bounding_box(css("#here .suggestion")).height == height
+  expect not tab.overflows_horizontally(css("html"))
+}
 
 fn expect_still_when_pressed(tab: BrowserTab, pointer: Pointer, target: Str) {
   tab.focus(target)
