@@ -1,11 +1,13 @@
 // A week for each place, each with its own figures, advice and trial.
-import test_tabs { BrowserTab, css, role, wait }
+import test_tabs { BrowserTab, css, open_tab, role, wait }
+import ./rules/plan { Plan }
 import ./testing/controls {
-  bar, edit_week_in, enter, enter_hours, move_to, travel, try_button, try_suggestion, week_switch,
+  bar, edit_week_in, enter, enter_hours, move_to, take_link, travel, try_button, try_suggestion,
+  week_switch,
 }
-import ./testing/figures { june_in_tromso, suggested, totals, warnings }
+import ./testing/figures { june_in_tromso, saved_plan, suggested, totals, warnings }
 import ./testing/pictures { point_at_day, shutter_at }
-import ./testing/plans { link_to, offer }
+import ./testing/plans { link_to, offer, open_with_saved }
 import ./testing/pointers { Pointer, open_page }
 
 with test_tabs
@@ -199,6 +201,40 @@ test "what's left typed in one place's field never reaches the other's" {
     edit_week_in(tab, "Tromsø")
     expect tab.value(travel) == "20"
   }
+}
+
+test "a second week that's switched off is saved, goes in a link, and comes back with Undo" {
+  set_time_limit(120s)
+  tab = open_with_saved(offer())
+  tab.click(week_switch)
+  expect totals(tab) == ["1,913 h", "1,806 h"]
+  link = take_link(tab)
+  tab.reload()
+  for each_tab in [tab, open_tab(link, browser: "friend")] {
+    expect totals(each_tab) == ["1,913 h", "1,806 h"]
+    each_tab.click(week_switch)
+    expect totals(each_tab) == ["1,913 h", "2,081 h"]
+  }
+
+  tab.click("Start over")
+  expect not tab.is_checked(week_switch) and not tab.is_checked("Break")
+  expect saved_plan(tab) == Plan.example()
+  tab.click("Undo")
+  expect totals(tab) == ["1,913 h", "2,081 h"] and saved_plan(tab) == offer()
+}
+
+test "two tabs may each edit one of the weeks, and a trial ends just with its own" {
+  set_time_limit(120s)
+  (first, second) = (open_page(), open_page())
+  first.click(week_switch)
+  second.type("Try a shift", "60")
+  first.click("Break")
+  expect second.value("Try a shift") == "60" and not second.is_checked("Break")
+  first.type("Try a shift", "30")
+  second.click("Friday")
+  expect first.value("Try a shift") == "30" and second.value("Try a shift") == "0"
+  first.reload()
+  expect june_in_tromso(first) == 300 and first.attribute("Friday", "aria-pressed") == "false"
 }
 
 test "Day by day closes if another tab switches its week off" {

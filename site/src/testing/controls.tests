@@ -44,3 +44,11 @@ pub fn take_link(tab: BrowserTab, pointer: Pointer = :mouse) -> Text {
   pointer.press(tab, "Copy a link")
   "/?{(tab.copied() else "").cut('?').1 else ""}"
 }
+
+// On a phone, the link down to the hours adds to the history. So after this, Back and Forward go
+// between the linked plan and one's own without loading the page.
+pub fn leave_link_by(tab: BrowserTab, button: Str) {
+  tab.resize(390, 800)
+  tab.click("Set your own hours")
+  tab.click(button)
+}

@@ -1,6 +1,7 @@
 // Plans for the page tests to start from, and their links.
 import json
 import test_tabs { BrowserTab }
+import ../rules/cities
 import ../rules/plan { Plan }
 import ../rules/schedule { Hours }
 import ./pointers { open_page }
@@ -8,6 +9,10 @@ import ./pointers { open_page }
 pub fn link_to(shared: Plan) -> Text {
   address: Href = "/?plan={json.encode(shared)}"
   "{address}"
+}
+
+pub fn link_to_oslo() -> Text {
+  link_to(Plan { ..Plan.example(), there: cities.named("Oslo").place })
 }
 
 // The example, with a shorter workday in Tromsø, a shorter journey and a break.
