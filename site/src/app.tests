@@ -2,7 +2,10 @@ import test_tabs { BrowserTab, css, open_blank_tab, wait }
 import ./rules/advice { Limits }
 import ./rules/plan { Plan, Side }
 import ./rules/schedule { Hours, Schedule }
-import ./testing/controls { travel, week_switch }
+import ./testing/controls {
+  enter, enter_hours, keep_button, move_to, travel, try_suggestion, week_switch,
+}
+import ./testing/figures { hours_shown, suggested, totals }
 import ./testing/plans { link_to, offer }
 import ./testing/pointers { open_page }
 import ./words
@@ -13,6 +16,24 @@ test "the page opens on an example" {
   set_time_limit(120s)
   tab = open_page()
   expect tab.name_of(css("#there .hourglass [role=img]")) == "A year of daylight in Tromsø"
+}
+
+test "README.md's example, of a move from London to Helsinki, comes out as it says" {
+  set_time_limit(120s)
+  tab = open_page()
+  enter(tab, "Living in", "London")
+  move_to(tab, "Helsinki")
+  enter_hours(tab, "Work", "08:30", "16:30")
+  expect totals(tab) == ["1,774 h", "1,896 h"]
+  expect tab.has_text(css(".headline"), "would give you an extra 122 hours")
+  tab.click("Best in winter")
+  expect suggested(tab) == ["Start 2 h later, at 10:30.", "Start 2 h later, at 10:30."]
+  expect tab.has_text(css("#here .suggestion"), "or about 131 hours.")
+  expect tab.has_text(css("#there .suggestion"), "or about 72 hours.")
+  try_suggestion(tab, "there")
+  expect hours_shown(tab, "Work") == "08:30 to 16:30" and totals(tab) == ["1,979 h", "2,028 h"]
+  tab.click(keep_button("there"))
+  expect hours_shown(tab, "Work") == "10:30 to 18:30" and totals(tab) == ["1,979 h", "2,028 h"]
 }
 
 test "the small print says how a workday is measured, and which days an hourglass shows" {

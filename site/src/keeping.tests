@@ -180,14 +180,16 @@ test "a shift is kept once, even with a double click, and with another tab tryin
 
 const warning = css("#here .suggestion .alert")
 
+fn expect_refusal_in(tab: BrowserTab, side: Str, days: Str) {
+  expect tab.is_disabled(keep_button(side))
+  expect tab.has_text(css("#{side} .keep"), ", across midnight.")
+  expect tab.texts(css("#{side} .suggestion .alert")) == [
+    "This takes the start of work on {days} across midnight, so it can't be kept. Enter these hours and their days by hand instead.",
+  ]
+}
+
 fn expect_refusal(tab: BrowserTab, days: Str) {
-  for side in ["here", "there"] {
-    expect tab.is_disabled(keep_button(side))
-    expect tab.has_text(css("#{side} .keep"), ", across midnight.")
-    expect tab.texts(css("#{side} .suggestion .alert")) == [
-      "This takes the start of work on {days} across midnight, so it can't be kept. Enter these hours and their days by hand instead.",
-    ]
-  }
+  for side in ["here", "there"] { expect_refusal_in(tab, side, days) }
 }
 
 test "a start that crosses midnight is refused either way, but can be typed" {
@@ -214,6 +216,23 @@ test "a start that crosses midnight is refused for that, even if typing it would
   tab.type("Try a shift", "45")
   tab.click(keep_button("here"))
   expect hours_shown(tab, "Work") == "23:45 to 05:45" and tab.count(css(".alert")) == 0
+}
+
+test "with two weeks, a start across midnight only stops its own place's shift" {
+  set_time_limit(120s)
+  tab = open_page()
+  tab.click(week_switch)
+  enter_hours(tab, "Work", "23:00", "07:00")
+  enter_both_sleeps(tab, "11:00", "18:00")
+  for side in ["here", "there"] { tab.click(bar(side, 60)) }
+  expect totals(tab) == ["1,981 h", "1,821 h"]
+  expect tab.is_enabled(keep_button("here")) and tab.count(warning) == 0
+  expect_refusal_in(tab, "there", "Mon, Tue, Wed, Thu and Fri")
+  tab.click(keep_button("here"))
+  expect totals(tab) == ["1,981 h", "1,821 h"] and buttons(tab) == [0, 1]
+  expect_refusal_in(tab, "there", "Mon, Tue, Wed, Thu and Fri")
+  tab.reload()
+  expect totals(tab) == ["1,981 h", "1,932 h"]
 }
 
 fn enter_late_friday(tab: BrowserTab) {

@@ -1,9 +1,9 @@
 // Pressing a button straight after typing in a field, with no Enter or Tab between.
-import test_tabs { BrowserTab, css }
+import test_tabs { BrowserTab, css, role }
 import ./rules/plan { Plan }
 import ./rules/schedule { Hours }
-import ./testing/controls { enter, take_link, travel, try_button }
-import ./testing/figures { totals, warnings }
+import ./testing/controls { enter, keep_button, press_keys, take_link, travel, try_button }
+import ./testing/figures { hours_shown, totals, warnings }
 import ./testing/plans { link_to }
 import ./testing/pointers { Pointer, open_page }
 
@@ -68,11 +68,6 @@ fn texts(field: Str, good: Str?, refused: Str) -> List<Typing> {
   })
 }
 
-fn type_keys(tab: BrowserTab, typing: Typing) {
-  tab.focus(typing.field)
-  for key in typing.keys { tab.press(key) }
-}
-
 test "after any typing, the first press copies the plan that a second would" {
   set_time_limit(600s)
   pointer = each(Pointer.all)
@@ -86,7 +81,7 @@ test "after any typing, the first press copies the plan that a second would" {
   for typing in typings {
     tab.visit(link_to(tight_plan()))
     pointer.press(tab, css("#there summary"))
-    type_keys(tab, typing)
+    press_keys(tab, typing.field, typing.keys)
     tab.set_clipboard("")
     first = take_link(tab, pointer: pointer)
     second = take_link(tab, pointer: pointer)
@@ -101,7 +96,7 @@ test "after any typing in Day by day, the first press of Done closes it" {
   for typing in times(["Monday's work from", "Friday's break to"]) {
     tab.visit(link_to(tight_plan()))
     pointer.press(tab, "Some days are different…")
-    type_keys(tab, typing)
+    press_keys(tab, typing.field, typing.keys)
     pointer.press(tab, "Done")
     expect tab.count(css("dialog")) == 0
     expect tab.is_visible("Some days are different…") != typing.does_count
@@ -131,7 +126,7 @@ test "Try it tries the shift that's suggested for an hour of 0, which the same p
   tab = open_on_laptop_or_phone(pointer)
   tab.type("Later by up to", "Not at all")
   expect tab.texts(css("#here .verdict strong")) == ["Start 1 h 30 min earlier, at 07:30."]
-  type_keys(tab, Typing { field: "Sleep before a workday to", keys: ["0"], does_count: true })
+  press_keys(tab, "Sleep before a workday to", ["0"])
   pointer.press(tab, try_button("here"))
   expect tab.texts(css("#here .verdict strong")) == ["Start 2 h earlier, at 07:00."]
   expect tab.value("Try a shift") == "-120"
@@ -141,8 +136,19 @@ test "a press tries nothing if the hour that it completes leaves no shift to try
   set_time_limit(120s)
   pointer = each(Pointer.all)
   tab = open_on_laptop_or_phone(pointer)
-  type_keys(tab, Typing { field: "Work from", keys: ["0"], does_count: true })
+  press_keys(tab, "Work from", ["0"])
   pointer.press(tab, each(try_button("here"), css("#here .chart .best")))
   expect tab.has_text(css("#here .suggestion"), "No quarter-hour shift within your limits")
   expect tab.value("Work from") == "00:00" and tab.value("Try a shift") == "0"
+}
+
+test "one press keeps a shift while a time is half empty, and leaves no message" {
+  set_time_limit(120s)
+  pointer = each(Pointer.all)
+  tab = open_on_laptop_or_phone(pointer)
+  tab.type("Try a shift", "60")
+  press_keys(tab, "Work to", ["backspace"])
+  pointer.press(tab, keep_button("here"))
+  expect hours_shown(tab, "Work") == "10:00 to 18:00" and totals(tab) == ["1,981 h", "1,862 h"]
+  expect tab.count(role(:alert)) == 0
 }

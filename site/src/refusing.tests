@@ -1,7 +1,7 @@
 // What a field does with a number or a time that it can't take.
 import test_tabs { BrowserTab, css, role }
-import ./testing/controls { enter, travel }
-import ./testing/figures { june_in_tromso }
+import ./testing/controls { enter, press_keys, travel }
+import ./testing/figures { june_in_tromso, shift_shown, totals }
 import ./testing/pointers { Pointer, open_page }
 
 with test_tabs
@@ -113,11 +113,25 @@ test "a refused commute's message doesn't cover Day by day, and goes when the pl
   expect tab.value(travel) == "30" and tab.count(role(:alert)) == 0
 }
 
+test "the numbers on the way to a refused one are taken back, but a travel's still end a trial" {
+  set_time_limit(120s)
+  tab = open_page()
+  tab.type("Try a shift", "60")
+  tab.click(css("#there summary"))
+  press_keys(tab, "Latitude, °N", ["ctrl+a", "6", "9", "5"])
+  expect tab.texts(message) == ["Enter a latitude from −90 to 90."]
+  expect tab.value("Moving to") == "Tromsø"
+  expect shift_shown(tab) == "1 h later" and totals(tab) == ["1,981 h", "1,862 h"]
+  press_keys(tab, travel, ["ctrl+a", "3", "0", "0"])
+  expect tab.texts(message) == ["Enter from 0 to 240 whole minutes."]
+  expect tab.value("Latitude, °N") == "69.65"
+  expect shift_shown(tab) == "usual hours" and totals(tab) == ["1,913 h", "1,806 h"]
+}
+
 test "a time can be typed a digit at a time, and one that's left half empty changes nothing" {
   set_time_limit(120s)
   tab = open_page()
-  tab.focus("Work from")
-  for digit in ["1", "0", "3", "0"] { tab.press(digit) }
+  press_keys(tab, "Work from", ["1", "0", "3", "0"])
   expect june_in_tromso(tab) == 278 + 33
   tab.press_in("Work to", "backspace")
   tab.focus(travel)
@@ -143,8 +157,7 @@ test "a half-empty time is explained beside its field, without getting in a clic
 test "a time that's only half empty while it's being typed isn't refused" {
   set_time_limit(120s)
   tab = open_page()
-  tab.focus("Work from")
-  for key in ["backspace", "0", "8", "1", "5"] { tab.press(key) }
+  press_keys(tab, "Work from", ["backspace", "0", "8", "1", "5"])
   tab.click(css("h1"))
   expect tab.value("Work from") == "08:15" and tab.count(message) == 0
 }

@@ -22,6 +22,12 @@ pub fn enter(tab: BrowserTab, field: Str, text: Str) {
   tab.press("enter")
 }
 
+// Presses these keys in a field, and leaves the focus there.
+pub fn press_keys(tab: BrowserTab, field: Str, keys: [Text]) {
+  tab.focus(field)
+  for key in keys { tab.press(key) }
+}
+
 pub fn enter_hours(tab: BrowserTab, name: Str, from: Str, to: Str) {
   enter(tab, "{name} from", from)
   enter(tab, "{name} to", to)

@@ -93,3 +93,14 @@ test "any bar stays put, and so does Try it, in any window and whatever the tria
     }
   }
 }
+
+test "the room that held a bar still is given back once its shift is kept" {
+  set_time_limit(120s)
+  tab = open_page(pointer: :finger)
+  tab.resize(390, 2800)
+  title = tab.bounding_box(css("h1"))
+  tab.tap(bar("there", 60))
+  expect tab.bounding_box(css("h1")) != title
+  tab.tap(keep_button("there"))
+  expect totals(tab) == ["1,981 h", "1,862 h"] and tab.bounding_box(css("h1")) == title
+}

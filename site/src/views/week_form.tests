@@ -1,7 +1,7 @@
 import test_tabs { BrowserTab, css, wait }
 import ../rules/plan { Plan }
 import ../rules/schedule { Day, Hours }
-import ../testing/controls { edit_week_in, enter, travel, week_switch }
+import ../testing/controls { edit_week_in, enter, take_link, travel, week_switch }
 import ../testing/figures { june_in_tromso, totals, warnings }
 import ../testing/pictures { shutter_at }
 import ../testing/plans { link_to }
@@ -125,6 +125,26 @@ test "a day that's given its own hours and then switched off is a day off" {
   expect shutter_at(tab, 9, 17, 10.0) == "open"
 }
 
+fn open_with_short_friday() -> BrowserTab {
+  tab = open_page()
+  tab.click("Some days are different…")
+  enter(tab, "Friday's work to", "13:00")
+  tab.click("Done")
+  tab
+}
+
+test "a day's own work isn't called different while the day is switched off, and comes back" {
+  set_time_limit(120s)
+  tab = open_with_short_friday()
+  tab.click("Friday")
+  expect totals(tab) == ["2,326 h", "2,130 h"]
+  tab.click("Some days are different…")
+  expect tab.is_disabled("Use the usual hours")
+  tab.click("Done")
+  tab.click("Friday")
+  expect tab.is_visible("Different on Fri…") and totals(tab) == ["2,124 h", "1,953 h"]
+}
+
 test "Day by day's heading covers none of the sentence under it, and stays in sight" {
   set_time_limit(120s)
   tab = open_page()
@@ -188,6 +208,19 @@ test "with two weeks, only the one that's being edited loses its own hours" {
   expect tab.has_text(question, "Use the usual hours every day in {place}?")
   tab.click("Replace my hours")
   expect totals(tab) == [here, there]
+}
+
+test "in a link's plan, the days of one's own plan keep their hours" {
+  set_time_limit(120s)
+  tab = open_with_short_friday()
+  tab.visit(take_link(tab))
+  tab.click("Different on Fri…")
+  tab.click("Use the usual hours")
+  tab.click("Replace my hours")
+  expect totals(tab) == ["1,913 h", "1,806 h"]
+  tab.click("Done")
+  tab.click("Go to my own plan")
+  expect tab.is_visible("Different on Fri…") and totals(tab) == ["2,124 h", "1,953 h"]
 }
 
 test "the question names each day that would lose anything, even one that's switched off" {
