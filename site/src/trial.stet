@@ -6,7 +6,8 @@ pub helper trial(week: Week, is_visiting: Bool, has_two_weeks: Bool) {
   var tried = 0
 
   pub live usual = week.schedule.routine()
-  pub live shift = if advice.verdict(@usual, week.limits, @tried) == :possible { @tried } else { 0 }
+  live is_possible = advice.standing(@usual, week.limits, @tried) == :possible
+  pub live shift = if @is_possible { @tried } else { 0 }
 
   // A trial ends if the hours that it moved have changed, if the switch is turned, or if it's no
   // longer allowed. Another tab can do that too, and so can Back or Forward.

@@ -1,4 +1,4 @@
-// Tries moving the workday, a quarter of an hour at a time, to see which move frees the most sun.
+// Weighs each shift of the workday, a quarter of an hour apart, to see which frees the most sun.
 import json { Json }
 import ./almanac { Almanac }
 import ./calendar { Period, minutes_per_week }
@@ -36,7 +36,7 @@ fn all_shifts() -> List<Int> {
   List.filled_by(2 * furthest / step + 1, i => i * step - furthest)
 }
 
-pub type Verdict = possible | past_limits | overlaps_sleep
+pub type Standing = possible | past_limits | overlaps_sleep
 
 spec fn is_possible(routine: Routine, limits: Limits, shift: Int) -> Bool {
   -limits.earlier <= shift <= limits.later
@@ -46,23 +46,24 @@ spec fn is_possible(routine: Routine, limits: Limits, shift: Int) -> Bool {
 
 // A shift that's both past the limits and into sleep is said to overlap sleep, since wider limits
 // wouldn't help.
-spec fn Verdict.is_true_of(self, routine: Routine, limits: Limits, shift: Int) -> Bool {
+spec fn Standing.is_true_of(self, routine: Routine, limits: Limits, shift: Int) -> Bool {
   (self == :possible) == is_possible(routine, limits, shift)
     and (self == :overlaps_sleep) == routine.shifted(shift).has_clash()
 }
 
-pub fn verdict(routine: Routine, limits: Limits, shift: Int) -> Verdict {
+pub fn standing(routine: Routine, limits: Limits, shift: Int) -> Standing {
   claim result.is_true_of(routine, limits, shift)
 
   if routine.shifted(shift).has_clash() { return :overlaps_sleep }
   if limits.allow(shift) { :possible } else { :past_limits }
 }
 
-// `gain` is in sunny minutes, and is negative for a shift that loses some.
-pub data Trial { shift: Int, verdict: Verdict, gain: Int }
+// A shift that might be suggested, which is one bar of the chart. `gain` is in sunny minutes, and
+// is negative for a shift that loses some.
+pub data Candidate { shift: Int, standing: Standing, gain: Int }
 
 // `best` is none if every shift within the limits overlaps sleep, even that of no minutes at all.
-pub data Advice { trials: List<Trial>, best: Trial? }
+pub data Advice { candidates: List<Candidate>, best: Candidate? }
 
 spec fn true_gain(almanac: Almanac, routine: Routine, period: Period, shift: Int) -> Int {
   true_count(almanac, routine.shifted(shift), period, :sunny)
@@ -71,11 +72,15 @@ spec fn true_gain(almanac: Almanac, routine: Routine, period: Period, shift: Int
 
 pub fn Advice.new(almanac: Almanac, routine: Routine, limits: Limits, period: Period) -> Advice {
   // The chart has each quarter of an hour once, in order, from four hours earlier to four later.
-  claim result.trials.size == 33 and every i in 0..33 { result.trials[i].shift == 15 * i - 240 }
-  claim every trial in result.trials { trial.verdict.is_true_of(routine, limits, trial.shift) }
-  claim if result.best is some(best) { result.trials.has(best) and best.verdict == :possible }
-  claim every trial in result.trials {
-    trial.gain == true_gain(almanac, routine, period, trial.shift)
+  claim result.candidates.size == 33
+    and every i in 0..33 { result.candidates[i].shift == 15 * i - 240 }
+  claim every candidate in result.candidates {
+    candidate.standing.is_true_of(routine, limits, candidate.shift)
+  }
+
+  claim if result.best is some(best) { result.candidates.has(best) and best.standing == :possible }
+  claim every candidate in result.candidates {
+    candidate.gain == true_gain(almanac, routine, period, candidate.shift)
   }
 
   // The suggestion does no harm, and gains what it says.
@@ -113,19 +118,19 @@ pub fn Advice.new(almanac: Almanac, routine: Routine, limits: Limits, period: Pe
   }
 
   usual = Meter(routine, :sunny).count(almanac, period)
-  trials = all_shifts().map(shift => Trial {
+  candidates = all_shifts().map(shift => Candidate {
     shift,
-    verdict: verdict(routine, limits, shift),
+    standing: standing(routine, limits, shift),
     gain: Meter(routine.shifted(shift), :sunny).count(almanac, period) - usual,
   })
 
-  chosen = best_of(trials)
+  chosen = best_of(candidates)
 
-  // The middle trial is the usual hours, and each shift's opposite is as far to its other side.
+  // The middle one is the usual hours, and each shift's opposite is as far to its other side.
   prove routine.shifted(0) == routine
-  prove trials[16].shift == 0 and trials[16].gain == 0
-  prove if chosen is some(best) { trials[16 - best.shift / step].shift == -best.shift }
-  Advice { best: chosen, trials }
+  prove candidates[16].shift == 0 and candidates[16].gain == 0
+  prove if chosen is some(best) { candidates[16 - best.shift / step].shift == -best.shift }
+  Advice { best: chosen, candidates }
 }
 
 // From the form to the suggestion: no minute of the work or travel that someone entered is moved
@@ -145,21 +150,21 @@ pub proof fn nobody_is_woken(
   if suggested is some(best) { work_moves_whole(schedule.routine(), best.shift, minute) }
 }
 
-fn Trial.beats(self, other: Trial) -> Bool {
+fn Candidate.beats(self, other: Candidate) -> Bool {
   if @gain != other.gain { return @gain > other.gain }
   if @shift.abs() != other.shift.abs() { return @shift.abs() < other.shift.abs() }
   @shift < other.shift
 }
 
-fn best_of(trials: [Trial]) -> Trial? {
-  claim if result is some(best) { trials.has(best) and best.verdict == :possible }
-  claim every trial in trials {
-    if trial.verdict == :possible { result is some(best) and not trial.beats(best) }
+fn best_of(candidates: [Candidate]) -> Candidate? {
+  claim if result is some(best) { candidates.has(best) and best.standing == :possible }
+  claim every candidate in candidates {
+    if candidate.standing == :possible { result is some(best) and not candidate.beats(best) }
   }
 
-  trials
-    .filter(trial => trial.verdict == :possible)
-    .min_by(trial => (-trial.gain, trial.shift.abs(), trial.shift))
+  candidates
+    .filter(candidate => candidate.standing == :possible)
+    .min_by(candidate => (-candidate.gain, candidate.shift.abs(), candidate.shift))
 }
 
 // The possible shift that's closest to the one that someone has asked for, or else 0.
@@ -176,7 +181,7 @@ pub fn nearest_possible(routine: Routine, limits: Limits, wanted: Shift) -> Int 
     }
   }
 
-  possible = all_shifts().filter(shift => verdict(routine, limits, shift) == :possible)
+  possible = all_shifts().filter(shift => standing(routine, limits, shift) == :possible)
 
   prove if wanted % step == 0 { all_shifts()[16 + wanted / step] == wanted }
   possible.min_by(shift => ((shift - wanted).abs(), shift)) else 0
@@ -198,7 +203,7 @@ pub fn next_stop(routine: Routine, limits: Limits, from: Int, is_later: Bool) ->
     }
   }
 
-  stops = all_shifts().filter(shift => shift == 0 or verdict(routine, limits, shift) == :possible)
+  stops = all_shifts().filter(shift => shift == 0 or standing(routine, limits, shift) == :possible)
   if is_later {
     stops.filter(shift => shift > from).min() else from
   } else {

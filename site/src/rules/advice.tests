@@ -26,7 +26,7 @@ test "a shift into sleep is refused, though it would gain more" {
     Period.only(day_of(12, 21)),
   )
   expect best_shift(advice) == some((-60, 53))
-  expect advice.trials[0] == Trial { shift: -240, verdict: :overlaps_sleep, gain: 233 }
+  expect advice.candidates[0] == Candidate { shift: -240, standing: :overlaps_sleep, gain: 233 }
 }
 
 test "in the polar night or the midnight sun, the advice is to stay put" {
@@ -56,7 +56,7 @@ test "of two shifts that gain the same and move as far, the earlier is suggested
   // 12:25 hides all of it, and has to move a whole hour, either way, to hide none.
   lunch = Routine { sleep: [], work: [Block.at(4 * 1440 + 11 * 60 + 25, 60)] }
   advice = Advice(tromso.almanac(year), lunch, anything, Period.only(day_of(1, 15)))
-  (earlier, later) = (advice.trials[12], advice.trials[20])
+  (earlier, later) = (advice.candidates[12], advice.candidates[20])
   expect (earlier.shift, later.shift) == (-60, 60) and earlier.gain == later.gain > 0
   expect advice.best == earlier
 }
@@ -68,12 +68,12 @@ test "a shift that's asked for in the middle of a nap goes to its nearer side, o
 
 test "each shift is marked as possible, past the limits, or overlapping sleep" {
   limits = Limits { earlier: 60, later: 30 }
-  trials = Advice(london.almanac(year), office, limits, Period.only(0)).trials
+  candidates = Advice(london.almanac(year), office, limits, Period.only(0)).candidates
   (kind, first, last) = each(
-    (Verdict.overlaps_sleep, -240, -135),
-    (Verdict.past_limits, -120, -75),
-    (Verdict.possible, -60, 30),
-    (Verdict.past_limits, 45, 240),
+    (Standing.overlaps_sleep, -240, -135),
+    (Standing.past_limits, -120, -75),
+    (Standing.possible, -60, 30),
+    (Standing.past_limits, 45, 240),
   )
-  expect trials.filter(it => first <= it.shift <= last).all(it => it.verdict == kind)
+  expect candidates.filter(it => first <= it.shift <= last).all(it => it.standing == kind)
 }

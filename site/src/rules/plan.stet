@@ -157,7 +157,7 @@ pub fn Plan.keep_shift(edit self, side: Side, shift: Int) {
 
 // A shift that can be tried is refused just when it takes a start across midnight.
 pub proof fn tried_shift_can_be_kept(week: Week, shift: i16) {
-  require advice.verdict(week.schedule.routine(), week.limits, shift) == :possible
+  require advice.standing(week.schedule.routine(), week.limits, shift) == :possible
 
   claim week.can_keep(shift) == week.schedule.days_crossing_midnight(shift).is_empty()
 

@@ -1,6 +1,6 @@
-// The best shift for one place, and a chart of all those that were tried.
+// The best shift for one place, and a chart of all the candidates.
 import ../outlook { outlook }
-import ../rules/advice { Trial, furthest }
+import ../rules/advice { Candidate, furthest }
 import ../rules/plan { Side }
 import ../state
 import ../words
@@ -25,7 +25,7 @@ pub view Suggestion(year: outlook) {
         }
       </div>
       <Keep year={year}/>
-      <Chart side={year.side} trials={year.advice.trials} best={best} tried={year.shift}/>
+      <Chart side={year.side} bars={year.advice.candidates} best={best} tried={year.shift}/>
       <MidnightWarning year={year}/>
     } else {
       <p>
@@ -36,7 +36,7 @@ pub view Suggestion(year: outlook) {
   </div>
 }
 
-view Verdict(year: outlook, best: Trial) {
+view Verdict(year: outlook, best: Candidate) {
   period = year.period_name
   minutes = best.gain.abs().with_noun("sunny minute", "sunny minutes")
 
@@ -94,14 +94,14 @@ view MidnightWarning(year: outlook) {
   }
 }
 
-view Chart(side: Side, trials: [Trial], best: Trial, tried: Int) {
+view Chart(side: Side, bars: [Candidate], best: Candidate, tried: Int) {
   fn move_focus(from: Int, event: KeyEvent) {
     if event.alt or event.meta { return }  // With an arrow, these go Back or Forward.
     to = match event.key {
       "ArrowLeft" => max(from - 1, 0)
-      "ArrowRight" => min(from + 1, trials.size - 1)
+      "ArrowRight" => min(from + 1, bars.size - 1)
       "Home" => 0
-      "End" => trials.size - 1
+      "End" => bars.size - 1
       else => return
     }
 
@@ -110,32 +110,30 @@ view Chart(side: Side, trials: [Trial], best: Trial, tried: Int) {
   }
 
   // The scale is never under an hour, so that a gain of a few minutes looks as small as it is.
-  highest = max(trials.map(trial => trial.gain).max() else 0, 60)
-  lowest = min(trials.map(trial => trial.gain).min() else 0, 0)
+  highest = max(bars.map(bar => bar.gain).max() else 0, 60)
+  lowest = min(bars.map(bar => bar.gain).min() else 0, 0)
   percent = 100.0 / F64(highest - lowest)
 
   // Tab only stops at the shift that's shown, and the arrow keys go on from there.
   <div class="chart" role="group" aria-label="Sun gained by each shift">
-    for i, trial in trials key trial.shift {
+    for i, bar in bars key bar.shift {
       <button
-        class="plain {trial.verdict.name}"
-        class.best={trial == best}
+        class="plain {bar.standing.name}"
+        class.best={bar == best}
         id="bar-{side.name}-{i}"
-        tabindex={if trial.shift == tried { 0 } else { -1 }}
-        aria-label={describe(trial)}
-        aria-pressed={trial.shift == tried}
-        data-tip={describe(trial)}
+        tabindex={if bar.shift == tried { 0 } else { -1 }}
+        aria-label={describe(bar)}
+        aria-pressed={bar.shift == tried}
+        data-tip={describe(bar)}
         on.click={
-          if trial.verdict == :possible {
-            steady.try_shift(side, trial.shift, "#{side.name} .chart")
-          }
+          if bar.standing == :possible { steady.try_shift(side, bar.shift, "#{side.name} .chart") }
         }
         on.keydown={move_focus(i, event)}
       >
         <span
-          class.loss={trial.gain < 0}
+          class.loss={bar.gain < 0}
           style.bottom="{F64(-lowest) * percent}%"
-          style.height="{F64(trial.gain.abs()) * percent}%"
+          style.height="{F64(bar.gain.abs()) * percent}%"
         ></span>
       </button>
     }
@@ -151,12 +149,12 @@ view Chart(side: Side, trials: [Trial], best: Trial, tried: Int) {
   </div>
 }
 
-fn describe(trial: Trial) -> Text {
-  name = words.shift(trial.shift)
-  effect = "{if trial.gain < 0 { "loses" } else { "gains" }} {words.length(trial.gain.abs())}"
-  match trial.verdict {
+fn describe(bar: Candidate) -> Text {
+  name = words.shift(bar.shift)
+  effect = "{if bar.gain < 0 { "loses" } else { "gains" }} {words.length(bar.gain.abs())}"
+  match bar.standing {
     :overlaps_sleep => "{name}: overlaps sleep"
     :past_limits => "{name}: {effect}, past your limits"
-    :possible => if trial.shift == 0 { name } else { "{name}: {effect}" }
+    :possible => if bar.shift == 0 { name } else { "{name}: {effect}" }
   }
 }
