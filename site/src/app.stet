@@ -39,8 +39,8 @@ view Page() {
       <PlanNotices/>
       <Headline/>
       <div class="places">
-        <Column year={state.here}/>
-        <Column year={state.there}/>
+        <Column outlook={state.here}/>
+        <Column outlook={state.there}/>
       </div>
     </div>
     <div id="controls">
@@ -58,14 +58,14 @@ view Page() {
   </main>
 }
 
-view Column(year: outlook) {
-  <section id={year.side.name} aria-label="{year.side.label} {year.name}">
+view Column(outlook: outlook) {
+  <section id={outlook.side.name} aria-label="{outlook.side.label} {outlook.name}">
     <div>
-      <header><CityPicker year={year}/><Total year={year}/></header>
-      <PlaceDetails year={year}/>
+      <header><CityPicker outlook={outlook}/><Total outlook={outlook}/></header>
+      <PlaceDetails outlook={outlook}/>
     </div>
-    <div><Hourglass year={year}/></div>
-    <Suggestion year={year}/>
-    <Facts year={year}/>
+    <div><Hourglass outlook={outlook}/></div>
+    <Suggestion outlook={outlook}/>
+    <Facts outlook={outlook}/>
   </section>
 }

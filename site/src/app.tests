@@ -1,7 +1,6 @@
 import test_tabs { BrowserTab, css, open_blank_tab, wait }
-import ./rules/advice { Limits }
-import ./rules/plan { Plan, Side }
-import ./rules/schedule { Hours, Schedule }
+import ./rules/plan { Plan, Side, Week }
+import ./rules/schedule { Hours }
 import ./testing/controls {
   enter, enter_hours, keep_button, move_to, travel, try_suggestion, week_switch,
 }
@@ -82,23 +81,23 @@ test "the keys reach everything that has a tooltip" {
   expect reached == tab.count(css("[data-tip]"))
 }
 
-fn expect_fields(tab: BrowserTab, week: Schedule, limits: Limits) {
+fn expect_fields(tab: BrowserTab, week: Week) {
   var spans: List<(Text, Hours)> = [
-    ("Work", week.work),
-    ("Sleep before a workday", week.workday_sleep),
-    ("Sleep before a day off", week.day_off_sleep),
+    ("Work", week.schedule.work),
+    ("Sleep before a workday", week.schedule.workday_sleep),
+    ("Sleep before a day off", week.schedule.day_off_sleep),
   ]
 
-  expect tab.is_checked("Break") == (week.usual_break is not none)
-  if week.usual_break is some(hours) { spans.push(("Break", hours)) }
+  expect tab.is_checked("Break") == (week.schedule.usual_break is not none)
+  if week.schedule.usual_break is some(hours) { spans.push(("Break", hours)) }
   for (name, hours) in spans {
     expect tab.value("{name} from") == words.time_of_day(hours.from)
     expect tab.value("{name} to") == words.time_of_day(hours.to)
   }
 
-  expect tab.value(travel) == "{week.commute}"
-  expect tab.value("Earlier by up to") == "{limits.earlier}"
-  expect tab.value("Later by up to") == "{limits.later}"
+  expect tab.value(travel) == "{week.schedule.commute}"
+  expect tab.value("Earlier by up to") == "{week.limits.earlier}"
+  expect tab.value("Later by up to") == "{week.limits.later}"
 }
 
 test "the fields show whatever plan a link has" (sent: Plan) {
@@ -115,10 +114,10 @@ test "the fields show whatever plan a link has" (sent: Plan) {
   }
 
   expect tab.is_checked(week_switch) == sent.has_two_weeks()
-  expect_fields(tab, sent.schedule, sent.limits)
+  expect_fields(tab, Week { schedule: sent.schedule, limits: sent.limits })
   if sent.second is some(second) and second.is_on {
     tab.click(css("#controls [role=tab]:last-child"))
-    expect_fields(tab, second.week.schedule, second.week.limits)
+    expect_fields(tab, second.week)
   }
 }
 

@@ -42,11 +42,11 @@ pub fn Pour.level(self, jar: Int) -> F64 {
 pub data Grain { row: Int, time: Int, jar: Int, haste: F64, drift: F64 }
 
 pub fn grains(frame: Frame, almanac: Almanac, routine: Routine) -> List<Grain> {
-  week = routine.activities()
+  activities = routine.activities()
   var found = List<Grain>(), chance = random.new(1)
   for minute in 0..almanac.is_light.size by minutes_per_grain {
     (day, time) = (almanac.day_at(minute), almanac.time_at(minute))
-    is_free = week[frame.calendar.weekday(day) * minutes_per_day + time] == :free
+    is_free = activities[frame.calendar.weekday(day) * minutes_per_day + time] == :free
     if is_free and almanac.is_light[minute] {
       jar = frame.jar_of(frame.calendar.date(day).month)
       (haste, drift) = (chance.float(), chance.float())

@@ -9,9 +9,9 @@ pub data Slat { from: Int, to: Int, top: Int, bottom: Int }
 // Days in a row that have the same hours share a slat, so a working week is one slat, and a
 // weekend is the gap below it.
 pub fn covering(frame: Frame, routine: Routine, activity: Activity) -> List<Slat> {
-  week = routine.activities()
+  activities = routine.activities()
   by_weekday = List.filled_by(7, day => {
-    runs_of(week[day * minutes_per_day..(day + 1) * minutes_per_day], activity)
+    runs_of(activities[day * minutes_per_day..(day + 1) * minutes_per_day], activity)
   })
 
   by_row =

@@ -19,10 +19,10 @@ test "slats cover each minute of their activity once, and no other" (
   row: Row,
 ) {
   slats = covering(from_july, schedule.routine(), activity).filter(it => it.top <= row < it.bottom)
-  week = schedule.routine().activities()
+  activities = schedule.routine().activities()
   midnight = year.weekday((row + 181) % 365) * 1440
   for time in 0..1440 {
     expect slats.count(it => it.from <= time < it.to)
-      == if week[midnight + time] == activity { 1 } else { 0 }
+      == if activities[midnight + time] == activity { 1 } else { 0 }
   }
 }

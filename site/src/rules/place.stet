@@ -39,14 +39,14 @@ spec fn is_first_sunny_day(year: Almanac, routine: Routine, day: Int) -> Bool {
 pub fn Place.days_before_free_sun(self, calendar: Calendar, routine: Routine) -> Size {
   claim if @almanac(calendar) returns year { is_first_sunny_day(year, routine, result) }
 
-  (clock, track, week) = (@clocks.in_year(calendar), @track(calendar), routine.activities())
+  (clock, track, activities) = (@clocks.in_year(calendar), @track(calendar), routine.activities())
   for minute in 0..calendar.minute_count() {
     invariant if @almanac(calendar) returns year {
       every earlier in 0..minute { spent_at(year, routine, earlier) != :sunny }
     }
 
     (day, time) = (clock.reading(minute) / minutes_per_day, clock.reading(minute) % minutes_per_day)
-    is_free = week[calendar.weekday(day) * minutes_per_day + time] == :free
+    is_free = activities[calendar.weekday(day) * minutes_per_day + time] == :free
     if is_free and track.is_up(minute) { return day }
   }
 

@@ -50,23 +50,23 @@ pub fn Routine.activities(self) -> List<Activity> {
   claim result.size == minutes_per_week
   claim every minute in 0..minutes_per_week { result[minute] == @activity_at(minute) }
 
-  var week = List.filled(minutes_per_week, Activity.free)
-  paint(edit week, @work, :busy)
-  paint(edit week, @sleep, :asleep)
-  week
+  var activities = List.filled(minutes_per_week, Activity.free)
+  paint(edit activities, @work, :busy)
+  paint(edit activities, @sleep, :asleep)
+  activities
 }
 
-fn paint(edit week: [Activity], blocks: [Block], activity: Activity) {
-  proved require week.size == minutes_per_week
+fn paint(edit activities: [Activity], blocks: [Block], activity: Activity) {
+  proved require activities.size == minutes_per_week
   claim every minute in 0..minutes_per_week {
-    week[minute]
-      == if any block in blocks { block.covers(minute) } { activity } else { old week[minute] }
+    is_covered = any block in blocks { block.covers(minute) }
+    activities[minute] == if is_covered { activity } else { old activities[minute] }
   }
 
   for block in blocks {
     end = block.start + block.length
-    week[block.start..min(end, minutes_per_week)].fill(activity)
-    week[..max(end - minutes_per_week, 0)].fill(activity)
+    activities[block.start..min(end, minutes_per_week)].fill(activity)
+    activities[..max(end - minutes_per_week, 0)].fill(activity)
   }
 }
 

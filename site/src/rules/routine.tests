@@ -2,10 +2,10 @@
 const monday = Routine { sleep: [Block.at(-60, 480)], work: [Block.at(540, 480)] }
 
 test "Sunday night's sleep wraps round to Monday morning" {
-  week = monday.activities()
-  expect [10_019, 10_020, 0, 419, 420].map(minute => week[minute])
+  activities = monday.activities()
+  expect [10_019, 10_020, 0, 419, 420].map(minute => activities[minute])
     == [:free, :asleep, :asleep, :asleep, :free]
-  expect [539, 540, 1019, 1020].map(minute => week[minute]) == [:free, :busy, :busy, :free]
+  expect [539, 540, 1019, 1020].map(minute => activities[minute]) == [:free, :busy, :busy, :free]
 }
 
 test "work may begin as sleep ends, and not a minute before" {
@@ -14,9 +14,9 @@ test "work may begin as sleep ends, and not a minute before" {
 }
 
 test "work that overlaps sleep is counted as sleep" {
-  week = monday.shifted(-150).activities()
-  expect week.count(it => it == :asleep) == 480
-  expect week.count(it => it == :busy) == 450
+  activities = monday.shifted(-150).activities()
+  expect activities.count(it => it == :asleep) == 480
+  expect activities.count(it => it == :busy) == 450
 }
 
 test "a shift that's clear of sleep leaves as many busy minutes as there were" (

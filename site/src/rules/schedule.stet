@@ -240,37 +240,43 @@ pub fn Schedule.routine(self) -> Routine {
 
 // Beside the same week with no breaks, the only change is from busy to free, and only while the
 // clock is in the break of a day that would have been at work.
-pub proof fn break_frees_only_its_own_minutes(week: Schedule, plain: Schedule, minute: WeekMinute) {
-  require plain == Schedule { ..week, usual_break: none, days: plain.days }
-  require every day in 0..7 { plain.days[day] == Day { ..week.days[day], own_break: none } }
+pub proof fn break_frees_only_its_own_minutes(
+  schedule: Schedule,
+  plain: Schedule,
+  minute: WeekMinute,
+) {
+  require plain == Schedule { ..schedule, usual_break: none, days: plain.days }
+  require every day in 0..7 {
+    plain.days[day] == Day { ..schedule.days[day], own_break: none }
+  }
 
   spec before = plain.routine().activity_at(minute)
-  spec after = week.routine().activity_at(minute)
+  spec after = schedule.routine().activity_at(minute)
   claim after == before or (before == :busy and after == :free)
   claim after == before or any day in 0..7 {
     plain.is_in_work_of(day, minute)
-      and week.break_on(day) is some(rest)
+      and schedule.break_on(day) is some(rest)
       and (minute - rest.from).floor_mod(minutes_per_day) < rest.length()
   }
 
   prove every day in 0..7 {
-    if week.is_in_break_of(day, minute) {
-      week.break_on(day) is some(rest)
+    if schedule.is_in_break_of(day, minute) {
+      schedule.break_on(day) is some(rest)
         and (minute - rest.from).floor_mod(minutes_per_day) < rest.length()
     }
   }
 
   prove every day in 0..7 {
-    week.is_in_work_of(day, minute)
-      == (plain.is_in_work_of(day, minute) and not week.is_in_break_of(day, minute))
+    schedule.is_in_work_of(day, minute)
+      == (plain.is_in_work_of(day, minute) and not schedule.is_in_break_of(day, minute))
   }
 }
 
 // Each minute that was entered as work is still work after a shift, and no other is. So a break
 // moves with its workday, and both keep their lengths.
-pub proof fn break_moves_with_work(week: Schedule, shift: Int, minute: WeekMinute) {
-  claim week.routine().shifted(shift).is_working((minute + shift).floor_mod(minutes_per_week))
-    == week.is_working(minute)
+pub proof fn break_moves_with_work(schedule: Schedule, shift: Int, minute: WeekMinute) {
+  claim schedule.routine().shifted(shift).is_working((minute + shift).floor_mod(minutes_per_week))
+    == schedule.is_working(minute)
 }
 
 // The days whose work, or the journey to or from it, overlaps some day's sleep.
@@ -280,15 +286,16 @@ pub fn Schedule.clashing_days(self) -> List<Weekday> {
       == any minute in 0..minutes_per_week { @is_in_work_of(day, minute) and @is_asleep(minute) }
   }
 
-  week = @routine()
-  weekdays.filter(day => @clashes_on(day, week))
+  routine = @routine()
+  weekdays.filter(day => @clashes_on(day, routine))
 }
 
-fn Schedule.clashes_on(self, day: Weekday, week: Routine) -> Bool {
-  claim result
-    == any minute in 0..minutes_per_week { @is_in_work_of(day, minute) and week.is_asleep(minute) }
+fn Schedule.clashes_on(self, day: Weekday, routine: Routine) -> Bool {
+  claim result == any minute in 0..minutes_per_week {
+    @is_in_work_of(day, minute) and routine.is_asleep(minute)
+  }
 
-  @work_blocks(day).any(block => week.cuts_into_sleep(block))
+  @work_blocks(day).any(block => routine.cuts_into_sleep(block))
 }
 
 // The workdays whose work begins and ends at the same time.
@@ -372,14 +379,14 @@ pub fn Schedule.moved(self, shift: Int) -> Schedule {
       and result.days[day].own_sleep == @days[day].own_sleep
   }
 
-  var week = Schedule {
+  var schedule = Schedule {
     ..self,
     work: @work.moved(shift),
     usual_break: @usual_break.map(hours => hours.moved(shift)),
   }
 
-  for edit day in week.days { day = day.moved(shift) }
-  week
+  for edit day in schedule.days { day = day.moved(shift) }
+  schedule
 }
 
 // The days whose work a shift would make begin on another day. A day's work is the one that begins
@@ -401,37 +408,39 @@ pub fn Schedule.days_crossing_midnight(self, shift: Int) -> List<Weekday> {
 }
 
 proof fn moved_day_is_the_tried_one(
-  week: Schedule,
+  schedule: Schedule,
   kept: Schedule,
   shift: i16,
   day: Weekday,
   minute: WeekMinute,
 ) {
   spec (before, after) =
-    (week.days[day].own_work else week.work, kept.days[day].own_work else kept.work)
+    (schedule.days[day].own_work else schedule.work, kept.days[day].own_work else kept.work)
 
-  require is_moved(after, before, shift) and is_moved(kept.break_on(day), week.break_on(day), shift)
-  require kept.commute == week.commute and kept.days[day].is_workday == week.days[day].is_workday
-  require not week.days_crossing_midnight(shift).has(day)
+  require is_moved(after, before, shift)
+    and is_moved(kept.break_on(day), schedule.break_on(day), shift)
+  require kept.commute == schedule.commute
+    and kept.days[day].is_workday == schedule.days[day].is_workday
+  require not schedule.days_crossing_midnight(shift).has(day)
 
   claim kept.is_in_work_of(day, minute)
-    == week.is_in_work_of(day, (minute - shift).floor_mod(minutes_per_week))
+    == schedule.is_in_work_of(day, (minute - shift).floor_mod(minutes_per_week))
 }
 
 // Unless a start crosses midnight, retyping a shift gives the very week that was tried.
-pub proof fn moved_week_is_the_tried_one(week: Schedule, shift: i16, minute: WeekMinute) {
-  require week.days_crossing_midnight(shift).is_empty()
+pub proof fn moved_week_is_the_tried_one(schedule: Schedule, shift: i16, minute: WeekMinute) {
+  require schedule.days_crossing_midnight(shift).is_empty()
 
-  spec (kept, tried) = (week.moved(shift).routine(), week.routine().shifted(shift))
+  spec (kept, tried) = (schedule.moved(shift).routine(), schedule.routine().shifted(shift))
   claim kept.is_working(minute) == tried.is_working(minute)
   claim kept.is_asleep(minute) == tried.is_asleep(minute)
 
   spec origin = (minute - shift).floor_mod(minutes_per_week)
   prove every day in 0..7 {
-    week.moved(shift).is_in_work_of(day, minute) == week.is_in_work_of(day, origin)
+    schedule.moved(shift).is_in_work_of(day, minute) == schedule.is_in_work_of(day, origin)
   } by {
-    moved_day_is_the_tried_one(week, week.moved(shift), shift, day, minute)
+    moved_day_is_the_tried_one(schedule, schedule.moved(shift), shift, day, minute)
   }
 
-  break_moves_with_work(week, shift, origin)
+  break_moves_with_work(schedule, shift, origin)
 }

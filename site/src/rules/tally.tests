@@ -1,6 +1,7 @@
 import ./calendar { Calendar }
-import ./samples { day_of, london, office, place_at, sydney, tromso, year }
 import ./place { Place }
+import ./routine { Block }
+import ./samples { day_of, london, office, place_at, sydney, tromso, year }
 
 test "2027 has 365 nights and 261 workdays" {
   ledger = Ledger(each(london, tromso, sydney).almanac(year), office)
@@ -29,9 +30,9 @@ test "in Tromsø all of June's free time is sunny, and none of December's" {
   expect months[11] == Tally { asleep: 31 * 480, busy: 23 * 480, sunny: 0, dark: 39 * 480 }
 }
 
-fn longest_run(place: Place, calendar: Calendar, week: Routine) -> Int {
-  days_after = place.days_before_free_sun(calendar.next(), week)
-  Ledger(place.almanac(calendar), week).longest_sunless_run(days_after)
+fn longest_run(place: Place, calendar: Calendar, routine: Routine) -> Int {
+  days_after = place.days_before_free_sun(calendar.next(), routine)
+  Ledger(place.almanac(calendar), routine).longest_sunless_run(days_after)
 }
 
 test "a run of sunless days carries on across New Year" {
@@ -42,14 +43,14 @@ test "a run of sunless days carries on across New Year" {
 
 test "a day with one minute of free sun isn't sunless" {
   // This is awake from 12:00 to 12:01 on each of 52 Mondays.
-  week = Routine { sleep: [routine.Block.at(721, 10_079)], work: [] }
-  expect Ledger(london.almanac(year), week).sunless_days() == 365 - 52
-  expect longest_run(london, year, week) == 6
+  routine = Routine { sleep: [Block.at(721, 10_079)], work: [] }
+  expect Ledger(london.almanac(year), routine).sunless_days() == 365 - 52
+  expect longest_run(london, year, routine) == 6
 }
 
 test "someone who never wakes has one sunless year, and no more" {
-  week = Routine { sleep: [routine.Block.at(0, 10_080)], work: [] }
-  expect longest_run(london, year, week) == 365
+  routine = Routine { sleep: [Block.at(0, 10_080)], work: [] }
+  expect longest_run(london, year, routine) == 365
 }
 
 test "a leap year is about half daylight, even at a pole or on a clock that's far from the sun" {
@@ -66,6 +67,6 @@ test "a leap year is about half daylight, even at a pole or on a clock that's fa
 
 test "someone who sees the sun once a week goes six days without it, in any year" {
   (calendar, weekday) = (Calendar { year: each(2027, 2028, 2029) }, each(0..7))
-  up_at_noon = Routine { sleep: [routine.Block.at(weekday * 1440 + 721, 10_079)], work: [] }
+  up_at_noon = Routine { sleep: [Block.at(weekday * 1440 + 721, 10_079)], work: [] }
   expect longest_run(london, calendar, up_at_noon) == 6
 }

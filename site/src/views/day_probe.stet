@@ -31,15 +31,16 @@ task clear_at_tap_outside {
   })
 }
 
-pub view DayProbe(year: outlook, frame: Frame) {
+pub view DayProbe(outlook: outlook, frame: Frame) {
   var held: Press? = none
 
   // The keys start from midwinter.
   live row = @chosen_day.map(day => frame.row_of(day)) else frame.row_count() / 2
   live shown_day = frame.day_in(@row)
   live date = words.date(frame.calendar, @shown_day)
-  live share = describe_share(year.ledger.days[@shown_day])
-  live sun = describe_sky(year.almanac, @shown_day) + describe_length(year.ledger.days[@shown_day])
+  live share = describe_share(outlook.ledger.days[@shown_day])
+  live sun =
+    describe_sky(outlook.almanac, @shown_day) + describe_length(outlook.ledger.days[@shown_day])
 
   fn choose_row(wanted: Int) {
     @chosen_day = frame.day_in(wanted.clamp(0, frame.row_count() - 1))
@@ -52,7 +53,7 @@ pub view DayProbe(year: outlook, frame: Frame) {
   fn press(event: PointerEvent) {
     if event.button != 0 or @held is not none { return }
     point(event)
-    @held = Press { start: event, start_shift: year.shift }
+    @held = Press { start: event, start_shift: outlook.shift }
   }
 
   fn move(event: PointerEvent) {
@@ -61,13 +62,15 @@ pub view DayProbe(year: outlook, frame: Frame) {
     @held = Press { ..drag, is_drag: true }
     minutes = (event.x - drag.start.x) / event.width * F64(minutes_per_day)
     state.try_shift(
-      year.side,
+      outlook.side,
       drag.start_shift + minutes.to_int_clamped(-minutes_per_day, minutes_per_day),
     )
   }
 
   fn cancel_press() {
-    if @held.take() is some(drag) and drag.is_drag { state.try_shift(year.side, drag.start_shift) }
+    if @held.take() is some(drag) and drag.is_drag {
+      state.try_shift(outlook.side, drag.start_shift)
+    }
   }
 
   fn press_key(event: KeyEvent) {
@@ -92,7 +95,7 @@ pub view DayProbe(year: outlook, frame: Frame) {
     style.height="{frame.glass_height()}px"
     tabindex="0"
     role="slider"
-    aria-label="A day in {year.name}"
+    aria-label="A day in {outlook.name}"
     aria-orientation="vertical"
     aria-valuemax={frame.row_count() - 1}
     aria-valuenow={@row}

@@ -14,7 +14,7 @@ import ../state
 import ../words
 import ./day_probe { DayProbe }
 
-pub view Hourglass(year: outlook) {
+pub view Hourglass(outlook: outlook) {
   var size = (0.0, 0.0)
   var flow = Pour.starting([0.0; 12])
   var pour_count = 0
@@ -23,18 +23,18 @@ pub view Hourglass(year: outlook) {
     width: @size.0,
     height: @size.1,
     calendar: state.calendar,
-    first_month: year.first_month,
+    first_month: outlook.first_month,
   }
 
-  live levels = levels_of(year.ledger)
-  live usual_levels = levels_of(year.usual_ledger)
+  live levels = levels_of(outlook.ledger)
+  live usual_levels = levels_of(outlook.usual_ledger)
   live marks = List.filled_by(12, jar => if @usual_levels[jar] == @levels[jar] {
     none
   } else {
     some(@usual_levels[jar])
   })
 
-  live city = cities.at(year.place)
+  live city = cities.at(outlook.place)
 
   fn minutes_in(ledger: Ledger, jar: Int) -> Int { ledger.months[@frame.month_in(jar) - 1].sunny }
 
@@ -54,7 +54,7 @@ pub view Hourglass(year: outlook) {
   // Wipes a layer, and returns a pen that measures in CSS pixels however sharp the screen is.
   fn fresh_pen(layer: Str) -> CanvasRenderingContext2D? {
     if @frame.glass_width() <= 0.0 { return none }
-    canvas = try document.query_selector("#{year.side.name} .{layer}")?.as<HTMLCanvasElement>()
+    canvas = try document.query_selector("#{outlook.side.name} .{layer}")?.as<HTMLCanvasElement>()
     sharpness = window.device_pixel_ratio
     canvas.width = (@frame.width * sharpness).round()
     canvas.height = (@frame.height * sharpness).round()
@@ -66,20 +66,20 @@ pub view Hourglass(year: outlook) {
   }
 
   task paint_glass {
-    restart on @frame, year.place
+    restart on @frame, outlook.place
 
     await next_draw()
     pen = fresh_pen("glass") else return
-    glass.paint(pen, @frame, year.almanac, year.place.track(state.calendar))
-    rim.paint(fresh_pen("rim") else return, @frame, year.almanac)
+    glass.paint(pen, @frame, outlook.almanac, outlook.place.track(state.calendar))
+    rim.paint(fresh_pen("rim") else return, @frame, outlook.almanac)
   }
 
   task paint_shutters {
-    restart on @frame, year.routine
+    restart on @frame, outlook.routine
 
     await next_draw()
     pen = fresh_pen("shutters") else return
-    shutters.paint(pen, @frame, year.routine)
+    shutters.paint(pen, @frame, outlook.routine)
   }
 
   // Smaller changes, such as a slider's, only raise or lower the jars' levels.
@@ -101,7 +101,7 @@ pub view Hourglass(year: outlook) {
     await next_draw()
     pen = fresh_pen("jars") else return
     if Window.matches_media("(prefers-reduced-motion: reduce)") { @flow = Pour.finished(@levels) }
-    grains = pour.grains(@frame, year.almanac, year.routine)
+    grains = pour.grains(@frame, outlook.almanac, outlook.routine)
     paint_jars(pen, grains)
     var last_frame = await Window.next_frame()
     while @flow != Pour.finished(@levels) {
@@ -113,27 +113,27 @@ pub view Hourglass(year: outlook) {
   }
 
   <div class="hourglass" on.mount={follow_size(element)}>
-    <div role="img" aria-label="A year of daylight in {year.name}">
+    <div role="img" aria-label="A year of daylight in {outlook.name}">
       <canvas class="glass"></canvas>
       <canvas class="shutters"></canvas>
       <canvas class="rim"></canvas>
       <canvas class="jars"></canvas>
     </div>
-    <DayProbe year={year} frame={@frame}/>
+    <DayProbe outlook={outlook} frame={@frame}/>
     <button
       class="ghost icon small"
-      aria-label="Pour {year.name} again"
+      aria-label="Pour {outlook.name} again"
       data-tip="Pour again"
       on.click={pour_again()}
     >
       <Icon name={icons.hourglass}/>
     </button>
   </div>
-  <ol class="jar-labels" aria-label="Hours of free sun in {year.name}">
+  <ol class="jar-labels" aria-label="Hours of free sun in {outlook.name}">
     for jar in 0..12 {
       <li>
         "{words.short_month(@frame.month_in(jar))} "
-        <b>{words.hours(minutes_in(year.ledger, jar))}</b>
+        <b>{words.hours(minutes_in(outlook.ledger, jar))}</b>
       </li>
     }
   </ol>

@@ -40,7 +40,7 @@ pub view MinuteTable() {
       </tabs.Tabs>
     </header>
     <tabs.Panel id="ledgers">
-      if @side == :here { <Months year={state.here}/> } else { <Months year={state.there}/> }
+      if @side == :here { <Months outlook={state.here}/> } else { <Months outlook={state.there}/> }
     </tabs.Panel>
     <div class="keys" aria-hidden="true">
       for spent in Spent.all {
@@ -72,7 +72,7 @@ fn columns(is_narrow: Bool) -> List<data_table.Column> {
 // This is where style.css puts one place below the other.
 const narrow_screen = "(width < 44rem)"
 
-view Months(year: outlook) {
+view Months(outlook: outlook) {
   var is_narrow = Window.matches_media(narrow_screen)
 
   task follow_width {
@@ -83,7 +83,7 @@ view Months(year: outlook) {
   }
 
   live lines = List.filled_by(13, i => {
-    counted = year.ledger.months.get(i) else year.ledger.year
+    counted = outlook.ledger.months.get(i) else outlook.ledger.year
     name: Text = if i < 12 { words.month_name(i + 1) } else { whole_year }
     Line { name, tally: counted, total: counted.total() }
   })
@@ -95,7 +95,7 @@ view Months(year: outlook) {
   }
   <data_table.Table
     table={@table}
-    label="Time spent in {year.name}"
+    label="Time spent in {outlook.name}"
     cards={false}
     class="pin-first"
   >

@@ -16,22 +16,22 @@ const world_offsets: List<Int> = List.filled_by(27, i => (i - 12) * 60) + odd_of
 // No real time zone is this far from its sun.
 const doubtful_hours = 3.5
 
-pub view CityPicker(year: outlook) {
+pub view CityPicker(outlook: outlook) {
   var typed: Text? = none
 
   fn select_text() {
-    field =
-      document.query_selector("#{year.side.name} .city input")?.as<HTMLInputElement>() else return
+    field = document.query_selector("#{outlook.side.name} .city input")?.as<HTMLInputElement>()
+      else return
     field.select()
   }
 
   <div class="city">
-    <span aria-hidden="true">{year.side.label}</span>
+    <span aria-hidden="true">{outlook.side.label}</span>
     <Combobox
-      aria-label={year.side.label}
+      aria-label={outlook.side.label}
       placeholder="Type a city"
       spellcheck="false"
-      text={@typed else year.name}
+      text={@typed else outlook.name}
       options={cities.search(@typed else "")}
       mode={if @typed is none { :suggest } else { :auto_highlight }}
       no_options="That isn't in the list. Pick a city nearby, or set its coordinates on the line below."
@@ -40,7 +40,7 @@ pub view CityPicker(year: outlook) {
       on.blur={@typed = none}
       on.pick={
         @typed = none
-        state.change_place(year.side, it => it = value.place)
+        state.change_place(outlook.side, it => it = value.place)
       }
     >
       view row(city) {
@@ -53,8 +53,8 @@ pub view CityPicker(year: outlook) {
   </div>
 }
 
-pub view PlaceDetails(year: outlook) {
-  (side, place) = (year.side, year.place)
+pub view PlaceDetails(outlook: outlook) {
+  (side, place) = (outlook.side, outlook.place)
 
   <details>
     <summary>
@@ -88,7 +88,7 @@ pub view PlaceDetails(year: outlook) {
         step="any"
         on.pick={state.change_place(side, it => it.longitude = value)}
       />
-      <ClockFields year={year}/>
+      <ClockFields outlook={outlook}/>
       if place.hours_off_sun() > doubtful_hours {
         <p class="alert warning whole-row">
           "Noon on this clock is {place.hours_off_sun().to_fixed(0)} hours from the sun's. Is the time zone right?"
@@ -98,8 +98,8 @@ pub view PlaceDetails(year: outlook) {
   </details>
 }
 
-view ClockFields(year: outlook) {
-  (side, current) = (year.side, year.place.clocks)
+view ClockFields(outlook: outlook) {
+  (side, current) = (outlook.side, outlook.place.clocks)
 
   // A link may have an offset that no country uses.
   offsets =

@@ -6,27 +6,32 @@ import ../state
 import ../words
 import ./steady
 
-pub view Suggestion(year: outlook) {
+pub view Suggestion(outlook: outlook) {
   <div class="panel suggestion">
-    if year.routine.work.is_empty() {
+    if outlook.routine.work.is_empty() {
       <p>"There's no workday to move. All the sun that you're awake for is already yours."</p>
-    } else if year.advice.best is some(best) {
+    } else if outlook.advice.best is some(best) {
       <div class="verdict">
-        <Verdict year={year} best={best}/>
+        <Verdict outlook={outlook} best={best}/>
         if best.shift != 0 {
-          is_tried = year.shift == best.shift
+          is_tried = outlook.shift == best.shift
           wanted = if is_tried { 0 } else { best.shift }
           <button
             class.primary={not is_tried}
-            on.click={steady.try_shift(year.side, wanted, "#{year.side.name} .verdict")}
+            on.click={steady.try_shift(outlook.side, wanted, "#{outlook.side.name} .verdict")}
           >
             if is_tried { "Put it back" } else { "Try it" }
           </button>
         }
       </div>
-      <Keep year={year}/>
-      <Chart side={year.side} bars={year.advice.candidates} best={best} tried={year.shift}/>
-      <MidnightWarning year={year}/>
+      <Keep outlook={outlook}/>
+      <Chart
+        side={outlook.side}
+        bars={outlook.advice.candidates}
+        best={best}
+        tried={outlook.shift}
+      />
+      <MidnightWarning outlook={outlook}/>
     } else {
       <p>
         "No quarter-hour shift within your limits keeps work clear of sleep. "
@@ -36,8 +41,8 @@ pub view Suggestion(year: outlook) {
   </div>
 }
 
-view Verdict(year: outlook, best: Candidate) {
-  period = year.period_name
+view Verdict(outlook: outlook, best: Candidate) {
+  period = outlook.period_name
   minutes = best.gain.abs().with_noun("sunny minute", "sunny minutes")
 
   <p>
@@ -46,7 +51,7 @@ view Verdict(year: outlook, best: Candidate) {
       " No quarter-hour shift within your limits rescues any sun "
       if state.plan.goal == :whole_year { "over the year." } else { "{period}." }
     } else {
-      <strong>"Start {words.shift(best.shift)}{new_start(year, best.shift)}."</strong>
+      <strong>"Start {words.shift(best.shift)}{new_start(outlook, best.shift)}."</strong>
       if best.gain > 0 {
         " That rescues " <em>{minutes}</em> " {period}{in_hours(best.gain)}."
       } else {
@@ -56,8 +61,8 @@ view Verdict(year: outlook, best: Candidate) {
   </p>
 }
 
-fn new_start(year: outlook, shift: Int) -> Text {
-  start = year.week.schedule.common_start(shift) else return ""
+fn new_start(outlook: outlook, shift: Int) -> Text {
+  start = outlook.week.schedule.common_start(shift) else return ""
   ", at {words.time_of_day(start)}"
 }
 
@@ -67,15 +72,17 @@ fn in_hours(minutes: Int) -> Text {
 
 // The row is there with no trial too, so that nothing moves under a pointer that starts one. It
 // takes the focus when its button goes.
-view Keep(year: outlook) {
-  can_keep = year.week.can_keep(year.shift)
+view Keep(outlook: outlook) {
+  can_keep = outlook.week.can_keep(outlook.shift)
 
   <div class="keep" tabindex="-1">
-    if year.shift == 0 {
+    if outlook.shift == 0 {
       <p>"Try a shift, and you can make it your usual hours."</p>
     } else {
-      <p>"Trying {words.shift(year.shift)}{if can_keep { "." } else { ", across midnight." }}"</p>
-      <button class="primary" disabled={not can_keep} on.click={state.keep_shift(year.side)}>
+      <p>
+        "Trying {words.shift(outlook.shift)}{if can_keep { "." } else { ", across midnight." }}"
+      </p>
+      <button class="primary" disabled={not can_keep} on.click={state.keep_shift(outlook.side)}>
         "Make these my hours"
       </button>
     }
@@ -83,8 +90,8 @@ view Keep(year: outlook) {
 }
 
 // This goes under the chart, so that it pushes neither that nor the buttons as it comes.
-view MidnightWarning(year: outlook) {
-  crossing = year.week.schedule.days_crossing_midnight(year.shift)
+view MidnightWarning(outlook: outlook) {
+  crossing = outlook.week.schedule.days_crossing_midnight(outlook.shift)
 
   if not crossing.is_empty() {
     <div class="alert warning" role="status">

@@ -61,18 +61,18 @@ fn afterthought(gain: Int) -> Text {
   "Your darkest month would have {darkest(state.there)} h, where it has {darkest(state.here)} h now."
 }
 
-fn darkest(year: outlook) -> Text {
-  words.hours(year.ledger.months.map(month => month.sunny).min() else 0)
+fn darkest(outlook: outlook) -> Text {
+  words.hours(outlook.ledger.months.map(month => month.sunny).min() else 0)
 }
 
-pub view Total(year: outlook) {
-  <p class="total"><b>"{words.hours(year.ledger.year.sunny)} h"</b> " free in the sun"</p>
+pub view Total(outlook: outlook) {
+  <p class="total"><b>"{words.hours(outlook.ledger.year.sunny)} h"</b> " free in the sun"</p>
 }
 
-pub view Facts(year: outlook) {
+pub view Facts(outlook: outlook) {
   // The sun is up for about half of the year everywhere, so this never divides by zero.
-  share = 100.0 * F64(year.ledger.year.sunny) / F64(year.daylight)
-  sunless = year.ledger.sunless_days()
+  share = 100.0 * F64(outlook.ledger.year.sunny) / F64(outlook.daylight)
+  sunless = outlook.ledger.sunless_days()
 
   <ul class="facts">
     <li><b>"{share.to_fixed(0)}%"</b> " of the daylight is yours"</li>
@@ -80,7 +80,7 @@ pub view Facts(year: outlook) {
       <b>{sunless.with_noun("day", "days")}</b> " with no free sun"
     </li>
     <li class.bleak={sunless > 0}>
-      <b>"{year.sunless_run}"</b> " in a row, at worst"
+      <b>"{outlook.sunless_run}"</b> " in a row, at worst"
     </li>
   </ul>
 }

@@ -11,9 +11,9 @@ import ./number_field { NumberField }
 
 const lunch = Hours { from: 12 * 60, to: 13 * 60 }
 
-live week = state.plan.week(state.edited_side).schedule
+live schedule = state.plan.week(state.edited_side).schedule
 live whose = words.in_place(state.plan, state.edited_side)
-live unusual_days = weekdays.filter(day => @week.days[day].has_own_hours())
+live unusual_days = weekdays.filter(day => @schedule.days[day].has_own_hours())
 
 fn change(make_change: pure fn(edit Schedule)) {
   state.change_week(state.edited_side, it => make_change(edit it.schedule))
@@ -71,17 +71,17 @@ pub view WeekForm() {
 view UsualHours() {
   <div class="usual-hours">
     <Workdays/>
-    <HoursFields name="Work" hours={@week.work} on.pick={change(it => it.work = value)}/>
+    <HoursFields name="Work" hours={@schedule.work} on.pick={change(it => it.work = value)}/>
     <BreakFields
       name="Break"
-      hours={@week.usual_break}
+      hours={@schedule.usual_break}
       offered={lunch}
       on.pick={change(it => it.usual_break = value)}
     />
     <div class="commute">
       <NumberField
         label="Minutes' travel each way"
-        shown="{@week.commute}"
+        shown="{@schedule.commute}"
         rule="Enter from 0 to 240 whole minutes."
         read={text => Commute.of(try text.to_int())}
         min="0"
@@ -93,7 +93,7 @@ view UsualHours() {
       <h3 class="key asleep">"Sleep before a workday"</h3>
       <HoursFields
         name="Sleep before a workday"
-        hours={@week.workday_sleep}
+        hours={@schedule.workday_sleep}
         on.pick={change(it => it.workday_sleep = value)}
       />
     </div>
@@ -101,7 +101,7 @@ view UsualHours() {
       <h3 class="key asleep">"Sleep before a day off"</h3>
       <HoursFields
         name="Sleep before a day off"
-        hours={@week.day_off_sleep}
+        hours={@schedule.day_off_sleep}
         on.pick={change(it => it.day_off_sleep = value)}
       />
     </div>
@@ -113,7 +113,7 @@ view Workdays() {
     <h3 class="key busy">"Work"</h3>
     <div class="workdays">
       for day in weekdays {
-        is_workday = @week.days[day].is_workday
+        is_workday = @schedule.days[day].is_workday
         <button
           aria-label={words.weekday_names[day]}
           aria-pressed={is_workday}
@@ -151,9 +151,9 @@ view Warnings() {
 }
 
 view WeekWarnings(side: Side) {
-  (hours, place) = (state.plan.week(side).schedule, words.in_place(state.plan, side))
-  (empty, clashing) = (hours.empty_workdays(), hours.clashing_days())
-  unbroken = hours.days_missing_break()
+  (week, place) = (state.plan.week(side), words.in_place(state.plan, side))
+  (empty, clashing) = (week.schedule.empty_workdays(), week.schedule.clashing_days())
+  unbroken = week.schedule.days_missing_break()
 
   if not empty.is_empty() {
     <p class="alert warning" role="status">
@@ -195,9 +195,9 @@ view UsualHoursButton() {
 
   task ask {
     run while @is_asking
-    restart on @week  // Another tab may change the days that the question names.
+    restart on @schedule  // Another tab may change the days that the question names.
 
-    var usual = @week
+    var usual = @schedule
     days = usual.days_to_forget()
     is_agreed = not days.is_empty()
       and await dialog.confirm(
@@ -228,13 +228,13 @@ view DayRow(day: Weekday) {
       <span class="key asleep">"Sleep"</span>
       <HoursFields
         name="{name}'s sleep"
-        hours={@week.sleep_on(day)}
+        hours={@schedule.sleep_on(day)}
         on.pick={change(it => it.set_sleep_on(day, value))}
       />
     </div>
     <div class="part">
       <span class="key busy">"Work"</span>
-      if @week.work_on(day) is some(hours) {
+      if @schedule.work_on(day) is some(hours) {
         <HoursFields
           name="{name}'s work"
           hours={hours}
@@ -244,11 +244,11 @@ view DayRow(day: Weekday) {
         <span class="muted">"Day off"</span>
       }
     </div>
-    if @week.days[day].is_workday {
+    if @schedule.days[day].is_workday {
       <BreakFields
         name="{name}'s break"
-        hours={@week.break_on(day)}
-        offered={@week.usual_break else lunch}
+        hours={@schedule.break_on(day)}
+        offered={@schedule.usual_break else lunch}
         on.pick={change(it => it.set_break_on(day, value))}
       />
     }
