@@ -4,7 +4,7 @@ import ./advice { Limits }
 import ./calendar { Calendar, Period, minutes_per_week }
 import ./cities
 import ./place { Place }
-import ./schedule { Schedule, moved_week_is_the_tried_one }
+import ./schedule { Schedule, retyped_schedule_is_the_tried_one }
 
 pub table Side | label: Str {
   here         | "Living in"
@@ -34,7 +34,7 @@ pub data Week is Json { schedule: Schedule, limits: Limits }
 pub fn Week.can_keep(self, shift: Int) -> Bool {
   @limits.allow(shift)
     and @schedule.days_crossing_midnight(shift).is_empty()
-    and not @schedule.moved(shift).routine().has_clash()
+    and not @schedule.retyped(shift).routine().has_clash()
 }
 
 // The new place's own week, which is kept while it's switched off.
@@ -112,7 +112,7 @@ pub fn Plan.switch_second_week(edit self, is_on: Bool) {
 pub fn Plan.keep_shift(edit self, side: Side, shift: Int) {
   spec before = old @week(side)
   claim if before.can_keep(shift) {
-    @week(side).schedule == before.schedule.moved(shift)
+    @week(side).schedule == before.schedule.retyped(shift)
       and @week(side).limits.earlier == min(before.limits.earlier + shift, 240)
       and @week(side).limits.later == min(before.limits.later - shift, 240)
   } else {
@@ -145,14 +145,14 @@ pub fn Plan.keep_shift(edit self, side: Side, shift: Int) {
   if not week.can_keep(shift) { return }
 
   prove every minute in 0..minutes_per_week {
-    moved = week.schedule.moved(shift).routine()
-    moved.is_working(minute) == tried.is_working(minute)
-      and moved.is_asleep(minute) == tried.is_asleep(minute)
+    retyped = week.schedule.retyped(shift).routine()
+    retyped.is_working(minute) == tried.is_working(minute)
+      and retyped.is_asleep(minute) == tried.is_asleep(minute)
   } by {
-    moved_week_is_the_tried_one(week.schedule, i16(shift), minute)
+    retyped_schedule_is_the_tried_one(week.schedule, i16(shift), minute)
   }
 
-  @set_week(side, Week { schedule: week.schedule.moved(shift), limits: week.limits.after(shift) })
+  @set_week(side, Week { schedule: week.schedule.retyped(shift), limits: week.limits.after(shift) })
 }
 
 // A shift that can be tried is refused just when it takes a start across midnight.
@@ -162,10 +162,10 @@ pub proof fn tried_shift_can_be_kept(week: Week, shift: i16) {
   claim week.can_keep(shift) == week.schedule.days_crossing_midnight(shift).is_empty()
 
   if not week.schedule.days_crossing_midnight(shift).is_empty() { return }
-  spec kept = week.schedule.moved(shift).routine()
+  spec kept = week.schedule.retyped(shift).routine()
   prove every minute in 0..minutes_per_week {
     not (kept.is_working(minute) and kept.is_asleep(minute))
   } by {
-    moved_week_is_the_tried_one(week.schedule, shift, minute)
+    retyped_schedule_is_the_tried_one(week.schedule, shift, minute)
   }
 }

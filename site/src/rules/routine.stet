@@ -70,7 +70,9 @@ fn paint(edit activities: [Activity], blocks: [Block], activity: Activity) {
   }
 }
 
-// The same routine with all its work moved later, or earlier if `shift` is negative.
+// The same routine with all its work moved later, or earlier if `shift` is negative. This is how a
+// shift is tried, and work may slide into another day. Keeping one uses `Schedule.retyped`, which
+// leaves each day's work on its day, so the two only agree if no start crosses midnight.
 pub fn Routine.shifted(self, shift: Int) -> Routine {
   claim never panics
   claim result.sleep == @sleep and result.work.size == @work.size

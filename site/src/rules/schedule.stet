@@ -24,7 +24,8 @@ pub data Day is Json {
   own_break: OwnBreak? = none,
 }
 
-pub fn Day.has_own_hours(self) -> Bool {
+// A day that's switched off still stores any work and break of its own, but only uses its sleep.
+pub fn Day.uses_own_hours(self) -> Bool {
   @own_sleep is not none or (@is_workday and (@own_work is not none or @own_break is not none))
 }
 
@@ -173,8 +174,8 @@ pub fn Schedule.set_break_on(edit self, day: Weekday, hours: Hours?) {
   @days[day].own_break = if hours == @usual_break { none } else { own }
 }
 
-// The days that have anything of their own, even work that's kept while they're switched off.
-pub fn Schedule.days_to_forget(self) -> List<Weekday> {
+// These have anything of their own, even work or a break that's unused while they're switched off.
+pub fn Schedule.days_storing_own_hours(self) -> List<Weekday> {
   weekdays.filter(day => @days[day] != Day { is_workday: @days[day].is_workday })
 }
 
@@ -184,7 +185,7 @@ pub fn Schedule.forget_own_hours(edit self) {
 
   // The days that the page asks about are just those that lose something.
   claim every day in 0..7 {
-    (@days[day] != old @days[day]) == (old @days_to_forget()).has(day)
+    (@days[day] != old @days[day]) == (old @days_storing_own_hours()).has(day)
   }
 
   for edit day in @days { day = Day { is_workday: day.is_workday } }
@@ -274,7 +275,7 @@ pub proof fn break_frees_only_its_own_minutes(
 
 // Each minute that was entered as work is still work after a shift, and no other is. So a break
 // moves with its workday, and both keep their lengths.
-pub proof fn break_moves_with_work(schedule: Schedule, shift: Int, minute: WeekMinute) {
+pub proof fn all_work_moves_with_shift(schedule: Schedule, shift: Int, minute: WeekMinute) {
   claim schedule.routine().shifted(shift).is_working((minute + shift).floor_mod(minutes_per_week))
     == schedule.is_working(minute)
 }
@@ -341,7 +342,7 @@ pub fn Schedule.common_start(self, shift: Int) -> Time? {
   }
 }
 
-fn Hours.moved(self, shift: Int) -> Hours {
+fn Hours.retyped(self, shift: Int) -> Hours {
   Hours {
     from: (@from + shift).floor_mod(minutes_per_day),
     to: (@to + shift).floor_mod(minutes_per_day),
@@ -356,14 +357,16 @@ spec fn is_moved(after: Hours?, before: Hours?, shift: Int) -> Bool {
     and later.length() == earlier.length()
 }
 
-fn Day.moved(self, shift: Int) -> Day {
-  var day = Day { ..self, own_work: @own_work.map(hours => hours.moved(shift)) }
-  if @own_break is some(:taken(hours)) { day.own_break = :taken(hours.moved(shift)) }
+fn Day.retyped(self, shift: Int) -> Day {
+  var day = Day { ..self, own_work: @own_work.map(hours => hours.retyped(shift)) }
+  if @own_break is some(:taken(hours)) { day.own_break = :taken(hours.retyped(shift)) }
   day
 }
 
-// The week that someone would get by retyping each time of work and break, `shift` minutes later.
-pub fn Schedule.moved(self, shift: Int) -> Schedule {
+// What someone would get by retyping each time of work and break, `shift` minutes later. This is
+// how a shift is kept. Each day's work still begins on that day, whereas in `Routine.shifted`,
+// which is how a shift is tried, it may slide into the next day or the one before.
+pub fn Schedule.retyped(self, shift: Int) -> Schedule {
   claim is_moved(result.work, @work, shift) and is_moved(result.usual_break, @usual_break, shift)
   claim every day in 0..7 {
     is_moved(result.days[day].own_work, @days[day].own_work, shift)
@@ -381,11 +384,11 @@ pub fn Schedule.moved(self, shift: Int) -> Schedule {
 
   var schedule = Schedule {
     ..self,
-    work: @work.moved(shift),
-    usual_break: @usual_break.map(hours => hours.moved(shift)),
+    work: @work.retyped(shift),
+    usual_break: @usual_break.map(hours => hours.retyped(shift)),
   }
 
-  for edit day in schedule.days { day = day.moved(shift) }
+  for edit day in schedule.days { day = day.retyped(shift) }
   schedule
 }
 
@@ -407,7 +410,7 @@ pub fn Schedule.days_crossing_midnight(self, shift: Int) -> List<Weekday> {
   })
 }
 
-proof fn moved_day_is_the_tried_one(
+proof fn retyped_day_is_the_tried_one(
   schedule: Schedule,
   kept: Schedule,
   shift: i16,
@@ -428,19 +431,19 @@ proof fn moved_day_is_the_tried_one(
 }
 
 // Unless a start crosses midnight, retyping a shift gives the very week that was tried.
-pub proof fn moved_week_is_the_tried_one(schedule: Schedule, shift: i16, minute: WeekMinute) {
+pub proof fn retyped_schedule_is_the_tried_one(schedule: Schedule, shift: i16, minute: WeekMinute) {
   require schedule.days_crossing_midnight(shift).is_empty()
 
-  spec (kept, tried) = (schedule.moved(shift).routine(), schedule.routine().shifted(shift))
+  spec (kept, tried) = (schedule.retyped(shift).routine(), schedule.routine().shifted(shift))
   claim kept.is_working(minute) == tried.is_working(minute)
   claim kept.is_asleep(minute) == tried.is_asleep(minute)
 
   spec origin = (minute - shift).floor_mod(minutes_per_week)
   prove every day in 0..7 {
-    schedule.moved(shift).is_in_work_of(day, minute) == schedule.is_in_work_of(day, origin)
+    schedule.retyped(shift).is_in_work_of(day, minute) == schedule.is_in_work_of(day, origin)
   } by {
-    moved_day_is_the_tried_one(schedule, schedule.moved(shift), shift, day, minute)
+    retyped_day_is_the_tried_one(schedule, schedule.retyped(shift), shift, day, minute)
   }
 
-  break_moves_with_work(schedule, shift, origin)
+  all_work_moves_with_shift(schedule, shift, origin)
 }

@@ -50,9 +50,22 @@ test "a day that's switched off isn't worked, and has its own hours back when it
   var schedule = Schedule.nine_to_five()
   schedule.set_work_on(friday, Hours { from: 540, to: 720 })
   schedule.days[friday].is_workday = false
-  expect doing(schedule, friday, 10, 0) == :free and not schedule.days[friday].has_own_hours()
+  expect doing(schedule, friday, 10, 0) == :free and not schedule.days[friday].uses_own_hours()
   schedule.days[friday].is_workday = true
   expect doing(schedule, friday, 10, 0) == :busy and doing(schedule, friday, 13, 0) == :free
+}
+
+test "a day that's switched off stores its own work and break, but doesn't use them" {
+  var schedule = Schedule.nine_to_five()
+  if each(false, true) {
+    schedule.set_work_on(friday, hours(9, 12))
+  } else {
+    schedule.set_break_on(friday, hours(10, 11))
+  }
+
+  schedule.days[friday].is_workday = false
+  expect schedule.days_storing_own_hours() == [friday]
+    and not schedule.days[friday].uses_own_hours()
 }
 
 test "work of no length has no commute" {
@@ -66,16 +79,16 @@ test "a day keeps its own hours until they're set back to the usual ones" {
   schedule.work.to = 18 * 60
   expect doing(schedule, friday, 13, 0) == :free and doing(schedule, monday, 18, 0) == :busy
   schedule.set_work_on(friday, Hours { from: 540, to: 18 * 60 })
-  expect not schedule.days[friday].has_own_hours()
+  expect not schedule.days[friday].uses_own_hours()
 }
 
 test "a day's own sleep outlasts its being switched off, and then a day off's hours are the usual" {
   var schedule = Schedule.nine_to_five()
   schedule.set_sleep_on(friday, Hours { from: 22 * 60, to: 6 * 60 })
   schedule.days[friday].is_workday = false
-  expect doing(schedule, friday, 6, 0) == :free and schedule.days[friday].has_own_hours()
+  expect doing(schedule, friday, 6, 0) == :free and schedule.days[friday].uses_own_hours()
   schedule.set_sleep_on(friday, Hours { from: 0, to: 8 * 60 + 30 })
-  expect doing(schedule, friday, 6, 0) == :asleep and not schedule.days[friday].has_own_hours()
+  expect doing(schedule, friday, 6, 0) == :asleep and not schedule.days[friday].uses_own_hours()
 }
 
 test "any schedule makes a routine, whose clashes can be named" (schedule: Schedule) {
@@ -157,10 +170,10 @@ test "a day keeps its own break, or its lack of one, until it's set back to the 
   schedule.set_break_on(friday, hours(10, 11))
   schedule.usual_break = hours(14, 16)
   expect busy_minutes(schedule) == 5 * 540 - 3 * 120 - 60
-  expect schedule.days[monday].has_own_hours() and schedule.days[friday].has_own_hours()
+  expect schedule.days[monday].uses_own_hours() and schedule.days[friday].uses_own_hours()
   schedule.set_break_on(monday, hours(14, 16))
   schedule.days[friday].is_workday = false
-  expect not schedule.days.any(day => day.has_own_hours())
+  expect not schedule.days.any(day => day.uses_own_hours())
 }
 
 // This lives through each workday a minute at a time, watching the clock for its break.
@@ -193,7 +206,7 @@ test "any week's work and missed breaks are those of a walk through its days" (s
   expect schedule.days_missing_break() == missed
 }
 
-test "moving a week moves its usual work and break and each day's own, and nothing else" {
+test "retyping a schedule moves its usual work and break and each day's own, and nothing else" {
   var schedule = Schedule { ..Schedule.nine_to_five(), usual_break: hours(12, 13) }
   schedule.set_break_on(monday, none)
   schedule.set_sleep_on(monday, hours(22, 6))
@@ -210,7 +223,7 @@ test "moving a week moves its usual work and break and each day's own, and nothi
     own_break: :taken(hours(23, 0)),
   }
 
-  expect schedule.moved(120) == later and later.moved(-120) == schedule
+  expect schedule.retyped(120) == later and later.retyped(-120) == schedule
 }
 
 test "a start that crosses midnight stays on its own day, which is named if it's worked" {
@@ -221,15 +234,15 @@ test "a start that crosses midnight stays on its own day, which is named if it's
   schedule.set_work_on(saturday, hours(23, 5))
   expect [-61, -60, 59, 60].map(shift => schedule.days_crossing_midnight(shift))
     == [[monday], [], [], [friday]]
-  expect schedule.moved(60).work_on(friday) == hours(0, 6)
+  expect schedule.retyped(60).work_on(friday) == hours(0, 6)
 }
 
-test "any moved week is the one that was tried, just if no start crosses midnight" (
+test "any retyped schedule is the one that was tried, just if no start crosses midnight" (
   schedule: Schedule,
   quarters: i8,
 ) {
   shift = 15 * (Int(quarters) % 17)
-  expect (schedule.moved(shift).routine() == schedule.routine().shifted(shift))
+  expect (schedule.retyped(shift).routine() == schedule.routine().shifted(shift))
     == schedule.days_crossing_midnight(shift).is_empty()
-  expect schedule.moved(shift).days_missing_break() == schedule.days_missing_break()
+  expect schedule.retyped(shift).days_missing_break() == schedule.days_missing_break()
 }

@@ -13,7 +13,7 @@ const lunch = Hours { from: 12 * 60, to: 13 * 60 }
 
 live schedule = state.plan.week(state.edited_side).schedule
 live whose = words.in_place(state.plan, state.edited_side)
-live unusual_days = weekdays.filter(day => @schedule.days[day].has_own_hours())
+live unusual_days = weekdays.filter(day => @schedule.days[day].uses_own_hours())
 
 fn change(make_change: pure fn(edit Schedule)) {
   state.change_week(state.edited_side, it => make_change(edit it.schedule))
@@ -198,7 +198,7 @@ view UsualHoursButton() {
     restart on @schedule  // Another tab may change the days that the question names.
 
     var usual = @schedule
-    days = usual.days_to_forget()
+    days = usual.days_storing_own_hours()
     is_agreed = not days.is_empty()
       and await dialog.confirm(
         "Use the usual hours every day{@whose}?",
