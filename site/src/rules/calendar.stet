@@ -7,6 +7,8 @@ pub const minutes_per_week = 7 * minutes_per_day
 // Monday is 0.
 pub type Weekday = Int where 0 <= it < 7
 
+pub const weekdays: [Weekday; 7] = [0, 1, 2, 3, 4, 5, 6]
+
 // January is 1.
 pub type Month = time.Month
 

@@ -1,9 +1,9 @@
 // The weekly routine of sleep and work.
 import widgets/dialog { Dialog }
 import widgets/tabs
-import ../rules/calendar { Weekday }
+import ../rules/calendar { Weekday, weekdays }
 import ../rules/plan { Side }
-import ../rules/schedule { Commute, Hours, Schedule, weekdays }
+import ../rules/schedule { Commute, Hours, Schedule }
 import ../state
 import ../words
 import ./hours_fields { HoursFields }
