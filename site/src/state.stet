@@ -9,6 +9,7 @@ import ./rules/advice
 import ./rules/calendar { Calendar }
 import ./rules/place { Place }
 import ./rules/plan { Plan, Side, Week }
+import ./rules/schedule { Schedule }
 import ./trial { trial }
 
 // A device that doesn't know its zone goes by UTC.
@@ -40,6 +41,7 @@ pub live has_two_weeks = @plan.has_two_weeks()
 
 // Whose week the forms show.
 pub live edited_side: Side = if @has_two_weeks { @chosen_side } else { :here }
+pub live edited_schedule = @plan.week(@edited_side).schedule
 
 live first_trial = trial(@plan.week(:here), @is_visiting, @has_two_weeks)
 live second_trial = trial(@plan.week(:there), @is_visiting, @has_two_weeks)
@@ -80,6 +82,10 @@ pub fn change_week(side: Side, make_change: pure fn(edit Week)) {
   var week = @plan.week(side)
   make_change(edit week)
   change(it => it.set_week(side, week))
+}
+
+pub fn change_edited_schedule(make_change: pure fn(edit Schedule)) {
+  change_week(@edited_side, it => make_change(edit it.schedule))
 }
 
 pub fn choose_side(side: Side) { @chosen_side = side }

@@ -36,8 +36,12 @@ pub fn Schedule.set_break_on(edit self, day: Weekday, hours: Hours?) {
 }
 
 // A day that's switched off still stores any work and break of its own, but only uses its sleep.
-pub fn Day.uses_own_hours(self) -> Bool {
+fn Day.uses_own_hours(self) -> Bool {
   @own_sleep is not none or (@is_workday and (@own_work is not none or @own_break is not none))
+}
+
+pub fn Schedule.days_using_own_hours(self) -> List<Weekday> {
+  weekdays.filter(day => @days[day].uses_own_hours())
 }
 
 // These have anything of their own, even work or a break that's unused while they're switched off.

@@ -1,0 +1,94 @@
+// The dialog in which any day gets hours of its own.
+import widgets/dialog { Dialog }
+import ../rules/calendar { Weekday, weekdays }
+import ../state
+import ../words
+import ./break_fields { BreakFields }
+import ./hours_fields { HoursFields }
+import ./week_warnings { WeekWarnings }
+
+live whose = words.in_place(state.plan, state.edited_side)
+
+pub view DayByDay(on.close) {
+  <Dialog class="day-by-day" aria-label="Day by day{@whose}" on.close={on.close()}>
+    <h2>"Day by day{@whose}"</h2>
+    <p class="muted">"A day's sleep is the one that you wake from on that day."</p>
+    <div class="days">
+      for day in weekdays { <DayRow day={day}/> }
+    </div>
+    <WeekWarnings/>
+    <footer>
+      <UsualHoursButton/>
+      <button class="primary" on.click={on.close()}>"Done"</button>
+    </footer>
+  </Dialog>
+}
+
+view DayRow(day: Weekday) {
+  (schedule, name) = (state.edited_schedule, words.weekday_names[day])
+
+  <div class="day">
+    <h3>{name}</h3>
+    <div class="part">
+      <span class="key asleep">"Sleep"</span>
+      <HoursFields
+        name="{name}'s sleep"
+        hours={schedule.sleep_on(day)}
+        on.pick={state.change_edited_schedule(it => it.set_sleep_on(day, value))}
+      />
+    </div>
+    <div class="part">
+      <span class="key busy">"Work"</span>
+      if schedule.work_on(day) is some(hours) {
+        <HoursFields
+          name="{name}'s work"
+          hours={hours}
+          on.pick={state.change_edited_schedule(it => it.set_work_on(day, value))}
+        />
+      } else {
+        <span class="muted">"Day off"</span>
+      }
+    </div>
+    if schedule.days[day].is_workday {
+      <BreakFields
+        name="{name}'s break"
+        hours={schedule.break_on(day)}
+        usual={schedule.usual_break}
+        on.pick={state.change_edited_schedule(it => it.set_break_on(day, value))}
+      />
+    }
+  </div>
+}
+
+// This is only drawn in Day by day, so its question goes when that does.
+view UsualHoursButton() {
+  var is_asking = false
+
+  task ask {
+    run while @is_asking
+    restart on state.edited_schedule  // Another tab may change the days that the question names.
+
+    var usual = state.edited_schedule
+    days = usual.days_storing_own_hours()
+    is_agreed = not days.is_empty()
+      and await dialog.confirm(
+        "Use the usual hours every day{@whose}?",
+        detail: "The hours and breaks that you set for {words.weekday_list(days)} would be lost for good.",
+        accept: "Replace my hours",
+        decline: "Keep mine",
+        is_destructive: true,
+      )
+
+    @is_asking = false
+    if not is_agreed { return }
+    usual.forget_own_hours()
+    state.change_edited_schedule(it => it = usual)
+  }
+
+  <button
+    disabled={state.edited_schedule.days_using_own_hours().is_empty()}
+    on.click={@is_asking = true}
+  >
+    "Use the usual hours"
+  </button>
+}
