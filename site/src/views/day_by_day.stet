@@ -4,6 +4,7 @@ import ../rules/calendar { Weekday, weekdays }
 import ../state
 import ../words
 import ./break_fields { BreakFields }
+import ./confirmation { confirmation }
 import ./hours_fields { HoursFields }
 import ./week_warnings { WeekWarnings }
 
@@ -62,32 +63,25 @@ view DayRow(day: Weekday) {
 
 // This is only drawn in Day by day, so its question goes when that does.
 view UsualHoursButton() {
-  var is_asking = false
+  live question = confirmation()
 
-  task ask {
-    run while @is_asking
+  task wipe_if_agreed {
+    run while @question.is_open
     restart on state.edited_schedule  // Another tab may change the days that the question names.
 
-    var usual = state.edited_schedule
-    days = usual.days_storing_own_hours()
-    is_agreed = not days.is_empty()
-      and await dialog.confirm(
-        "Use the usual hours every day{@whose}?",
-        detail: "The hours and breaks that you set for {words.weekday_list(days)} would be lost for good.",
-        accept: "Replace my hours",
-        decline: "Keep mine",
-        is_destructive: true,
-      )
-
-    @is_asking = false
-    if not is_agreed { return }
-    usual.forget_own_hours()
-    state.change_edited_schedule(it => it = usual)
+    days = state.edited_schedule.days_storing_own_hours()
+    if days.is_empty() { return @question.close() }
+    title = "Use the usual hours every day{@whose}?"
+    loss =
+      "The hours and breaks that you set for {words.weekday_list(days)} would be lost for good."
+    if await @question.is_agreed(title, loss, "Replace my hours") {
+      state.change_edited_schedule(it => it.forget_own_hours())
+    }
   }
 
   <button
     disabled={state.edited_schedule.days_using_own_hours().is_empty()}
-    on.click={@is_asking = true}
+    on.click={@question.open()}
   >
     "Use the usual hours"
   </button>

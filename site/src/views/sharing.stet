@@ -2,11 +2,11 @@
 import browser
 import icons { Icon }
 import json
-import widgets/dialog
 import widgets/toasts
 import ../rules/plan { Plan }
 import ../state
 import ../words
+import ./confirmation { confirmation }
 
 action copy_link() {
   skip if running
@@ -75,32 +75,29 @@ pub view PlanNotices() {
 
 // This is only drawn with a link's plan, so its question goes when that does.
 view SaveButton() {
-  var is_asking = false
+  live question = confirmation()
 
   fn save_or_ask() {
-    if state.would_lose_own_plan() { @is_asking = true } else { state.keep_linked_plan() }
+    if state.would_lose_own_plan() { @question.open() } else { state.keep_linked_plan() }
   }
 
-  task ask {
-    run while @is_asking
+  task save_if_agreed {
+    run while @question.is_open
     restart on state.saved_plan  // Another tab may change the plan that the question names.
 
-    (here, there) =
-      (words.place_name(state.saved_plan.here), words.place_name(state.saved_plan.there))
-
-    // A second week that's switched off is easy to forget.
-    also = if state.saved_plan.second is none { "" } else { ", and so would its second week" }
-    is_agreed = await dialog.confirm(
-      "Replace your own plan?",
-      detail: "Yours goes from {here} to {there}. Its places and hours would be lost for good{also}.",
-      accept: "Replace my plan",
-      decline: "Keep mine",
-      is_destructive: true,
-    )
-
-    @is_asking = false
-    if is_agreed { state.keep_linked_plan() }
+    loss = describe_loss(state.saved_plan)
+    if await @question.is_agreed("Replace your own plan?", loss, "Replace my plan") {
+      state.keep_linked_plan()
+    }
   }
 
   <button class="small" on.click={save_or_ask()}>"Save it in place of mine"</button>
+}
+
+fn describe_loss(own: Plan) -> Text {
+  (here, there) = (words.place_name(own.here), words.place_name(own.there))
+
+  // A second week that's switched off is easy to forget.
+  also = if own.second is none { "" } else { ", and so would its second week" }
+  "Yours goes from {here} to {there}. Its places and hours would be lost for good{also}."
 }
