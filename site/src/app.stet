@@ -11,6 +11,7 @@ import ./views/minute_table { MinuteTable }
 import ./views/place_form { CityPicker, PlaceDetails }
 import ./views/sharing { PlanButtons, PlanNotices }
 import ./views/shift_form { ShiftForm }
+import ./views/steady { ScrollRoom }
 import ./views/suggestion { Suggestion }
 import ./views/summary { Facts, Headline, Total }
 import ./views/week_form { WeekForm }
@@ -27,35 +28,37 @@ claim before state.keep_linked_plan() {
 claim before Schedule.forget_own_hours(_) { dialog.confirm returned true }
 
 view Page() {
-  <main class="page dark">
-    <header>
-      <h1>"The Daylight You Get"</h1>
-      <p>
-        "The sun of {state.calendar.year}, less what you sleep and work through. "
-        <a class="to-controls" href="#controls">"Set your own hours"</a>
-      </p>
-    </header>
-    <div class="comparison">
-      <PlanNotices/>
-      <Headline/>
-      <div class="places">
-        <Column outlook={state.here}/>
-        <Column outlook={state.there}/>
+  <ScrollRoom>
+    <main class="page dark">
+      <header>
+        <h1>"The Daylight You Get"</h1>
+        <p>
+          "The sun of {state.calendar.year}, less what you sleep and work through. "
+          <a class="to-controls" href="#controls">"Set your own hours"</a>
+        </p>
+      </header>
+      <div class="comparison">
+        <PlanNotices/>
+        <Headline/>
+        <div class="places">
+          <Column outlook={state.here}/>
+          <Column outlook={state.there}/>
+        </div>
       </div>
-    </div>
-    <div id="controls">
-      <WeekForm/>
-      <ShiftForm/>
-      <PlanButtons/>
-    </div>
-    <div class="workings">
-      <MinuteTable/>
-      <Guide/>
-    </div>
-    <ConfirmDialog/>
-    <Tooltips/>
-    <ToastList/>
-  </main>
+      <div id="controls">
+        <WeekForm/>
+        <ShiftForm/>
+        <PlanButtons/>
+      </div>
+      <div class="workings">
+        <MinuteTable/>
+        <Guide/>
+      </div>
+      <ConfirmDialog/>
+      <Tooltips/>
+      <ToastList/>
+    </main>
+  </ScrollRoom>
 }
 
 view Column(outlook: outlook) {

@@ -1,4 +1,5 @@
 // The best shift for one place, and a chart of all the candidates.
+import browser
 import ../outlook { outlook }
 import ../rules/advice { Candidate, furthest }
 import ../rules/plan { Side }
@@ -11,19 +12,7 @@ pub view Suggestion(outlook: outlook) {
     if outlook.routine.work.is_empty() {
       <p>"There's no workday to move. All the sun that you're awake for is already yours."</p>
     } else if outlook.advice.best is some(best) {
-      <div class="verdict">
-        <Verdict outlook={outlook} best={best}/>
-        if best.shift != 0 {
-          is_tried = outlook.shift == best.shift
-          wanted = if is_tried { 0 } else { best.shift }
-          <button
-            class.primary={not is_tried}
-            on.click={steady.try_shift(outlook.side, wanted, "#{outlook.side.name} .verdict")}
-          >
-            if is_tried { "Put it back" } else { "Try it" }
-          </button>
-        }
-      </div>
+      <Verdict outlook={outlook} best={best}/>
       <Keep outlook={outlook}/>
       <Chart
         side={outlook.side}
@@ -42,6 +31,26 @@ pub view Suggestion(outlook: outlook) {
 }
 
 view Verdict(outlook: outlook, best: Candidate) {
+  var row: HTMLElement? = none
+
+  <div class="verdict" on.mount={@row = element}>
+    <Sentence outlook={outlook} best={best}/>
+    if best.shift != 0 {
+      is_tried = outlook.shift == best.shift
+      <button
+        class.primary={not is_tried}
+        on.click={
+          steady.hold(@row)
+          state.try_shift(outlook.side, if is_tried { 0 } else { best.shift })
+        }
+      >
+        if is_tried { "Put it back" } else { "Try it" }
+      </button>
+    }
+  </div>
+}
+
+view Sentence(outlook: outlook, best: Candidate) {
   period = outlook.period_name
   minutes = best.gain.abs().with_noun("sunny minute", "sunny minutes")
 
@@ -102,6 +111,8 @@ view MidnightWarning(outlook: outlook) {
 }
 
 view Chart(side: Side, bars: [Candidate], best: Candidate, tried: Int) {
+  var row: HTMLElement? = none
+
   fn move_focus(from: Int, event: KeyEvent) {
     if event.alt or event.meta { return }  // With an arrow, these go Back or Forward.
     to = match event.key {
@@ -122,7 +133,7 @@ view Chart(side: Side, bars: [Candidate], best: Candidate, tried: Int) {
   percent = 100.0 / F64(highest - lowest)
 
   // Tab only stops at the shift that's shown, and the arrow keys go on from there.
-  <div class="chart" role="group" aria-label="Sun gained by each shift">
+  <div class="chart" role="group" aria-label="Sun gained by each shift" on.mount={@row = element}>
     for i, bar in bars key bar.shift {
       <button
         class="plain {bar.standing.name}"
@@ -133,7 +144,10 @@ view Chart(side: Side, bars: [Candidate], best: Candidate, tried: Int) {
         aria-pressed={bar.shift == tried}
         data-tip={describe(bar)}
         on.click={
-          if bar.standing == :possible { steady.try_shift(side, bar.shift, "#{side.name} .chart") }
+          if bar.standing == :possible {
+            steady.hold(@row)
+            state.try_shift(side, bar.shift)
+          }
         }
         on.keydown={move_focus(i, event)}
       >
