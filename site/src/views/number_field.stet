@@ -1,9 +1,8 @@
 import page
-import ../rules/plan { Plan }
 import ../state
 
-// `before` is what the field showed as the typing began, and `plan` is the one that it has led to.
-data Typing { text: Text, before: Text, plan: Plan }
+// `before` is what the field showed as the typing began.
+data Typing { text: Text, before: Text }
 
 // A field that only passes on what `read` accepts. It shows `rule` beside any other text.
 //
@@ -22,10 +21,15 @@ pub view NumberField<T: Owned + Copy + Equal>(
 
   live is_refused = @typing is some(typed) and read(typed.text) is none
 
-  task forget_typing {
-    restart on state.plan
+  // Once anything else changes the plan, such as Start over or another tab, what was typed is out
+  // of date, so the field shows the plan's number again. Each key starts this afresh, after making
+  // its own change, so that the typing doesn't end itself.
+  action forget_typing_at_next_change() {
+    restart if running
 
-    if @typing?.plan != state.plan { @typing = none }
+    after_key = copy state.plan
+    await until state.plan != after_key
+    @typing = none
   }
 
   // Text that's refused takes back the numbers on the way to it, so 999 doesn't leave 99.
@@ -33,7 +37,8 @@ pub view NumberField<T: Owned + Copy + Equal>(
     before: Text = @typing?.before else shown
     wanted = if read(text) is none { read(before) } else { read(text) }
     if wanted is some(number) and wanted != read(shown) { on.pick(number) }
-    @typing = Typing { text, before, plan: state.plan }
+    @typing = Typing { text, before }
+    forget_typing_at_next_change()
   }
 
   // Outside a form, text that isn't a number would also get a notice at the foot of the window.
