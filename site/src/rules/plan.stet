@@ -155,7 +155,8 @@ pub fn Plan.keep_shift(edit self, side: Side, shift: Int) {
   @set_week(side, Week { schedule: week.schedule.retyped(shift), limits: week.limits.after(shift) })
 }
 
-// A shift that can be tried is refused just when it takes a start across midnight.
+// A shift that can be tried is refused just when it takes a start across midnight. So
+// views/suggestion.stet only asks that.
 pub proof fn tried_shift_can_be_kept(week: Week, shift: i16) {
   require advice.standing(week.schedule.routine(), week.limits, shift) == :possible
 

@@ -2,6 +2,7 @@
 import browser
 import ../outlook { outlook }
 import ../rules/advice { Candidate, furthest }
+import ../rules/calendar { Weekday }
 import ../rules/plan { Side }
 import ../state
 import ../words
@@ -12,15 +13,19 @@ pub view Suggestion(outlook: outlook) {
     if outlook.routine.work.is_empty() {
       <p>"There's no workday to move. All the sun that you're awake for is already yours."</p>
     } else if outlook.advice.best is some(best) {
+      // These days are all that can stop a trial from being kept, as `tried_shift_can_be_kept` in
+      // rules/plan.stet proves. So they both disable the button and explain it.
+      crossing = outlook.week.schedule.days_crossing_midnight(outlook.shift)
+
       <Verdict outlook={outlook} best={best}/>
-      <Keep outlook={outlook}/>
+      <Keep side={outlook.side} tried={outlook.shift} crosses_midnight={not crossing.is_empty()}/>
       <Chart
         side={outlook.side}
         bars={outlook.advice.candidates}
         best={best}
         tried={outlook.shift}
       />
-      <MidnightWarning outlook={outlook}/>
+      if not crossing.is_empty() { <MidnightWarning days={crossing}/> }
     } else {
       <p>
         "No quarter-hour shift within your limits keeps work clear of sleep. "
@@ -81,17 +86,13 @@ fn in_hours(minutes: Int) -> Text {
 
 // The row is there with no trial too, so that nothing moves under a pointer that starts one. It
 // takes the focus when its button goes.
-view Keep(outlook: outlook) {
-  can_keep = outlook.week.can_keep(outlook.shift)
-
+view Keep(side: Side, tried: Int, crosses_midnight: Bool) {
   <div class="keep" tabindex="-1">
-    if outlook.shift == 0 {
+    if tried == 0 {
       <p>"Try a shift, and you can make it your usual hours."</p>
     } else {
-      <p>
-        "Trying {words.shift(outlook.shift)}{if can_keep { "." } else { ", across midnight." }}"
-      </p>
-      <button class="primary" disabled={not can_keep} on.click={state.keep_shift(outlook.side)}>
+      <p>"Trying {words.shift(tried)}{if crosses_midnight { ", across midnight." } else { "." }}"</p>
+      <button class="primary" disabled={crosses_midnight} on.click={state.keep_shift(side)}>
         "Make these my hours"
       </button>
     }
@@ -99,15 +100,11 @@ view Keep(outlook: outlook) {
 }
 
 // This goes under the chart, so that it pushes neither that nor the buttons as it comes.
-view MidnightWarning(outlook: outlook) {
-  crossing = outlook.week.schedule.days_crossing_midnight(outlook.shift)
-
-  if not crossing.is_empty() {
-    <div class="alert warning" role="status">
-      "This takes the start of work on {words.weekday_list(crossing)} across midnight, so it can't be kept. "
-      "Enter these hours and their days by hand instead."
-    </div>
-  }
+view MidnightWarning(days: [Weekday]) {
+  <div class="alert warning" role="status">
+    "This takes the start of work on {words.weekday_list(days)} across midnight, so it can't be kept. "
+    "Enter these hours and their days by hand instead."
+  </div>
 }
 
 view Chart(side: Side, bars: [Candidate], best: Candidate, tried: Int) {
