@@ -28,8 +28,8 @@ claim before state.keep_linked_plan() {
 claim before Schedule.forget_own_hours(_) { dialog.confirm returned true }
 
 view Page() {
-  <ScrollRoom>
-    <main class="page dark">
+  <ScrollRoom class="dark">
+    <main class="page">
       <header>
         <h1>"The Daylight You Get"</h1>
         <p>

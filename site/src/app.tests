@@ -42,6 +42,12 @@ test "the small print says how a workday is measured, and which days an hourglas
   expect tab.has_text(css("main footer"), "joins that year's December to its January")
 }
 
+// A test can't read the window's color, which the look only takes from the outermost element.
+test "the night sky fills the window, even where the page doesn't" {
+  set_time_limit(120s)
+  expect open_page().count(css("body > .dark")) == 1
+}
+
 test "the page fits a phone, where a link leads down to the hours" {
   set_time_limit(120s)
   tab = open_page()

@@ -35,10 +35,11 @@ task give_back_room {
 }
 
 // This goes round the whole page.
-pub view ScrollRoom(children: view()) {
+pub view ScrollRoom(children: view(), ...div) {
   <div
     style.padding-top="{@room_above}px"
     style.min-height={if @window_top > 0.0 { "calc(100vh + {@window_top}px)" }}
+    ...
   >
     children()
   </div>

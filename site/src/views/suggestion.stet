@@ -91,7 +91,9 @@ view Keep(side: Side, tried: Int, crosses_midnight: Bool) {
     if tried == 0 {
       <p>"Try a shift, and you can make it your usual hours."</p>
     } else {
-      <p>"Trying {words.shift(tried)}{if crosses_midnight { ", across midnight." } else { "." }}"</p>
+      <p>
+        "Trying {words.shift(tried)}{if crosses_midnight { ", across midnight." } else { "." }}"
+      </p>
       <button class="primary" disabled={crosses_midnight} on.click={state.keep_shift(side)}>
         "Make these my hours"
       </button>
