@@ -1,4 +1,4 @@
-// A week as someone enters it: the usual hours, and any days that differ from them.
+// A week's hours as someone enters them: the usual ones, and any days that differ.
 import json { Json }
 import ./calendar { Weekday, minutes_per_day, minutes_per_week, weekdays }
 import ./routine { Block, Routine, WeekMinute }
